@@ -1,0 +1,21 @@
+// Made-up entries for tests. Times are in milliseconds since 1970.
+import system { FileTime }
+import ./entries { Entry, Stamp }
+
+pub fn at(ms: Int) -> Moment { Moment.from_ms(ms) }
+
+// A file that was written at `born`, and not touched again unless the other times say so.
+pub fn file(path: Str, born: Int, modified: Int? = none, changed: Int? = none) -> Entry {
+  stamp = Stamp {
+    inode: 1,
+    size: 100,
+    modified: FileTime.of(at(modified else born)),
+    changed: FileTime.of(at(changed else modified.map(time => max(time, born)) else born)),
+  }
+
+  Entry { path, kind: :file, stamp, born: at(born) }
+}
+
+pub fn folder(path: Str, born: Int, changed: Int? = none) -> Entry {
+  Entry { ..file(path, born, modified: changed), kind: :folder }
+}

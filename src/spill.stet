@@ -1,0 +1,93 @@
+// Finds when the spill happened: the burst of arrivals that the stray file belongs to.
+import ./entries { Entry }
+
+// The first and the last moment of something, both included.
+pub data Span { start: Moment, end: Moment }
+
+pub fn Span.has(self, time: Moment) -> Bool { @start <= time <= @end }
+
+pub fn Span.widened(self, margin: Duration) -> Span {
+  Span { start: @start - margin, end: @end + margin }
+}
+
+pub data Spill {
+  span: Span,
+  gap: Duration,  // the longest pause that counts as part of one burst
+  // The later burst that changed the stray's status without writing to it, as `chmod -R` or an
+  // undone cleanup does to the whole spill.
+  disturbance: Span?,
+  has_old_dates: Bool,  // the stray kept the modification date that it had in the bundle
+}
+
+// The stray was written to after it arrived, so its times say nothing about the spill.
+pub data EditedStray {}
+
+// Writing a file and setting its date may take this long, plus `time_per_kilobyte` (10 MB/s).
+const time_per_file = 500ms
+const time_per_kilobyte = 100us
+
+fn instant(time: Moment) -> Span { Span { start: time, end: time } }
+
+// The time that it took to write the entry. A large file would otherwise look like a pause.
+fn arrival(entry: Entry) -> Span {
+  longest = time_per_file + time_per_kilobyte * (entry.stamp.size / 1000)
+  if not entry.is_folder() and 0s <= entry.changed() - entry.arrived() <= longest {
+    Span { start: entry.arrived(), end: entry.changed() }
+  } else {
+    instant(entry.arrived())
+  }
+}
+
+// Grows `seed` over the events that can be reached from it with no pause longer than `gap`.
+fn burst(seed: Span, events: [Span], gap: Duration) -> Span {
+  var span = seed
+  for event in events.sorted_by(each => each.start) {
+    if event.start - span.end > gap { break }
+    span.end = max(span.end, event.end)
+  }
+
+  for event in reverse events.sorted_by(each => each.end) {
+    if span.start - event.end > gap { break }
+    span.start = min(span.start, event.start)
+  }
+
+  span
+}
+
+pub fn trace_spill(stray: Entry, entries: [Entry], gap: Duration) -> Spill {
+  arrivals = entries.map(entry => arrival(entry))
+  last_change = instant(stray.changed())
+
+  // An older stray that changed while other files were arriving was overwritten by the spill.
+  nearby = burst(last_change, arrivals, gap)
+  was_overwritten = not nearby.has(stray.arrived())
+    and entries.any(entry => entry.kind is :file and nearby.has(entry.arrived()))
+  span = if was_overwritten { nearby } else { burst(arrival(stray), arrivals, gap) }
+  if stray.was_written_since(span.end + 1us) { fail EditedStray {} }
+
+  var disturbance: Span? = none
+  if not span.has(stray.changed()) {
+    disturbance = burst(last_change, entries.map(entry => instant(entry.changed())), gap)
+  }
+
+  Spill { span, gap, disturbance, has_old_dates: not is_dated_from(stray, span) }
+}
+
+pub fn Spill.was_disturbed_at(self, time: Moment) -> Bool {
+  @disturbance is some(span) and span.has(time)
+}
+
+fn is_dated_from(entry: Entry, span: Span) -> Bool {
+  entry.was_written_since(span.start - time_per_file)
+}
+
+// Whether the entry's date is from the spill or later, and not one that a bundle brought along.
+pub fn Spill.has_fresh_date(self, entry: Entry) -> Bool { is_dated_from(entry, @span) }
+
+// The shortest pause between the spill and a file that arrived outside it.
+pub fn Spill.nearest_pause(self, entries: [Entry]) -> Duration? {
+  entries
+    .filter(entry => not entry.is_folder() and not @span.has(entry.arrived()))
+    .map(entry => max(arrival(entry).start - @span.end, @span.start - arrival(entry).end))
+    .min()
+}

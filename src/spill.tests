@@ -1,0 +1,65 @@
+import ./samples { at, file, folder }
+
+fn span(start: Int, end: Int) -> Span { Span { start: at(start), end: at(end) } }
+
+fn trace_first(entries: [Entry]) -> Spill { trace_spill(entries[0], entries, 1s) }
+
+test "a spill reaches both ways from the stray, up to the first pause" {
+  entries = [51_000, 10_000, 52_000, 50_000, 53_001, 48_999].map(born => file("f", born))
+  spill = trace_first(entries)
+  expect spill
+    == Spill { span: span(50_000, 52_000), gap: 1s, disturbance: none, has_old_dates: false }
+  expect spill.nearest_pause(entries) == 1001ms
+}
+
+test "an old date, or one from the future, came with the bundle" {
+  expect trace_first([file("f", 50_000, modified: each(7, 90_000), changed: 50_000)]).has_old_dates
+}
+
+test "the time that a large file takes isn't a pause, but a later edit doesn't bridge one" {
+  var slow = file("video", 50_100, changed: 58_000)
+  others = [file("a", 50_000), file("b", 58_100)]
+  expect trace_first([others[0], slow, others[1]]).span == span(50_000, 50_100)
+
+  slow.stamp.size = 200_000_000
+  expect trace_first([others[0], slow, others[1]]).span == span(50_000, 58_100)
+}
+
+test "a stray that was overwritten in place leads to the spill, and not to its own birth" {
+  spill = trace_first([file("README", 10_000, modified: 50_000), file("icon", 50_001)])
+  expect spill.span == span(50_000, 50_001)
+}
+
+test "after a chmod or an undo, birth times still lead to the spill" {
+  spill = trace_first([
+    file("a", 50_000, changed: 90_000),
+    file("b", 50_100, changed: 90_050),
+    folder("icons", 89_990),
+  ])
+
+  expect spill.span == span(50_000, 50_100)
+  expect spill.disturbance == span(89_990, 90_050)
+}
+
+test "an edited stray is refused" {
+  expect trace_first([file("a", 50_000, modified: 90_000), file("b", 50_100)]) fails EditedStray {}
+}
+
+// The model adds one event at a time, until none is within reach.
+test "a burst matches a simple model" (seed: u8, times: List<(u8, u8)>, gap_ms: u8) {
+  events = times.map(((start, length)) => span(start, Int(start) + length % 8))
+  gap = 1ms * (gap_ms % 16)
+  var expected = span(seed, seed)
+  for _ in events {
+    for event in events {
+      if event.start <= expected.end + gap and event.end >= expected.start - gap {
+        expected = Span {
+          start: min(expected.start, event.start),
+          end: max(expected.end, event.end),
+        }
+      }
+    }
+  }
+
+  expect burst(span(seed, seed), events, gap) == expected
+}
