@@ -19,6 +19,6 @@ pub fn Entry.changed(self) -> Moment { @stamp.changed.moment() }
 // The best guess at when the entry came to this disk.
 pub fn Entry.arrived(self) -> Moment { @born else @changed() }
 
-// Whether it was written to at `time` or later. A write sets both times at once, so a date that's
+// Whether it was written to after `time`. A write sets both times at once, so a date that's
 // ahead of the status change came with the file, as in a zip from another time zone.
-pub fn Entry.was_written_since(self, time: Moment) -> Bool { time <= @modified() <= @changed() }
+pub fn Entry.was_written_after(self, time: Moment) -> Bool { time < @modified() <= @changed() }

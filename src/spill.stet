@@ -63,7 +63,7 @@ pub fn trace_spill(stray: Entry, entries: [Entry], gap: Duration) -> Spill {
   was_overwritten = not nearby.has(stray.arrived())
     and entries.any(entry => entry.kind is :file and nearby.has(entry.arrived()))
   span = if was_overwritten { nearby } else { burst(arrival(stray), arrivals, gap) }
-  if stray.was_written_since(span.end + 1us) { fail EditedStray {} }
+  if stray.was_written_after(span.end) { fail EditedStray {} }
 
   var disturbance: Span? = none
   if not span.has(stray.changed()) {
@@ -78,7 +78,7 @@ pub fn Spill.was_disturbed_at(self, time: Moment) -> Bool {
 }
 
 fn is_dated_from(entry: Entry, span: Span) -> Bool {
-  entry.was_written_since(span.start - time_per_file)
+  entry.was_written_after(span.start - time_per_file)
 }
 
 // Whether the entry's date is from the spill or later, and not one that a bundle brought along.

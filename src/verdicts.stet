@@ -1,0 +1,123 @@
+// Decides whose each file and folder is.
+import ./entries { Entry }
+import ./spill { Spill }
+
+// How an entry compares with the one at the same path in the clean copy of the bundle.
+pub type Likeness = no_bundle | absent | different | same
+
+// The folder that an entry is in: one that the spill made, or one of the owner's. His hidden ones,
+// such as .git, are where his own programs write at any time.
+pub type Home = new_folder | owners_folder | owners_hidden_folder
+
+pub type Verdict =
+  | intruder     // it arrived in the spill, and the clean copy confirms it
+  | suspect      // only its times tie it to the spill
+  | overwritten  // it's older than the spill, which probably wrote over it
+  | edited       // it's from the bundle, or in one of its folders, but has changed since
+  | bystander    // it arrived during the spill, but doesn't look like part of it
+  | twin         // it's the same as the bundle's, but arrived at another time
+  | owners
+
+pub table may_move(verdict: Verdict, is_confirmed: Bool) -> Bool {
+  :intruder | _    => true
+  :suspect  | true => true
+  :suspect  | _    => false
+  :overwritten or :edited or :bystander or :twin or :owners | _ => false
+}
+
+// Judges anything but a folder.
+pub fn judge_file(file: Entry, spill: Spill, likeness: Likeness, home: Home) -> Verdict {
+  // Timing alone never moves a file without confirmation.
+  claim if may_move(result, false) { likeness == :same and spill.span.has(file.changed()) }
+
+  // A file that's been edited since the spill stays, and so does one that the bundle lacks.
+  claim if spill.span.end < file.modified() <= file.changed() { not may_move(result, true) }
+  claim if likeness is :different | :absent { not may_move(result, true) }
+
+  // A file that the owner had before the spill stays.
+  claim if file.arrived() < spill.span.start { not may_move(result, true) }
+
+  // An untouched copy of a bundle file is lifted, with no need to ask.
+  claim if likeness == :same and spill.span.has(file.arrived()) and spill.span.has(file.changed()) {
+    result == :intruder
+  }
+
+  if file.arrived() < spill.span.start {
+    judge_older(file, spill, likeness, home)
+  } else if file.arrived() <= spill.span.end {
+    judge_arrival(file, spill, likeness, home)
+  } else {
+    judge_newer(file, spill, likeness, home)
+  }
+}
+
+fn judge_older(file: Entry, spill: Spill, likeness: Likeness, home: Home) -> Verdict {
+  // A write in place isn't an arrival, so the spill's first and last ones lie just outside it.
+  around = spill.span.widened(spill.gap)
+  is_changed = file.changed() >= around.start
+  was_hit = is_changed and (around.has(file.changed()) or around.has(file.modified()))
+  match likeness {
+    :same => if is_changed { :overwritten } else { :twin }
+    :different => if is_changed { :overwritten } else { :owners }
+    :absent => :owners
+    :no_bundle => if was_hit and not looks_homemade(file, spill, home) {
+      :overwritten
+    } else {
+      :owners
+    }
+  }
+}
+
+fn judge_arrival(file: Entry, spill: Spill, likeness: Likeness, home: Home) -> Verdict {
+  if likeness is :absent { return :bystander }
+  if likeness is :different or file.was_written_after(spill.span.end) { return :edited }
+
+  is_untouched = spill.span.has(file.changed())
+  if likeness is :same {
+    return if is_untouched { :intruder } else { :suspect }
+  }
+
+  // A change to this file alone may be an edit that kept the date, or a rename that adopted it.
+  if not is_untouched and not spill.was_disturbed_at(file.changed()) { return :edited }
+  if looks_homemade(file, spill, home) { :bystander } else { :suspect }
+}
+
+fn judge_newer(file: Entry, spill: Spill, likeness: Likeness, home: Home) -> Verdict {
+  // A link has no birth time here, so a disturbance makes it look newer than it is.
+  may_be_from_spill = file.born is none
+    and spill.was_disturbed_at(file.changed())
+    and not file.was_written_after(spill.span.end)
+  match likeness {
+    :same => if may_be_from_spill { :suspect } else { :twin }
+    :different => :edited
+    :absent => :owners
+    :no_bundle if may_be_from_spill => :suspect
+    :no_bundle => if home is :new_folder { :edited } else { :owners }
+  }
+}
+
+// Whether one of the owner's programs seems to have written the file while the spill went on.
+// Links don't count, since unzip gives them fresh dates.
+fn looks_homemade(file: Entry, spill: Spill, home: Home) -> Bool {
+  file.kind is :file
+    and spill.has_fresh_date(file)
+    and (spill.has_old_dates or home is :owners_hidden_folder)
+}
+
+// Says whether the spill made the folder. Whether it may go also depends on what stays in it.
+pub fn judge_folder(
+  folder: Entry,
+  spill: Spill,
+  likeness: Likeness,
+  holds_older_entries: Bool,
+) -> Verdict {
+  claim if may_move(result, false) { likeness == :same }
+
+  if holds_older_entries or likeness is :absent | :different { return :owners }
+  if spill.span.has(folder.arrived()) {
+    return if likeness is :same { :intruder } else { :suspect }
+  }
+
+  // An undo makes the bundle's folders anew.
+  if spill.was_disturbed_at(folder.arrived()) { :suspect } else { :owners }
+}

@@ -1,0 +1,68 @@
+import ./samples { at, file, folder, unpacking }
+import ./spill { Span }
+
+// The verdicts with no bundle, and then if the bundle lacks the file, has another or has the same.
+fn verdicts(entry: Entry, spill: Spill = unpacking(), home: Home = :owners_folder) -> Text {
+  Likeness.all.map(likeness => judge_file(entry, spill, likeness, home).name).join(" ")
+}
+
+fn copying() -> Spill { Spill { ..unpacking(), has_old_dates: false } }
+
+fn disturbed() -> Spill {
+  Spill { ..unpacking(), disturbance: Span { start: at(90_000), end: at(90_100) } }
+}
+
+test "a file that arrived in the spill" {
+  expect verdicts(file("f", each(50_000, 51_000), modified: 7))
+    == "suspect bystander edited intruder"
+  expect verdicts(file("f", 50_500, modified: 99_000, changed: 50_500))
+    == "suspect bystander edited intruder"
+}
+
+test "a fresh date stands out among old ones, and in a hidden folder of the owner's" {
+  fresh = file("f", 50_500)
+  expect verdicts(fresh) == "bystander bystander edited intruder"
+  expect verdicts(fresh, copying()) == "suspect bystander edited intruder"
+  expect verdicts(fresh, copying(), :owners_hidden_folder) == "bystander bystander edited intruder"
+  expect verdicts(Entry { ..fresh, kind: :link, born: none }) == "suspect bystander edited intruder"
+}
+
+test "a bundle file that has changed since" {
+  expect verdicts(file("f", 50_500, modified: 51_001)) == "edited bystander edited edited"
+
+  // An edit that put the date back, a chmod or a rename
+  expect verdicts(file("f", 50_500, modified: 7, changed: 70_000))
+    == "edited bystander edited suspect"
+
+  // An editor that saves by renaming a new file into place
+  expect verdicts(file("f", 70_000)) == "owners owners edited twin"
+  expect verdicts(file("f", 70_000), home: :new_folder) == "edited owners edited twin"
+}
+
+test "a file that's older than the spill" {
+  expect verdicts(file("f", 10_000)) == "owners owners owners twin"
+  expect verdicts(file("f", 10_000, modified: 7, changed: each(49_900, 50_500, 51_100)))
+    == "overwritten owners overwritten overwritten"
+  expect verdicts(file("f", 10_000, modified: 50_500), copying())
+    == "overwritten owners overwritten overwritten"
+  expect verdicts(file("f", 10_000, modified: 50_500)) == "owners owners overwritten overwritten"
+  expect verdicts(file("f", 10_000, modified: 70_000)) == "owners owners overwritten overwritten"
+}
+
+test "after a chmod of everything, the spill is found but has to be confirmed" {
+  spilled = file("f", 50_500, modified: 7, changed: 90_050)
+  expect verdicts(spilled, disturbed()) == "suspect bystander edited suspect"
+  expect verdicts(Entry { ..spilled, born: none }, disturbed()) == "suspect owners edited suspect"
+  expect verdicts(file("f", 50_500, modified: 70_000, changed: 90_050), disturbed())
+    == "edited bystander edited edited"
+  expect verdicts(file("f", 10_000, changed: 90_050), disturbed()).starts_with("owners owners")
+}
+
+test "a folder is the spill's only if the spill made it" {
+  made = folder("d", 50_500, changed: 70_000)
+  expect Likeness.all.map(likeness => judge_folder(made, unpacking(), likeness, false))
+    == [:suspect, :owners, :owners, :intruder]
+  expect judge_folder(made, unpacking(), :same, true) == :owners
+  expect judge_folder(folder("d", 10_000, changed: 50_500), unpacking(), :same, false) == :owners
+  expect judge_folder(folder("d", 90_050), disturbed(), :same, false) == :suspect
+}
