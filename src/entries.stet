@@ -22,3 +22,7 @@ pub fn Entry.arrived(self) -> Moment { @born else @changed() }
 // Whether it was written to after `time`. A write sets both times at once, so a date that's
 // ahead of the status change came with the file, as in a zip from another time zone.
 pub fn Entry.was_written_after(self, time: Moment) -> Bool { time < @modified() <= @changed() }
+
+// All that's below a folder, with each folder before its contents. `unexplored` has the folders
+// whose contents are left out, and why.
+pub data Tree { entries: List<Entry>, unexplored: Map<Text, Text> = Map() }

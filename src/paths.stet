@@ -1,0 +1,27 @@
+// Paths as text, with a slash between names and none at the end. "" is the folder that they're
+// relative to, which for an absolute path such as "/a/b" is the top of the file system.
+
+pub fn parent(path: Str) -> Str {
+  (folder, name) = path.cut_last('/')
+  if name is none { "" } else { folder }
+}
+
+pub fn name(path: Str) -> Str { path.cut_last('/').1 else path }
+
+// The folders above `path`, nearest first, ending with "".
+pub fn ancestors(path: Str) -> List<Text> {
+  var found = List<Text>(), rest = path
+  while not rest.is_empty() {
+    rest = parent(rest)
+    found.push(rest)
+  }
+
+  found
+}
+
+pub fn is_hidden(path: Str) -> Bool { path.starts_with(".") or path.contains("/.") }
+
+expect name("a/b/c") == "c" and name("a") == "a"
+expect ancestors("a/b/c") == ["a/b", "a", ""]
+expect ancestors("/a/b") == ["/a", ""]
+expect is_hidden(".git/refs") and is_hidden("a/.b") and not is_hidden("a.b/c.d")

@@ -1,0 +1,84 @@
+import ./samples { file, folder, unpacking }
+
+fn spilled(path: Str) -> Entry { file(path, 50_500, modified: 7) }
+
+fn selected(tree: Tree, likeness: Likeness, is_confirmed: Bool) -> Text {
+  selection = make_plan(tree, unpacking(), _ => likeness).select(is_confirmed)
+  (selection.files.map(each => each.path) + selection.folders.map(each => "{each.path}/")).join(" ")
+}
+
+fn project() -> Tree {
+  Tree {
+    entries: [
+      folder("cards", 10_000, changed: 50_500),
+      spilled("cards/back.png"),
+      folder("icons", 50_000),
+      folder("icons/empty", 50_000),
+      folder("icons/large", 50_000),
+      spilled("icons/large/axe.png"),
+      folder("icons/small", 50_000, changed: 70_000),
+      spilled("icons/small/axe.png"),
+      file("icons/small/mine.png", 70_000),
+      file("rules.txt", 10_000),
+    ],
+  }
+}
+
+const whole_cleanup =
+  "cards/back.png icons/large/axe.png icons/small/axe.png icons/empty/ icons/large/"
+
+test "the owner's folders stay, and so do new ones that he has used" {
+  expect selected(project(), :no_bundle, true) == whole_cleanup
+}
+
+test "only what a clean copy confirms is selected without asking" {
+  expect selected(project(), :no_bundle, false) == ""
+  expect selected(project(), :same, false) == whole_cleanup
+}
+
+test "a folder that couldn't be read stays, with those above it" {
+  tree = Tree {
+    entries: [folder("a", 50_000), folder("a/b", 50_000)],
+    unexplored: Map.of_pairs([("a/b", "denied")]),
+  }
+
+  expect selected(tree, :no_bundle, true) == ""
+}
+
+test "what git wrote during a copy stays, but a hidden folder of the bundle's goes" {
+  tree = Tree {
+    entries: [
+      folder(".git", 10_000),
+      folder(".git/refs", 50_500),
+      file(".git/refs/main", 50_500),
+      folder(".thumbnails", 50_500),
+      file(".thumbnails/axe", 50_500),
+    ],
+  }
+
+  plan = make_plan(tree, Spill { ..unpacking(), has_old_dates: false }, _ => :no_bundle)
+  expect plan.select(true).files.map(each => each.path) == [".thumbnails/axe"]
+}
+
+table Age | born: Int {
+  earlier | 10_000
+  spill   | 50_500
+  later   | 70_000
+}
+
+test "a selected folder holds nothing that stays" (ages: [Age; 7], is_confirmed: Bool) {
+  var tree = Tree { entries: [] }
+  for index, path in ["a", "a/b", "a/b/f", "a/f", "ab", "ab/c", "ab/f"] {
+    born = ages[index].born
+    tree.entries.push(if path.ends_with("f") { file(path, born, 7) } else { folder(path, born) })
+  }
+
+  selection = make_plan(tree, unpacking(), _ => :same).select(is_confirmed)
+  for entry in tree.entries.filter(each => each.is_folder()) {
+    is_all_spilled = tree.entries.all(each => {
+      not "{each.path}/".starts_with("{entry.path}/") or each.arrived() == samples.at(50_500)
+    })
+
+    expect selection.folders.has(entry) == is_all_spilled
+  }
+}
