@@ -19,9 +19,18 @@ pub fn ancestors(path: Str) -> List<Text> {
   found
 }
 
+pub fn join(folder: Str, rest: Str) -> Text {
+  if folder.is_empty() { rest } else { "{folder}/{rest}" }
+}
+
+// An absolute `path`, made relative to `folder` if it lies inside.
+pub fn below(path: Str, folder: Str) -> Str? { (try path.strip_prefix(folder)).strip_prefix("/") }
+
 pub fn is_hidden(path: Str) -> Bool { path.starts_with(".") or path.contains("/.") }
 
 expect name("a/b/c") == "c" and name("a") == "a"
 expect ancestors("a/b/c") == ["a/b", "a", ""]
 expect ancestors("/a/b") == ["/a", ""]
 expect is_hidden(".git/refs") and is_hidden("a/.b") and not is_hidden("a.b/c.d")
+expect join("", "a") == "a" and join("/a", "b") == "/a/b"
+expect below("/a/b/c", "/a") == "b/c" and below("/ab/c", "/a") is none and below("/a", "") == "a"

@@ -1,0 +1,93 @@
+// Words a survey for the owner.
+import printf
+import zone { Zone }
+import ./paths
+import ./plans { Finding }
+import ./survey { Survey }
+import ./verdicts { Verdict }
+
+// A list that needs no decision from the owner is cut to this many lines, unless he asks for all.
+const brief_lines = 12
+
+// A pause up to this long may have been part of the spill, as when unzip waits for an answer.
+const suspicious_pause = 2m
+
+// A bundle's author chose its names, so they mustn't be able to control the terminal.
+pub fn shown(path: Str) -> Text { printf.replace_control_chars(path) }
+
+pub fn files(count: Int) -> Text { count.with_noun("file", "files") }
+
+pub fn describe(survey: Survey, local: Zone, lists_all: Bool) -> Text {
+  span = survey.plan.spill.span
+  start = local.format("%Y-%m-%d %H:%M:%S", span.start)
+  seconds = (span.end - span.start).float_seconds().to_fixed(1)
+  var text = "Spilled into {shown(survey.root)}/ on {start}, in {seconds} s.\n"
+
+  for verdict in Verdict.all {
+    title = heading(verdict) else continue
+    lines = lines_for(survey, verdict, lists_all)
+    count =
+      survey.plan.findings.count(each => each.verdict == verdict and not each.entry.is_folder())
+    is_cut = not lists_all and verdict is not :suspect | :overwritten
+    text.add(section("{title} ({files(count)})", lines, is_cut))
+  }
+
+  unexplored = survey.tree.unexplored.map((path, why) => "{path}/ ({why})")
+  text.add(section("Not looked into", unexplored, not lists_all))
+
+  if survey.plan.spill.nearest_pause(survey.tree.entries) is some(pause)
+      and pause <= suspicious_pause {
+    wider = "--gap {pause.seconds() + 1}s"
+    text.add("\nAnother file arrived close in time. If the spill paused, try {wider}.\n")
+  }
+
+  text
+}
+
+table heading(verdict: Verdict) -> Str? {
+  :intruder    => "To move, confirmed by the clean copy"
+  :suspect     => "To move if you confirm, going by their times alone"
+  :edited      => "Staying, changed or added since the spill"
+  :bystander   => "Staying, from the same moment but unlike the bundle"
+  :twin        => "Staying, the same as the bundle's but from another time"
+  :overwritten => "Probably overwritten, and staying; restore yours from a backup"
+  :owners      => none
+}
+
+pub fn section(title: Str, lines: [Text], is_cut: Bool) -> Text {
+  if lines.is_empty() { return "" }
+
+  listed = if is_cut and lines.size > brief_lines + 1 { lines[..brief_lines] } else { lines }
+  var text = "\n{title}:\n"
+  for line in listed { text.add("  {shown(line)}\n") }
+  if listed.size < lines.size {
+    text.add("  and {lines.size - listed.size} more (--all lists them)\n")
+  }
+
+  text
+}
+
+// A line for each entry with this verdict. A folder that has it throughout takes just one.
+fn lines_for(survey: Survey, verdict: Verdict, lists_all: Bool) -> List<Text> {
+  others = survey.plan.findings.filter(each => each.verdict != verdict)
+  mixed = plans.folders_above(others.map(each => each.entry))
+  var lines = List<Text>(), file_counts = Map<Text, Int>()
+  for found in survey.plan.findings {
+    path = found.entry.path
+    if found.verdict != verdict or mixed.has(path) { continue }
+
+    if paths.ancestors(path).first_where(above => file_counts.has(above)) is some(whole) {
+      if not found.entry.is_folder() { file_counts.increment(whole) }
+    } else if found.entry.is_folder() and not lists_all {
+      file_counts[path] = 0
+    } else {
+      lines.push(name_of(found))
+    }
+  }
+
+  file_counts.map((path, count) => "{path}/ ({files(count)})") + lines
+}
+
+fn name_of(found: Finding) -> Text {
+  if found.entry.is_folder() { "{found.entry.path}/" } else { found.entry.path }
+}

@@ -1,0 +1,40 @@
+# Helpers for the scripts here, which run the built $PROGRAM in an empty folder on a real disk.
+
+# Like /tmp, this stops the search for the spilled-into folder from climbing to other scripts' files.
+chmod +t .
+
+die() { echo "$*"; cat out err; exit 1; }
+
+# Runs the program, saves what it prints in the files out and err, and checks its exit code.
+expect_exit() {
+  expected_code=$1
+  shift
+  code=0
+  "$PROGRAM" "$@" > out 2> err || code=$?
+  [ "$code" = "$expected_code" ] || die "$*: expected exit code $expected_code, but got $code"
+}
+
+# Checks that a line is listed under the heading that begins with the given words.
+expect_listed() {
+  sed -n "/^$1/,/^\$/p" out | grep -qF -- "  $2" || die "expected '$2' under '$1'"
+}
+
+# Longer than the pause that ends a spill.
+pause() { sleep 1.5; }
+
+make_bundle() {
+  mkdir -p bundle/icons/big bundle/icons/empty bundle/cards bundle/drafts
+  for name in axe.png bow.png README.md cards/back.png drafts/x.png icons/orc.png icons/big/elf.png
+  do echo "picture of $name" > "bundle/$name"; done
+  ln -s axe.png bundle/hatchet.png
+  find bundle -exec touch -h -d 2019-05-05 {} +
+}
+
+make_project() {
+  mkdir -p "$1/cards" "$1/drafts"
+  for name in rules.txt README.md cards/goblin.txt; do echo "my $name" > "$1/$name"; done
+}
+
+needs_birth_times() {
+  if [ "$(stat -c %W .)" = 0 ]; then echo "this disk keeps no birth times" > "$SKIP_FILE"; exit 0; fi
+}

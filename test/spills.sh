@@ -1,0 +1,27 @@
+#!/bin/sh
+# Traces spills that the real tar and cp made.
+set -eu
+. "$(dirname "$0")/common.sh"
+needs_birth_times
+
+make_bundle
+tar cf bundle.tar -C bundle .
+for game in untarred copied preserved; do make_project $game; done
+pause
+tar xf bundle.tar -C untarred
+cp -r bundle/. copied
+cp -a bundle/. preserved
+pause
+
+for game in untarred copied preserved; do
+  echo "my change" >> $game/bow.png
+  expect_exit 0 show $game/axe.png
+  expect_listed "To move if you confirm" "icons/ (2 files)"
+  expect_listed "To move if you confirm" hatchet.png
+  expect_listed "Staying, changed" bow.png
+  [ $game = untarred ] || expect_listed "Probably overwritten" README.md
+  ! grep -q -e rules.txt -e goblin.txt out || die "the owner's files are listed"
+
+  expect_exit 2 show $game/bow.png
+  grep -q "has been edited" err
+done
