@@ -3,7 +3,9 @@ import cli
 import io
 import system
 import zone { Zone }
+import ./lifting
 import ./paths
+import ./plans
 import ./report
 import ./scanning
 import ./survey { Question, Refusal, Survey }
@@ -11,6 +13,7 @@ import ./survey { Question, Refusal, Survey }
 // Lifts an accidentally unpacked or copied bundle out of the folder that it spilled into.
 type Command =
   | show(stray: cli.File, Search)  // list what came with this stray file, and change nothing
+  | lift(stray: cli.File, Lift)    // list it, and move it to a folder of its own
 
 Command is cli.Cli
 
@@ -24,14 +27,26 @@ data Search {
 
 Search is cli.Cli { folder as "--in FOLDER" }
 
+data Lift {
+  search: Search,
+  into: cli.File?,  // the new folder to move them to; by default, FOLDER-spill
+  yes: Bool,        // confirm the files that only their times tie to the spill
+}
+
+Lift is cli.Cli { into as "--into NEW_FOLDER" }
+
 // The command can't go on, for the reason given.
 data Stopped { message: Text }
 
+// Only the file's folder is resolved, so the file may be a link, or not exist yet.
+fn absolute(file: cli.File) -> Text {
+  folder = scanning.resolve("{file.setting().parent_folder()}")
+  "{folder}/{paths.name(file.text().trim_suffix("/"))}"
+}
+
 fn investigate(stray: cli.File, search: Search) -> Survey {
-  // Only the stray's folder is resolved, so that a link isn't taken for the file that it leads to.
-  folder = scanning.resolve("{stray.setting().parent_folder()}")
   question = Question {
-    stray: "{folder}/{paths.name(stray.text())}",
+    stray: absolute(stray),
     folder: if search.folder is some(given) { scanning.resolve(given.path()) } else { none },
     gap: search.gap,
   }
@@ -45,12 +60,40 @@ fn investigate(stray: cli.File, search: Search) -> Survey {
   found
 }
 
-fn run(command: Command) -> u8 {
-  match command {
-    :show(stray, search) => _ = investigate(stray, search)
+// Anything but a yes is a no, and so is the end of the input.
+fn confirm() -> Bool {
+  io.write_stdout("\nMove the files that only their times tie to the spill? [y/N] ")
+  answer = io.read_stdin_line(system.no_limit) else return false
+  answer.trim().equals_no_case_ascii("y") or answer.trim().equals_no_case_ascii("yes")
+}
+
+fn lift(stray: cli.File, options: Lift) -> u8 {
+  // Timing alone never moves a file without confirmation.
+  claim before plans.Plan.select(_, is_confirmed) {
+    not is_confirmed or options.yes or confirm returned true
   }
 
-  0
+  claim before lifting.lift(_, selection, _) {
+    last plans.Plan.select returned selected and selected == selection
+  }
+
+  into: Text? = if options.into is some(given) { absolute(given) } else { none }
+  found = investigate(stray, options.search)
+  has_suspects = found.plan.findings.any(each => each.verdict is :suspect)
+  is_confirmed = options.yes or (has_suspects and confirm())
+  lifted = lifting.lift(found.root, found.plan.select(is_confirmed), into)
+  io.write_stdout(report.describe_lift(lifted))
+  if lifted.problems.is_empty() and (is_confirmed or not has_suspects) { 0 } else { 1 }
+}
+
+fn run(command: Command) -> u8 {
+  match command {
+    :show(stray, search) => {
+      _ = investigate(stray, search)
+      0
+    }
+    :lift(stray, options) => lift(stray, options)
+  }
 }
 
 fn main() -> u8 {

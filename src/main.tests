@@ -2,7 +2,9 @@
 import file_details
 import sim
 import system { FileTime }
-import server/scenarios { CommandResult, main_host, run_command, wait }
+import server/scenarios {
+  CommandResult, becomes_true, main_host, read_file, run_command, start_command, wait,
+}
 
 fn write(path: Str, text: Str, is_dated: Bool = false) {
   main_host().run_function(() => {
@@ -88,5 +90,68 @@ test "a stray has to be a file in the folder" with scenarios {
     expect refusal("show game/icons").contains("isn't a regular file")
     expect refusal("show game/axe.png --in game/cards").contains("isn't inside the folder")
     expect refusal("show game/axe.png --gap -1s").contains("--gap")
+  })
+}
+
+// Every name below the folder, with a slash after each folder's.
+fn names_in(folder: Str) -> Text {
+  entries = main_host().run_function(() => io.walk(system.any_path(folder), _ => true))
+  entries.map(entry => "{entry.name}{if entry.stat.kind is :folder { "/" } else { "" }}").join(" ")
+}
+
+const owners_files = "cards/ cards/goblin.txt rules.txt"
+
+test "lift moves the spill beside the project once it's confirmed" with scenarios {
+  after_spill(() => {
+    result = run_command("lift game/axe.png", input: each("y\n", " Yes\r\n"))
+    expect result.exit_code == 0
+    expect result.stdout.contains(
+      "Moved 4 files to /here/game-spill/ and removed 2 emptied folders"
+    )
+    expect names_in("game") == owners_files
+    for path in bundle_files { expect read_file("game-spill/{path}") == "picture of {path}" }
+  })
+}
+
+test "without a yes, nothing moves" with scenarios {
+  after_spill(() => {
+    before = names_in(".")
+    result = run_command("lift game/axe.png", input: each("", "\n", "n\n", "yesterday\n"))
+    expect result.exit_code == 1 and result.stdout.ends_with("Nothing was moved.\n")
+    expect names_in(".") == before
+  })
+}
+
+test "the destination is always a new folder on the same disk" with scenarios {
+  after_spill(() => {
+    write("game-spill/mine.txt", "mine")
+    expect refusal("lift game/axe.png --yes --into game-spill/").contains("exists")
+    expect refusal("lift game/axe.png --yes --into /tmp/out").contains("/tmp/out")
+    expect run_command("lift game/axe.png --yes").exit_code == 0
+    expect names_in("game-spill") == "mine.txt"
+    expect read_file("game-spill-2/axe.png") is not none
+    expect refusal("show game-spill-2/axe.png").contains("already been lifted")
+  })
+}
+
+test "if the project's parent is read-only, the destination goes inside" with scenarios {
+  after_spill(() => {
+    main_host().run_function(() => file_details.chmod("/here", 0o555))
+    expect run_command("lift game/axe.png --yes").stdout.contains("to /here/game/spill/")
+  })
+}
+
+test "a file that's edited or added while the question waits stays, with its folder"
+    with scenarios {
+  after_spill(() => {
+    process = start_command("lift game/axe.png")
+    expect becomes_true(1m, () => process.stdout().contains("[y/N]"))
+    write("game/axe.png", "my axe")
+    write("game/icons/big/mine.png", "my icon")
+    process.type_text("y\n")
+    expect process.wait_for_exit(1m) == 1
+    expect process.stdout().contains("axe.png: it changed after it was examined")
+    expect names_in("game")
+      == "axe.png cards/ cards/goblin.txt icons/ icons/big/ icons/big/mine.png rules.txt"
   })
 }

@@ -1,6 +1,7 @@
 // Words a survey for the owner.
 import printf
 import zone { Zone }
+import ./lifting { Lifted }
 import ./paths
 import ./plans { Finding }
 import ./survey { Survey }
@@ -42,6 +43,13 @@ pub fn describe(survey: Survey, local: Zone, lists_all: Bool) -> Text {
   }
 
   text
+}
+
+pub fn describe_lift(lifted: Lifted) -> Text {
+  problems = section("Not moved after all", lifted.problems, is_cut: false)
+  destination = lifted.destination else return "{problems}\nNothing was moved.\n"
+  folders = lifted.removed.with_noun("emptied folder", "emptied folders")
+  "{problems}\nMoved {files(lifted.moved)} to {shown(destination)}/ and removed {folders}.\n"
 }
 
 table heading(verdict: Verdict) -> Str? {

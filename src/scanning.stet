@@ -5,6 +5,7 @@ import system
 import unix { FileInfo, Metadata }
 import ./entries { Entry, Stamp, Tree }
 import ./paths
+import ./records
 
 // The absolute form of a path, with its links resolved. The top of the file system is "".
 pub fn resolve(path: Path) -> Text { io.real_path(path).trim_suffix("/") }
@@ -14,6 +15,9 @@ pub fn resolve(path: Path) -> Text { io.real_path(path).trim_suffix("/") }
 pub fn to_path(absolute: Str) -> Path {
   system.any_path(if absolute.is_empty() { "/" } else { absolute })
 }
+
+// What went wrong, without the path.
+pub fn reason_of(failure: io.Error) -> Text { failure.unquoted().cut_last(':').1?.trim() else "" }
 
 pub fn stamp_of(metadata: Metadata) -> Stamp {
   Stamp {
@@ -43,6 +47,11 @@ fn describe(folder: io.Folder, name: Str, path: Str) -> (Entry, Metadata)? {
   (Entry { path, kind: metadata.kind, stamp: stamp_of(metadata), born }, metadata)
 }
 
+// Whether this is the destination of a cleanup.
+fn is_lifted(folder: io.Folder, name: Str) -> Bool {
+  folder.exists("{name}/{records.file_name}") catch io.Error { reason: :denied, .. } { false }
+}
+
 // Lists all that's below `top` on the same disk.
 pub fn scan(top: io.Folder) -> Tree {
   var tree = Tree { entries: [] }
@@ -60,9 +69,11 @@ fn scan_into(edit tree: Tree, folder: io.Folder, folder_path: Str) {
 
     if metadata.device != device {
       tree.unexplored[path] = "it's on another disk"
+    } else if is_lifted(folder, name) {
+      tree.unexplored[path] = "it holds an earlier cleanup"
     } else {
       scan_into(edit tree, folder.subfolder(name), path) catch e {
-        tree.unexplored[path] = e.unquoted().trim_prefix("{e.path}: ")
+        tree.unexplored[path] = reason_of(e)
       }
     }
   }

@@ -1,0 +1,196 @@
+// Carries out a cleanup: moves the selected files to a new folder, and removes the emptied folders.
+import file_details
+import io
+import json
+import system { FileTime }
+import unix { FileInfo }
+import ./entries { Entry, Stamp }
+import ./paths
+import ./plans { Selection }
+import ./records { FolderState, Record }
+import ./scanning
+
+// `destination` is none if there turned out to be nothing to do. Each problem names something that
+// was selected but stayed, and says why.
+pub data Lifted {
+  destination: Text? = none,
+  moved: Int = 0,
+  removed: Int = 0,
+  problems: List<Text> = [],
+}
+
+const changed_meanwhile = "it changed after it was examined"
+
+pub fn lift(root_path: Str, selection: Selection, into: Text?) -> Lifted {
+  // Nothing is moved or removed until the record that undoes it has been saved.
+  claim before io.Folder.rename_new(_, _, _, _, _) { io.Folder.save_new returned _ }
+  claim before io.Folder.remove_folder_if_empty(_, _, _) { io.Folder.save_new returned _ }
+
+  root = io.Folder.open_to_edit(scanning.to_path(root_path))
+  _lock = root.lock()
+
+  // The owner may have taken a while to confirm, and another run may have gone first.
+  var lifted = Lifted {}, current = Selection { files: [], folders: [] }
+  for file in selection.files {
+    if stamp_at(root, file.path) == file.stamp {
+      current.files.push(file)
+    } else {
+      lifted.problems.push("{file.path}: {changed_meanwhile}")
+    }
+  }
+
+  current.folders =
+    selection.folders.filter(folder => { stamp_at(root, folder.path)?.inode == folder.stamp.inode })
+  if current.is_empty() { return lifted }
+
+  record = make_record(root, root_path, current)
+  destination_path = make_destination(root_path, record.folders[0].working_mode(), into)
+  destination = io.Folder.open_to_edit(scanning.to_path(destination_path))
+  lifted.destination = destination_path
+  destination.save_new(records.file_name, json.encode(record))
+
+  prepare_folders(root, destination, record.folders)
+  move_files(root, destination, current.files, edit lifted)
+  remove_folders(root, record.folders, edit lifted)
+  lifted
+}
+
+fn stamp_at(folder: io.Folder, path: Str) -> Stamp? {
+  scanning.stamp_of(try file_details.metadata_in(folder, path))
+}
+
+fn make_record(root: io.Folder, root_path: Str, selection: Selection) -> Record {
+  to_remove = Set.of(selection.folders.map(folder => folder.path))
+  affected = plans.folders_above(selection.files + selection.folders).union(to_remove)
+  Record {
+    root: root_path,
+    root_inode: file_details.metadata_of(root).inode,
+    files: selection.files.map(file => file.path),
+    folders: affected.keys().sorted().map(path => {
+      records.with_folder(root, path, folder => records.state_of(folder, path, to_remove.has(path)))
+    }),
+  }
+}
+
+// Files are only ever renamed, which keeps all that there is to them, so the destination has to be
+// on the root's disk. By default it's beside the root, or inside if that can't be done.
+fn make_destination(root: Str, mode: Int, into: Text?) -> Text {
+  require 0 <= mode <= 0o777
+
+  if into is some(path) {
+    if not is_on_same_disk(paths.parent(path), root) {
+      fail io.error(scanning.to_path(path), :cross_device)
+    }
+
+    file_details.make_folder(scanning.to_path(path), mode)
+    return path
+  }
+
+  if root.is_empty() or not is_on_same_disk(paths.parent(root), root) {
+    return make_numbered("{root}/spill", mode)
+  }
+
+  make_numbered("{root}-spill", mode) catch io.Error { reason: :denied | :read_only, .. } {
+    make_numbered("{root}/spill", mode)
+  }
+}
+
+// Compares mounts where it can, since a rename can't cross even two mounts of one disk.
+fn is_on_same_disk(first: Str, second: Str) -> Bool { disk_of(first) == disk_of(second) }
+
+fn disk_of(path: Str) -> (Int, Int?) {
+  folder = io.Folder.open_to_read(scanning.to_path(path))
+  mount = if FileInfo.id_of(folder.handle) is :ok(identity) { identity.mount } else { none }
+  (file_details.metadata_of(folder).device, mount)
+}
+
+fn make_numbered(first_choice: Str, mode: Int) -> Text {
+  require 0 <= mode <= 0o777
+
+  var path = Text(first_choice), number = 1
+  while io.exists(scanning.to_path(path)) {
+    number += 1
+    path = "{first_choice}-{number}"
+  }
+
+  file_details.make_folder(scanning.to_path(path), mode)
+  path
+}
+
+fn prepare_folders(root: io.Folder, destination: io.Folder, folders: [FolderState]) {
+  for folder in folders[1..] {
+    destination.make_folders(folder.path, mode: folder.working_mode(), durable: false)
+    if folder.is_to_remove and folder.is_read_only() {
+      file_details.set_metadata(root, folder.path, mode: folder.mode | records.owner_may_write)
+    }
+  }
+
+  destination.sync_all(folders.map(folder => folder.path))
+}
+
+fn move_files(root: io.Folder, destination: io.Folder, files: [Entry], edit lifted: Lifted) {
+  // A rename changes a file's status, and so that of its other hard links.
+  var renamed_at = Map<Int, FileTime>()
+  for file in files {
+    expected = Stamp {
+      ..file.stamp,
+      changed: renamed_at.get(file.stamp.inode) else file.stamp.changed,
+    }
+
+    moved = move_file(root, destination, file.path, expected) catch e {
+      why = match e {
+        Stayed(stayed) => stayed.why
+        io.Error(failure) => scanning.reason_of(failure)
+      }
+
+      lifted.problems.push("{file.path}: {why}")
+      continue
+    }
+
+    renamed_at[moved.inode] = moved.changed
+    lifted.moved += 1
+  }
+
+  sources = plans.folders_above(files).keys()
+  destination.sync_all(sources)
+  root.sync_all(sources)
+}
+
+data Stayed { why: Text }
+
+// Returns the file's new stamp.
+fn move_file(root: io.Folder, destination: io.Folder, path: Str, expected: Stamp) -> Stamp {
+  if root.is_open_for_writing(path) == true { fail Stayed { why: "a program is writing to it" } }
+  if stamp_at(root, path) != expected { fail Stayed { why: changed_meanwhile } }
+
+  root.rename_new(path, path, durable: false, into: destination)
+
+  // Linux can't check a file and rename it in one step, so an edit may have come in between.
+  moved = stamp_at(destination, path) else fail destination.error(path, :missing)
+  if Stamp { ..moved, changed: expected.changed } != expected {
+    destination.rename_new(path, path, into: root)
+    fail Stayed { why: changed_meanwhile }
+  }
+
+  moved
+}
+
+// The kernel refuses to remove a folder that holds anything, even a file that has just arrived.
+fn remove_folders(root: io.Folder, folders: [FolderState], edit lifted: Lifted) {
+  for folder in reverse folders {
+    if not folder.is_to_remove { continue }
+
+    is_removed = root.remove_folder_if_empty(folder.path, durable: false) catch e {
+      lifted.problems.push("{folder.path}/: {scanning.reason_of(e)}")
+      false
+    }
+
+    if is_removed {
+      lifted.removed += 1
+    } else if folder.is_read_only() {
+      file_details.set_metadata(root, folder.path, mode: folder.mode)
+    }
+  }
+
+  root.sync_all(folders.map(folder => folder.path))
+}

@@ -1,0 +1,97 @@
+// The record of a cleanup, which is saved among the lifted files before anything moves. It says
+// what was planned. How far the cleanup got shows in where each file is.
+import codec
+import file_details
+import io
+import json { Json }
+import sha256
+import system { FileTime }
+import unix { FileInfo }
+
+pub const file_name = ".unspill-undo.json"
+
+// `root` is the absolute path of the folder that was cleaned, and the other paths are relative to
+// it. `folders` has every folder that the cleanup may change, each before those inside it.
+pub data Record { root: Text, root_inode: Int, files: List<Text>, folders: List<FolderState> }
+
+pub Record is Json { is_saved = true }
+
+type Mode = Int where 0 <= it <= 0o7777
+type Id = Int where 0 <= it < 0xffff_ffff
+
+// A folder as it was before the cleanup.
+pub data FolderState {
+  path: Text,
+  is_to_remove: Bool,
+  contents: Text,  // from `fingerprint`
+  mode: Mode,
+  user: Id,
+  group: Id,
+  modified: FileTime,
+  accessed: FileTime,
+  attributes: List<Attribute>,  // the extended ones, which include access control lists
+}
+
+pub data Attribute { name: Text, value: List<u8> }
+
+// Calls `f` with the folder at `path`, which may be the root itself.
+pub fn with_folder<T: Owned>(
+  root: io.Folder,
+  path: Str,
+  f: fn(io.Folder) -> T fails io.Error,
+) -> T {
+  if path.is_empty() { f(root) } else { f(root.subfolder(path)) }
+}
+
+pub fn state_of(folder: io.Folder, path: Str, is_to_remove: Bool) -> FolderState {
+  metadata = file_details.metadata_of(folder)
+  FolderState {
+    path,
+    is_to_remove,
+    contents: fingerprint(folder),
+    mode: metadata.mode,
+    user: metadata.user,
+    group: metadata.group,
+    modified: metadata.modified,
+    accessed: metadata.accessed,
+    attributes: attributes_of(folder),
+  }
+}
+
+pub fn attributes_of(folder: io.Folder) -> List<Attribute> {
+  names = file_details.attributes(folder) catch io.Error { reason: :unsupported, .. } { [] }
+  var attributes = List<Attribute>()
+  for raw_name in names {
+    name = raw_name.utf8() else fail folder.error("", :not_utf8)
+    match FileInfo.get_attribute(folder.handle, name) {
+      :ok(value) => attributes.push(Attribute { name, value })
+      :failed(reason) => fail folder.error("", reason)
+    }
+  }
+
+  attributes
+}
+
+// A hash of which files have which names in the folder. Subfolders count by name alone, since an
+// undo makes them anew.
+pub fn fingerprint(folder: io.Folder) -> Text {
+  var hash = sha256.Sha256.new()
+  for name in folder.list_names() {
+    metadata = file_details.metadata_in(folder, name) else continue
+    hash.add("{name}/{if metadata.kind is :folder { 0 } else { metadata.inode }}/")
+  }
+
+  codec.hex(hash.digest())
+}
+
+// Files can't be moved into or out of a folder that lacks this bit.
+pub const owner_may_write = 0o200
+
+pub fn FolderState.is_read_only(self) -> Bool { (@mode & owner_may_write) == 0 }
+
+// The mode for a folder that stands in for this one: as private, but open to work in.
+pub fn FolderState.working_mode(self) -> Int {
+  claim 0 <= result <= 0o777
+
+  (@mode & 0o077) | 0o700
+}
