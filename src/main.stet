@@ -8,12 +8,14 @@ import ./paths
 import ./plans
 import ./report
 import ./scanning
-import ./survey { Question, Refusal, Survey }
+import ./survey { Question, Survey }
+import ./undoing
 
 // Lifts an accidentally unpacked or copied bundle out of the folder that it spilled into.
 type Command =
   | show(stray: cli.File, Search)  // list what came with this stray file, and change nothing
   | lift(stray: cli.File, Lift)    // list it, and move it to a folder of its own
+  | undo(lifted: cli.File, Undo)   // put back all that was moved to this folder
 
 Command is cli.Cli
 
@@ -35,6 +37,12 @@ data Lift {
 
 Lift is cli.Cli { into as "--into NEW_FOLDER" }
 
+data Undo {
+  folder: cli.File?,  // the folder that was cleaned, if it has moved since
+}
+
+Undo is cli.Cli { folder as "--in FOLDER" }
+
 // The command can't go on, for the reason given.
 data Stopped { message: Text }
 
@@ -44,14 +52,12 @@ fn absolute(file: cli.File) -> Text {
   "{folder}/{paths.name(file.text().trim_suffix("/"))}"
 }
 
-fn investigate(stray: cli.File, search: Search) -> Survey {
-  question = Question {
-    stray: absolute(stray),
-    folder: if search.folder is some(given) { scanning.resolve(given.path()) } else { none },
-    gap: search.gap,
-  }
+fn resolved(file: cli.File?) -> Text? { scanning.resolve((try file).path()) }
 
-  found = survey.survey(question) catch Refusal(refusal) {
+fn investigate(stray: cli.File, search: Search) -> Survey {
+  question = Question { stray: absolute(stray), folder: resolved(search.folder), gap: search.gap }
+
+  found = survey.survey(question) catch survey.Refusal(refusal) {
     fail Stopped { message: "{stray.text()} {refusal.message}" }
   }
 
@@ -86,6 +92,18 @@ fn lift(stray: cli.File, options: Lift) -> u8 {
   if lifted.problems.is_empty() and (is_confirmed or not has_suspects) { 0 } else { 1 }
 }
 
+fn undo(lifted: cli.File, options: Undo) -> u8 {
+  undone = undoing.undo(
+    scanning.resolve(lifted.path()),
+    resolved(options.folder),
+  ) catch undoing.Refusal(refusal) {
+    fail Stopped { message: "{lifted.text()} {refusal.message}" }
+  }
+
+  io.write_stdout(report.describe_undo(undone))
+  if undone.blocked.is_empty() and undone.flaws.is_empty() { 0 } else { 1 }
+}
+
 fn run(command: Command) -> u8 {
   match command {
     :show(stray, search) => {
@@ -93,6 +111,7 @@ fn run(command: Command) -> u8 {
       0
     }
     :lift(stray, options) => lift(stray, options)
+    :undo(lifted, options) => undo(lifted, options)
   }
 }
 

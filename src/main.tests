@@ -2,9 +2,11 @@
 import file_details
 import sim
 import system { FileTime }
+import unix { FileControl }
 import server/scenarios {
-  CommandResult, becomes_true, main_host, read_file, run_command, start_command, wait,
+  CommandResult, becomes_true, main_host, read_file, remove_file, run_command, start_command, wait,
 }
+import ./records
 
 fn write(path: Str, text: Str, is_dated: Bool = false) {
   main_host().run_function(() => {
@@ -25,13 +27,16 @@ fn unpack(folder: Str) {
   }
 }
 
+fn do_nothing() {}
+
 // Runs the scene an hour after the bundle was unpacked into the owner's game.
-fn after_spill(scene: fn()) {
+fn after_spill(finish_spill: fn() = do_nothing, scene: fn()) {
   scenarios.run(main, autostart: false, () => {
     write("game/rules.txt", "my rules")
     write("game/cards/goblin.txt", "my goblin")
     wait(1h)
     unpack("game")
+    finish_spill()
     wait(1h)
     scene()
   })
@@ -153,5 +158,100 @@ test "a file that's edited or added while the question waits stays, with its fol
     expect process.stdout().contains("axe.png: it changed after it was examined")
     expect names_in("game")
       == "axe.png cards/ cards/goblin.txt icons/ icons/big/ icons/big/mine.png rules.txt"
+  })
+}
+
+// All that an undo has to put back: names, modes, owners and dates, and each file's inode and text.
+fn snapshot(folder: Str) -> List<Text> {
+  main_host().run_function(() => {
+    top = io.Folder.open_to_read(system.any_path(folder))
+    ([""] + top.walk(enter: _ => true).map(entry => entry.name)).map(path => {
+      facts = file_details.metadata_in(top, path) else panic("it was just listed")
+      contents = if facts.kind is :file { "{facts.inode} {top.read_text(path)}" } else { "" }
+      "{path} {facts.mode.to_radix(8, 4)} {facts.user}:{facts.group} {facts.modified} {contents}"
+    })
+  })
+}
+
+// Gives the bundle's folders all that's easy to lose when they're made anew.
+fn decorate_folders() {
+  main_host().run_function(() => {
+    icons = io.Folder.open_to_edit("game/icons")
+    file_details.set_metadata(icons, mode: 0o2750, group: 7)
+    expect FileControl.set_attribute(icons.handle, "user.artist", "Ann") == :done
+    file_details.chmod("game/icons/big", 0o555)
+  })
+}
+
+test "undo puts everything back, wherever it was moved to" with scenarios {
+  after_spill(decorate_folders, () => {
+    before = snapshot("game")
+    lifted = each("aside", "game/aside", "game/cards/aside")
+    expect run_command("lift game/axe.png --yes --into {lifted}").exit_code == 0
+    expect not names_in("game/").starts_with("axe.png") and not names_in(".").contains("game/icons")
+    wait(1h)
+    expect run_command("undo {lifted}")
+      == CommandResult { stdout: "Put 4 files back in /here/game/.\n" }
+    expect snapshot("game") == before
+    expect not names_in(".").contains("aside")
+    expect main_host()
+        .run_function(() => records.attributes_of(io.Folder.open_to_read("game/icons")))
+      == [records.Attribute { name: "user.artist", value: "Ann".bytes }]
+  })
+}
+
+test "undo replaces nothing, and finishes once the way is clear" with scenarios {
+  after_spill(() => {
+    expect run_command("lift game/axe.png --yes").exit_code == 0
+    obstacle = each("game/axe.png", "game/icons")
+    write(obstacle, "mine")
+    result = run_command("undo game-spill")
+    expect result.exit_code == 1 and result.stdout.contains("Not put back")
+    expect read_file(obstacle) == "mine"
+
+    remove_file(obstacle)
+    expect run_command("undo game-spill").exit_code == 0
+    for path in bundle_files { expect read_file("game/{path}") == "picture of {path}" }
+  })
+}
+
+test "undo keeps what the owner has done since, and says what's missing" with scenarios {
+  after_spill(() => {
+    expect run_command("lift game/axe.png --yes").exit_code == 0
+    write("game/cards/troll.txt", "my troll")
+    write("game-spill/icons/notes.txt", "my notes")
+    remove_file("game-spill/axe.png")
+    owners_last_change = Clock.now()
+    wait(1h)
+    expect run_command("undo game-spill") == CommandResult {
+      exit_code: 1,
+      stdout: """
+        Put 3 files back in /here/game/.
+
+        Not as it was before:
+          axe.png: it's in neither folder
+          /here/game-spill/: it stays, since something else has been put in it
+
+        """,
+    }
+
+    expect names_in("game-spill") == "icons/ icons/notes.txt"
+    cards = main_host().run_function(() => file_details.metadata("game/cards", follow: false))
+    expect cards is some(folder) and folder.modified.moment() > owners_last_change
+  })
+}
+
+test "undo needs its record, and the very folder that was cleaned" with scenarios {
+  after_spill(() => {
+    expect run_command("lift game/axe.png --yes").exit_code == 0
+    expect refusal("undo game").contains("no record")
+    write("fake/.unspill-undo.json", "\{")
+    expect refusal("undo fake").contains("can't be read")
+
+    main_host().run_function(() => io.rename("game", "renamed"))
+    write("game/new.txt", "another project")
+    expect refusal("undo game-spill").contains("--in")
+    expect run_command("undo game-spill --in renamed").exit_code == 0
+    expect read_file("renamed/axe.png") is not none and names_in("game") == "new.txt"
   })
 }

@@ -1,10 +1,12 @@
 // Words a survey for the owner.
 import printf
+import shlex
 import zone { Zone }
 import ./lifting { Lifted }
 import ./paths
 import ./plans { Finding }
 import ./survey { Survey }
+import ./undoing { Undone }
 import ./verdicts { Verdict }
 
 // A list that needs no decision from the owner is cut to this many lines, unless he asks for all.
@@ -50,6 +52,13 @@ pub fn describe_lift(lifted: Lifted) -> Text {
   destination = lifted.destination else return "{problems}\nNothing was moved.\n"
   folders = lifted.removed.with_noun("emptied folder", "emptied folders")
   "{problems}\nMoved {files(lifted.moved)} to {shown(destination)}/ and removed {folders}.\n"
+    + "To take it back: unspill undo {shown(shlex.quote(destination))}\n"
+}
+
+pub fn describe_undo(undone: Undone) -> Text {
+  "Put {files(undone.restored)} back in {shown(undone.root)}/.\n"
+    + section("Not put back; clear the way and undo again", undone.blocked, is_cut: false)
+    + section("Not as it was before", undone.flaws, is_cut: false)
 }
 
 table heading(verdict: Verdict) -> Str? {

@@ -1,0 +1,167 @@
+// Undoes a cleanup, whether or not it finished. If an undo is cut short, it can be run again.
+import file_details
+import io
+import json
+import unix { FileControl }
+import ./paths
+import ./records { FolderState, Record }
+import ./scanning
+
+// `blocked` files are still in the lifted folder, and the record is kept for another try. `flaws`
+// are differences from before the cleanup that another try wouldn't mend.
+pub data Undone { root: Text, restored: Int = 0, blocked: List<Text> = [], flaws: List<Text> = [] }
+
+pub table Refusal | message: Str {
+  no_record       | "holds no record of a cleanup"
+  damaged_record  | "holds a record that can't be read"
+  root_is_gone    | "was lifted from a folder that has been moved or replaced; name it with --in"
+}
+
+pub fn undo(lifted_path: Str, moved_root: Text?) -> Undone {
+  lifted = io.Folder.open_to_edit(scanning.to_path(lifted_path))
+  record = read_record(lifted)
+  if moved_root is none and not is_root_in_place(record) { fail Refusal.root_is_gone }
+
+  var undone = Undone { root: moved_root else record.root }
+  root = io.Folder.open_to_edit(scanning.to_path(undone.root))
+  _lock = root.lock()
+  if not lifted.exists(records.file_name) { fail Refusal.no_record }  // Another undo went first.
+
+  reopened = reopen_folders(root, record.folders)
+  move_back(root, lifted, record, edit undone)
+  undone.flaws.append(restore_folders(root, record.folders, reopened))
+  if not undone.blocked.is_empty() { return undone }
+
+  if not clear_away(lifted, lifted_path, record) {
+    undone.flaws.push("{lifted_path}/: it stays, since something else has been put in it")
+  } else if paths.below(lifted_path, undone.root) is not none {
+    // Only now does the folder above it hold just what it did before.
+    undone.flaws.append(restore_folders(root, record.folders, Set()))
+  }
+
+  undone
+}
+
+fn read_record(lifted: io.Folder) -> Record {
+  saved = lifted.read(records.file_name) catch io.Error { reason: :missing, .. } {
+    fail Refusal.no_record
+  }
+
+  json.decode_saved<Record>(saved) catch _ { fail Refusal.damaged_record }
+}
+
+// The inode also keeps a record that came in someone's archive from choosing where its files go.
+fn is_root_in_place(record: Record) -> Bool {
+  file_details.metadata(scanning.to_path(record.root), follow: true)?.inode == record.root_inode
+}
+
+// Returns none unless there's a folder at `path`, with no link on the way to it.
+fn folder_mode(root: io.Folder, path: Str) -> Int? {
+  metadata =
+    try (file_details.metadata_in(root, path) catch io.Error { reason: :link, .. } { none })
+  if metadata.kind is :folder { metadata.mode } else { none }
+}
+
+// Makes the missing folders, and lets files into the read-only ones. Returns the paths of both.
+fn reopen_folders(root: io.Folder, folders: [FolderState]) -> Set<Text> {
+  var reopened = Set<Text>()
+  for folder in folders {
+    mode = folder_mode(root, folder.path)
+    if mode is none {
+      // If something else has the name, the files that belong there are reported as blocked.
+      root.make_folders(folder.path, mode: folder.working_mode(), durable: false) catch io.Error {
+        reason: :exists | :not_folder | :link,
+        ..,
+      } {
+        continue
+      }
+
+      reopened.add(folder.path)
+    } else if folder.is_to_remove and folder.is_read_only() and mode == folder.mode {
+      file_details.set_metadata(root, folder.path, mode: folder.mode | records.owner_may_write)
+      reopened.add(folder.path)
+    }
+  }
+
+  sync_folders(root, folders)
+  reopened
+}
+
+fn sync_folders(top: io.Folder, folders: [FolderState]) {
+  top.sync_all(folders.map(each => each.path).filter(path => folder_mode(top, path) is not none))
+}
+
+fn move_back(root: io.Folder, lifted: io.Folder, record: Record, edit undone: Undone) {
+  for path in record.files {
+    {
+      if lifted.exists(path) {
+        lifted.rename_new(path, path, durable: false, into: root)
+        undone.restored += 1
+      } else if not root.exists(path) {
+        undone.flaws.push("{path}: it's in neither folder")
+      }
+    } catch e {
+      undone.blocked.push("{path}: {scanning.reason_of(e)}")
+    }
+  }
+
+  sync_folders(root, record.folders)
+  sync_folders(lifted, record.folders)
+}
+
+// Returns what this user isn't allowed to put back.
+fn restore_folders(root: io.Folder, folders: [FolderState], reopened: Set<Text>) -> List<Text> {
+  var flaws = List<Text>()
+  for state in reverse folders {
+    if folder_mode(root, state.path) is none {
+      flaws.push("{state.path}/: something else has this folder's name")
+      continue
+    }
+
+    records.with_folder(
+      root,
+      state.path,
+      folder => restore(folder, state, reopened.has(state.path)),
+    ) catch io.Error { reason: :denied | :unsupported, .. } {
+      flaws.push("{state.path}/: its date or permissions couldn't be put back")
+    }
+  }
+
+  sync_folders(root, folders)
+  flaws
+}
+
+// A folder that the owner has used since the cleanup keeps the date and mode that he gave it.
+fn restore(folder: io.Folder, state: FolderState, is_reopened: Bool) {
+  now = records.state_of(folder, state.path, state.is_to_remove)
+  has_same_contents = now.contents == state.contents
+  if is_reopened or (state.is_to_remove and has_same_contents) {
+    if (now.user, now.group) != (state.user, state.group) {
+      file_details.set_metadata(folder, user: state.user, group: state.group)
+    }
+
+    for attribute in state.attributes {
+      if now.attributes.has(attribute) { continue }
+      outcome = FileControl.set_attribute(folder.handle, attribute.name, attribute.value)
+      if outcome is :failed(reason) { fail folder.error("", reason) }
+    }
+
+    file_details.set_metadata(folder, mode: state.mode)
+  }
+
+  if has_same_contents and now.modified != state.modified {
+    file_details.set_metadata(folder, modified: state.modified, accessed: state.accessed)
+  }
+}
+
+// Removes what the cleanup made, and returns whether the lifted folder is gone.
+fn clear_away(lifted: io.Folder, lifted_path: Str, record: Record) -> Bool {
+  for folder in reverse record.folders {
+    if not folder.path.is_empty() {
+      _ = lifted.remove_folder_if_empty(folder.path, durable: false)
+    }
+  }
+
+  lifted.remove(records.file_name)
+  io.remove_folder_if_empty(scanning.to_path(lifted_path))
+}
