@@ -46,9 +46,12 @@ pub fn lift(root_path: Str, selection: Selection, into: Text?) -> Lifted {
   record = make_record(root, root_path, current)
   destination_path = make_destination(root_path, record.folders[0].working_mode(), into)
   destination = io.Folder.open_to_edit(scanning.to_path(destination_path))
-  lifted.destination = destination_path
-  destination.save_new(records.file_name, json.encode(record))
+  destination.save_new(records.file_name, json.encode(record)) catch e {
+    _ = io.remove_folder_if_empty(scanning.to_path(destination_path))
+    fail e
+  }
 
+  lifted.destination = destination_path
   prepare_folders(root, destination, record.folders)
   move_files(root, destination, current.files, edit lifted)
   remove_folders(root, record.folders, edit lifted)

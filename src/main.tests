@@ -4,7 +4,8 @@ import sim
 import system { FileTime }
 import unix { FileControl }
 import server/scenarios {
-  CommandResult, becomes_true, main_host, read_file, remove_file, run_command, start_command, wait,
+  CommandResult, becomes_true, main_host, power_loss, read_file, remove_file, run_command,
+  start_command, wait,
 }
 import ./records
 
@@ -37,6 +38,7 @@ fn after_spill(finish_spill: fn() = do_nothing, scene: fn()) {
     wait(1h)
     unpack("game")
     finish_spill()
+    main_host().run_function(() => io.sync_tree("/here"))
     wait(1h)
     scene()
   })
@@ -244,6 +246,7 @@ test "undo keeps what the owner has done since, and says what's missing" with sc
 test "undo needs its record, and the very folder that was cleaned" with scenarios {
   after_spill(() => {
     expect run_command("lift game/axe.png --yes").exit_code == 0
+    expect refusal("undo game-spill --in game-spill").contains("has to name another")
     expect refusal("undo game").contains("no record")
     write("fake/.unspill-undo.json", "\{")
     expect refusal("undo fake").contains("can't be read")
@@ -253,5 +256,94 @@ test "undo needs its record, and the very folder that was cleaned" with scenario
     expect refusal("undo game-spill").contains("--in")
     expect run_command("undo game-spill --in renamed").exit_code == 0
     expect read_file("renamed/axe.png") is not none and names_in("game") == "new.txt"
+  })
+}
+
+const lift_all = "lift game/axe.png --yes"
+
+// A fault may come before there's a lifted folder, or after the undo has removed its record.
+fn undo_if_recorded() {
+  if read_file("game-spill/.unspill-undo.json") is not none {
+    expect run_command("undo game-spill").exit_code == 0
+  }
+}
+
+test "whatever stops a lift, an undo puts everything back" with scenarios {
+  after_spill(decorate_folders, () => {
+    before = snapshot("game")
+    simulate(() => { _ = run_command(lift_all) })
+    undo_if_recorded()
+    expect snapshot("game") == before
+  })
+}
+
+test "whatever stops an undo, another one finishes it" with scenarios {
+  after_spill(decorate_folders, () => {
+    before = snapshot("game")
+    expect run_command(lift_all).exit_code == 0
+    simulate(() => { _ = run_command("undo game-spill") })
+    undo_if_recorded()
+    expect snapshot("game") == before
+  })
+}
+
+test "a file that a cut-short rename left in both folders keeps its place" with scenarios {
+  after_spill(() => {
+    before = snapshot("game")
+    expect run_command(lift_all).exit_code == 0
+    main_host()
+      .run_function(() => file_details.make_hard_link("game-spill/axe.png", "game/axe.png"))
+    expect run_command("undo game-spill").exit_code == 0
+    expect snapshot("game") == before and not names_in(".").contains("spill")
+  })
+}
+
+test "a finished lift or undo survives a power cut" with scenarios {
+  after_spill(() => {
+    before = snapshot("game")
+    expect run_command(lift_all).exit_code == 0
+    power_loss()
+    expect names_in("game") == owners_files
+    expect run_command("undo game-spill").exit_code == 0
+    power_loss()
+    expect snapshot("game") == before
+  })
+}
+
+// More file operations than a lift or an undo of the sample bundle makes.
+const operation_limit = 250
+
+// Runs the command, and calls `meanwhile` just before one of its file operations, or else after.
+fn interrupt(command: Str, operation: Int, meanwhile: concurrent fn()) {
+  (_, outcome) =
+    sim.pause_at_file_operation(operation, 1m, () => run_command(command), _ => meanwhile())
+  if outcome is none { meanwhile() }
+  if operation == operation_limit { expect outcome is none }
+}
+
+test "the owner's work stays in his project, at whatever moment of a lift he saves it"
+    with scenarios {
+  set_time_limit(120s)
+  after_spill(() => {
+    path = each("game/icons/orc.png", "game/icons/big/mine.png")
+    interrupt(lift_all, each(1..=operation_limit), () => write(path, "my work"))
+    expect read_file(path) == "my work"
+  })
+}
+
+test "two commands at once leave a cleanup that can be undone" with scenarios {
+  set_time_limit(120s)
+  after_spill(() => {
+    before = snapshot("game")
+    (first, second) = each(
+      (lift_all, lift_all),
+      (lift_all, "undo game-spill"),
+      ("undo game-spill", "undo game-spill"),
+    )
+    if first != lift_all { expect run_command(lift_all).exit_code == 0 }
+    interrupt(first, each(1..=operation_limit), () => { _ = run_command(second) })
+    undo_if_recorded()
+    expect snapshot("game") == before
+    expect not names_in(".").contains("spill")
   })
 }

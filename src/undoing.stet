@@ -14,6 +14,7 @@ pub data Undone { root: Text, restored: Int = 0, blocked: List<Text> = [], flaws
 pub table Refusal | message: Str {
   no_record       | "holds no record of a cleanup"
   damaged_record  | "holds a record that can't be read"
+  is_root         | "is the lifted folder, so --in has to name another"
   root_is_gone    | "was lifted from a folder that has been moved or replaced; name it with --in"
 }
 
@@ -24,6 +25,10 @@ pub fn undo(lifted_path: Str, moved_root: Text?) -> Undone {
 
   var undone = Undone { root: moved_root else record.root }
   root = io.Folder.open_to_edit(scanning.to_path(undone.root))
+  if file_details.metadata_of(root).is_same_file(file_details.metadata_of(lifted)) {
+    fail Refusal.is_root
+  }
+
   _lock = root.lock()
   if not lifted.exists(records.file_name) { fail Refusal.no_record }  // Another undo went first.
 
@@ -94,7 +99,10 @@ fn sync_folders(top: io.Folder, folders: [FolderState]) {
 fn move_back(root: io.Folder, lifted: io.Folder, record: Record, edit undone: Undone) {
   for path in record.files {
     {
-      if lifted.exists(path) {
+      if is_second_name(root, lifted, path) {
+        root.sync(paths.parent(path))
+        lifted.remove(path)
+      } else if lifted.exists(path) {
         lifted.rename_new(path, path, durable: false, into: root)
         undone.restored += 1
       } else if not root.exists(path) {
@@ -107,6 +115,13 @@ fn move_back(root: io.Folder, lifted: io.Folder, record: Record, edit undone: Un
 
   sync_folders(root, record.folders)
   sync_folders(lifted, record.folders)
+}
+
+// A rename that's cut short can leave both names, on NFS or on a disk with no journal.
+fn is_second_name(root: io.Folder, lifted: io.Folder, path: Str) -> Bool {
+  aside = file_details.metadata_in(lifted, path) else return false
+  in_place = file_details.metadata_in(root, path) else return false
+  aside.is_same_file(in_place)
 }
 
 // Returns what this user isn't allowed to put back.

@@ -38,3 +38,17 @@ make_project() {
 needs_birth_times() {
   if [ "$(stat -c %W .)" = 0 ]; then echo "this disk keeps no birth times" > "$SKIP_FILE"; exit 0; fi
 }
+
+# All that an undo has to put back. A folder is made anew, so it has another inode.
+snapshot() {
+  (cd "$1" && {
+    find . -type d -printf '%p %m %U:%G %T@\n'
+    find . ! -type d -printf '%p %y %m %U:%G %T@ %i %n %l\n'
+    find . -type f -exec sha256sum {} +
+  }) | sort
+}
+
+expect_names() {
+  actual=$(cd "$1" && find . -mindepth 1 -printf '%P\n' | LC_ALL=C sort | xargs)
+  [ "$actual" = "$2" ] || die "$1 holds: $actual"
+}
