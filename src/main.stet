@@ -1,15 +1,42 @@
 // unspill: lifts an accidentally unpacked bundle out of the folder that it spilled into.
 import cli
+import file_details
 import io
 import system
+import unix
 import zone { Zone }
 import ./lifting
 import ./paths
 import ./plans
+import ./records
 import ./report
 import ./scanning
 import ./survey { Question, Survey }
 import ./undoing
+
+// These are the only ways in which the program changes the disk. None of them replaces a file or
+// writes into one, and none removes a folder that holds anything.
+claim never uses files except [
+  files.read,
+  io.Folder.open_to_edit,
+  io.Folder.lock,
+  io.Folder.sync,
+  io.Folder.sync_all,
+  io.Folder.make_folders,
+  file_details.make_folder,
+  io.Folder.save_new,
+  io.Folder.rename_new,
+  io.Folder.remove_folder_if_empty,
+  io.remove_folder_if_empty,
+  file_details.set_metadata,
+  unix.FileControl.set_attribute,
+  io.Folder.remove,
+]
+
+// The only names of files that are removed: the program's own record, and a duplicate name.
+claim before io.Folder.remove(_, removed, _) {
+  removed == records.file_name or last undoing.is_second_name(path: removed) returned true
+}
 
 // Lifts an accidentally unpacked or copied bundle out of the folder that it spilled into.
 type Command =
@@ -55,6 +82,8 @@ fn absolute(file: cli.File) -> Text {
 fn resolved(file: cli.File?) -> Text? { scanning.resolve((try file).path()) }
 
 fn investigate(stray: cli.File, search: Search) -> Survey {
+  claim never uses files except [files.read]
+
   question = Question { stray: absolute(stray), folder: resolved(search.folder), gap: search.gap }
 
   found = survey.survey(question) catch survey.Refusal(refusal) {
@@ -105,6 +134,8 @@ fn undo(lifted: cli.File, options: Undo) -> u8 {
 }
 
 fn run(command: Command) -> u8 {
+  claim if command is :show(_, _) { lifting.lift never called and undoing.undo never called }
+
   match command {
     :show(stray, search) => {
       _ = investigate(stray, search)
