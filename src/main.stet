@@ -49,12 +49,13 @@ Command is cli.Cli
 type Gap = Duration where it >= 0s, "can't be negative"
 
 data Search {
+  bundle: cli.File?,  // a clean copy of the bundle
   folder: cli.File?,  // the folder that it spilled into
   gap: Gap = 1s,      // the longest pause within the spill
   all: Bool,          // list every file
 }
 
-Search is cli.Cli { folder as "--in FOLDER" }
+Search is cli.Cli { bundle as "--bundle COPY", folder as "--in FOLDER" }
 
 data Lift {
   search: Search,
@@ -84,7 +85,12 @@ fn resolved(file: cli.File?) -> Text? { scanning.resolve((try file).path()) }
 fn investigate(stray: cli.File, search: Search) -> Survey {
   claim never uses files except [files.read]
 
-  question = Question { stray: absolute(stray), folder: resolved(search.folder), gap: search.gap }
+  question = Question {
+    stray: absolute(stray),
+    folder: resolved(search.folder),
+    bundle: resolved(search.bundle),
+    gap: search.gap,
+  }
 
   found = survey.survey(question) catch survey.Refusal(refusal) {
     fail Stopped { message: "{stray.text()} {refusal.message}" }

@@ -347,3 +347,85 @@ test "two commands at once leave a cleanup that can be undone" with scenarios {
     expect not names_in(".").contains("spill")
   })
 }
+
+test "a clean copy confirms the spill, wherever it's kept, so there's no question" with scenarios {
+  after_spill(() => {
+    clean = each("clean", "game/zz")
+    unpack(clean)
+    before = snapshot(clean)
+    result = run_command("lift game/icons/big/elf.png --bundle {clean}")
+    expect result.exit_code == 0 and not result.stdout.contains("[y/N]")
+    expect names_in("game").cut_text(" zz/").0 == owners_files
+    expect snapshot(clean) == before
+  })
+}
+
+// The edit keeps the file's size and date, and comes too soon for its times to show it.
+fn meddle_during_spill() {
+  write("game/icons/orc.png", "PICTURE of icons/orc.png", is_dated: true)
+  write("game/download.pdf", "mine", is_dated: true)
+}
+
+test "with a clean copy, not even --yes moves what differs from it" with scenarios {
+  after_spill(meddle_during_spill, () => {
+    unpack("clean")
+    expect findings("lift game/axe.png --bundle clean --yes") == """
+
+      To move, confirmed by the clean copy (3 files):
+        icons/big/ (1 file)
+        axe.png
+        cards/back.png
+
+      Staying, changed or added since the spill (1 file):
+        icons/orc.png
+
+      Staying, from the same moment but unlike the bundle (1 file):
+        download.pdf
+
+      Moved 3 files to /here/game-spill/ and removed 1 emptied folder.
+      To take it back: unspill undo /here/game-spill
+
+      """
+    expect names_in("game") == "cards/ cards/goblin.txt download.pdf icons/ icons/orc.png rules.txt"
+  })
+}
+
+test "the owner's own copy of a bundle file stays" with scenarios {
+  after_spill(() => {
+    unpack("clean")
+    write("clean/rules.txt", "my rules")
+    expect run_command("lift game/axe.png --bundle clean").stdout.contains("another time (1 file)")
+    expect names_in("game") == owners_files
+  })
+}
+
+test "a name that the bundle has at two levels is lined up by its neighbors" with scenarios {
+  after_spill(() => {
+    unpack("clean")
+    write("clean/orc.png", "picture of icons/orc.png")
+    expect run_command("lift game/icons/orc.png --bundle clean").exit_code == 0
+    expect names_in("game") == owners_files
+  })
+}
+
+test "a difference in the last byte of a large file is found" with scenarios {
+  after_spill(() => {
+    for folder in ["clean", "other"] {
+      write("{folder}/same", "x".repeat(600_000), is_dated: true)
+      write("{folder}/video", "x".repeat(600_000) + folder[..1], is_dated: true)
+    }
+
+    expect run_command("lift other/same --bundle clean").exit_code == 0
+    expect names_in("other") == "video"
+  })
+}
+
+test "the stray has to match the clean copy" with scenarios {
+  after_spill(() => {
+    unpack("clean")
+    write("clean/axe.png", "another version")
+    expect refusal("lift game/axe.png --bundle clean").contains("differs from the clean copy")
+    expect refusal("lift game/rules.txt --bundle clean").contains("isn't in the clean copy")
+    expect refusal("lift game/axe.png --bundle game").contains("is part of the clean copy")
+  })
+}

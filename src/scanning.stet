@@ -52,14 +52,15 @@ fn is_lifted(folder: io.Folder, name: Str) -> Bool {
   folder.exists("{name}/{records.file_name}") catch io.Error { reason: :denied, .. } { false }
 }
 
-// Lists all that's below `top` on the same disk.
-pub fn scan(top: io.Folder) -> Tree {
+// Lists all that's below `top` on the same disk, but for the contents of any folder that `excuse`
+// gives a reason to leave out.
+pub fn scan(top: io.Folder, excuse: fn(Entry) -> Text?) -> Tree {
   var tree = Tree { entries: [] }
-  scan_into(edit tree, top, "")
+  scan_into(edit tree, top, "", excuse)
   tree
 }
 
-fn scan_into(edit tree: Tree, folder: io.Folder, folder_path: Str) {
+fn scan_into(edit tree: Tree, folder: io.Folder, folder_path: Str, excuse: fn(Entry) -> Text?) {
   device = file_details.metadata_of(folder).device
   for name in folder.list_names() {
     path = paths.join(folder_path, name)
@@ -69,10 +70,12 @@ fn scan_into(edit tree: Tree, folder: io.Folder, folder_path: Str) {
 
     if metadata.device != device {
       tree.unexplored[path] = "it's on another disk"
+    } else if excuse(entry) is some(reason) {
+      tree.unexplored[path] = reason
     } else if is_lifted(folder, name) {
       tree.unexplored[path] = "it holds an earlier cleanup"
     } else {
-      scan_into(edit tree, folder.subfolder(name), path) catch e {
+      scan_into(edit tree, folder.subfolder(name), path, excuse) catch e {
         tree.unexplored[path] = reason_of(e)
       }
     }

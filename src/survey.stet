@@ -1,15 +1,17 @@
 // Goes from a stray file to a plan for the folder that it spilled into. It changes nothing.
 import file_details
 import io
-import ./entries { Tree }
+import ./bundles { Bundle }
+import ./entries { Entry, Tree }
 import ./paths
 import ./plans { Plan }
 import ./records
 import ./scanning
 import ./spill
+import ./verdicts { Likeness }
 
-// `stray` and `folder` are absolute paths, as `scanning.resolve` gives them.
-pub data Question { stray: Text, folder: Text?, gap: Duration }
+// The paths are absolute, as `scanning.resolve` gives them.
+pub data Question { stray: Text, folder: Text?, bundle: Text?, gap: Duration }
 
 pub data Survey { root: Text, tree: Tree, plan: Plan }
 
@@ -17,6 +19,9 @@ pub table Refusal | message: Str {
   not_a_file      | "isn't a regular file; point to one of the bundle's files"
   outside_folder  | "isn't inside the folder given by --in"
   already_lifted  | "has already been lifted"
+  inside_bundle   | "is part of the clean copy; point to a file in your project"
+  not_in_bundle   | "isn't in the clean copy of the bundle"
+  unlike_bundle   | "differs from the clean copy; point to a stray that you haven't touched"
   edited          | "has been edited since it arrived; point to a stray that you haven't touched"
 }
 
@@ -26,13 +31,36 @@ pub fn survey(question: Question) -> Survey {
     file_details.metadata(stray_path, follow: false) else fail io.error(stray_path, :missing)
   if metadata.kind is not :file { fail Refusal.not_a_file }
 
-  root = question.folder else Text(paths.parent(question.stray))
+  var bundle: Bundle? = none
+  if question.bundle is some(path) {
+    if paths.below(question.stray, path) is not none { fail Refusal.inside_bundle }
+    bundle = bundles.line_up(path, question.stray) else fail Refusal.not_in_bundle
+  }
+
+  survey_folder(
+    question.folder else bundle?.base else Text(paths.parent(question.stray)),
+    question,
+    bundle,
+  )
+}
+
+fn survey_folder(root: Str, question: Question, bundle: Bundle?) -> Survey {
   relative = paths.below(question.stray, root) else fail Refusal.outside_folder
-  tree = scanning.scan(io.Folder.open_to_read(scanning.to_path(root)))
-  if tree.entries.any(entry => entry.path == records.file_name) { fail Refusal.already_lifted }
+  folder = io.Folder.open_to_read(scanning.to_path(root))
+  if folder.exists(records.file_name) { fail Refusal.already_lifted }
+
+  tree = scanning.scan(folder, entry => {
+    if bundle?.path == "{root}/{entry.path}" { "it's the clean copy" } else { none }
+  })
 
   stray = tree.entries.first_where(entry => entry.path == relative) else fail Refusal.outside_folder
+  if compare(bundle, folder, root, stray) is :different { fail Refusal.unlike_bundle }
+
   traced = spill.trace_spill(stray, tree.entries, question.gap) catch _ { fail Refusal.edited }
-  plan = plans.make_plan(tree, traced, _ => :no_bundle)
+  plan = plans.make_plan(tree, traced, entry => compare(bundle, folder, root, entry))
   Survey { root, tree, plan }
+}
+
+fn compare(bundle: Bundle?, folder: io.Folder, root: Str, entry: Entry) -> Likeness {
+  if bundle is some(clean) { clean.compare(folder, root, entry) } else { :no_bundle }
 }

@@ -1,0 +1,75 @@
+// Compares what's in the project with a clean copy of the bundle.
+import file_details
+import io
+import unix { Metadata }
+import ./entries { Entry }
+import ./paths
+import ./scanning
+import ./verdicts { Likeness }
+
+// `path` is where the clean copy is, and `base` is the folder where its top landed in the spill.
+// Both are absolute.
+pub type Bundle { folder: io.Folder, pub readonly path: Text, pub readonly base: Text }
+
+const chunk_bytes = 256 << 10
+
+// Lines the clean copy up with the stray, or returns none if it has no such file.
+pub fn line_up(path: Str, stray: Str) -> Bundle? {
+  folder = io.Folder.open_to_read(scanning.to_path(path))
+  top_names = folder.list_names()
+
+  // With both a.png and icons/a.png in the bundle, the stray's neighbors tell which it is.
+  var best: Text? = none, most_found = 0
+  for base in paths.ancestors(stray) {
+    inside = paths.below(stray, base) else panic("a path is below its ancestors")
+    if look_up(folder, inside)?.kind != :file { continue }
+
+    var found = 0
+    for name in top_names {
+      if io.exists(scanning.to_path("{base}/{name}")) { found += 1 }
+    }
+
+    if found > most_found { (best, most_found) = (base, found) }
+  }
+
+  Bundle { folder, path, base: try best }
+}
+
+fn look_up(folder: io.Folder, path: Str) -> Metadata? {
+  file_details.metadata_in(folder, path) catch io.Error { reason: :link, .. } { none }
+}
+
+// Compares an entry of the folder `root`, whose absolute path is `root_path`.
+pub fn Bundle.compare(self, root: io.Folder, root_path: Str, entry: Entry) -> Likeness {
+  absolute = "{root_path}/{entry.path}"
+  if absolute == @base { return :same }
+
+  inside = paths.below(absolute, @base) else return :absent
+  {
+    original = look_up(@folder, inside) else return :absent
+    is_same = original.kind == entry.kind and match entry.kind {
+      :file => original.size == entry.stamp.size
+        and have_same_bytes(root.open(entry.path), @folder.open(inside))
+      :link => file_details.link_target_in(root, entry.path)
+        == file_details.link_target_in(@folder, inside)
+      else => true
+    }
+
+    if is_same { :same } else { :different }
+  } catch io.Error { reason: :denied | :missing, .. } {
+    :no_bundle  // What can't be read can't be confirmed, which leaves only its times.
+  }
+}
+
+fn have_same_bytes(first: io.File, second: io.File) -> Bool {
+  size = first.size()
+  if second.size() != size { return false }
+
+  for at in 0..size by chunk_bytes {
+    length = min(chunk_bytes, size - at)
+    chunk = first.read_exact(at, length) else return false
+    if second.read_exact(at, length) != chunk { return false }
+  }
+
+  true
+}
