@@ -42,7 +42,7 @@ fn look_up(folder: io.Folder, path: Str) -> Metadata? {
 // Compares an entry of the folder `root`, whose absolute path is `root_path`.
 pub fn Bundle.compare(self, root: io.Folder, root_path: Str, entry: Entry) -> Likeness {
   absolute = "{root_path}/{entry.path}"
-  if absolute == @base { return :same }
+  if absolute == @base or paths.below(@base, absolute) is not none { return :same }
 
   inside = paths.below(absolute, @base) else return :absent
   {

@@ -50,7 +50,7 @@ type Gap = Duration where it >= 0s, "can't be negative"
 
 data Search {
   bundle: cli.File?,  // a clean copy of the bundle
-  folder: cli.File?,  // the folder that it spilled into
+  folder: cli.File?,  // the folder that it spilled into, if that isn't found by itself
   gap: Gap = 1s,      // the longest pause within the spill
   all: Bool,          // list every file
 }

@@ -62,7 +62,7 @@ test "show lists the spill, and a folder of its own as one line" with scenarios 
         """,
     }
 
-    expect findings("show game/icons/orc.png --in game --all").contains("  icons/big/elf.png\n")
+    expect findings("show game/icons/orc.png --all").contains("  icons/big/elf.png\n")
   })
 }
 
@@ -81,7 +81,7 @@ test "a name can't control the terminal" with scenarios {
   after_spill(() => {
     write("other/a.png", "a", is_dated: true)
     write("other/b\u{1b}[2J\n.png", "b", is_dated: true)
-    expect findings("show other/a.png").contains("  b\u{fffd}[2J\u{fffd}.png\n")
+    expect findings("show other/a.png --all").contains("/b\u{fffd}[2J\u{fffd}.png\n")
   })
 }
 
@@ -427,5 +427,37 @@ test "the stray has to match the clean copy" with scenarios {
     expect refusal("lift game/axe.png --bundle clean").contains("differs from the clean copy")
     expect refusal("lift game/rules.txt --bundle clean").contains("isn't in the clean copy")
     expect refusal("lift game/axe.png --bundle game").contains("is part of the clean copy")
+  })
+}
+
+test "any stray leads to the whole spill" with scenarios {
+  after_spill(() => {
+    expect run_command("lift game/{each(bundle_files)} --yes").exit_code == 0
+    expect names_in("game") == owners_files
+  })
+}
+
+fn write_beside_game() {
+  write("./.shell_history", "unzip icons.zip", is_dated: true)
+  write("./log.txt", "unpacked")
+  write("backup/axe.png", "a backup", is_dated: true)
+}
+
+test "what arrived in another project is only pointed out" with scenarios {
+  after_spill(write_beside_game, () => {
+    listed = run_command("show game/axe.png").stdout
+    expect listed.starts_with("Spilled into /here/game/") and listed.ends_with("try --in /here\n")
+    expect findings("show game/axe.png --in /here").contains("  backup/ (1 file)\n")
+  })
+}
+
+test "a bundle that was copied with its own folder leaves no empty one" with scenarios {
+  after_spill(() => {
+    unpack("clean")
+    wait(1h)
+    unpack("game/cards/pack")
+    expect run_command("lift game/cards/pack/axe.png --bundle clean").exit_code == 0
+    expect names_in("game/cards") == "back.png goblin.txt"
+    expect read_file("game/cards-spill/pack/axe.png") is not none
   })
 }

@@ -44,6 +44,11 @@ pub fn describe(survey: Survey, local: Zone, lists_all: Bool) -> Text {
     text.add("\nAnother file arrived close in time. If the spill paused, try {wider}.\n")
   }
 
+  if survey.wider is some(folder) {
+    option = "--in {shown(shlex.quote(folder))}"
+    text.add("\nFiles arrived nearby at the same time. If they're part of it, try {option}\n")
+  }
+
   text
 }
 

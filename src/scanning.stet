@@ -34,7 +34,7 @@ fn birth_of(handle: system.OpenFile) -> Moment? {
 }
 
 // Describes `name` in `folder` under the given path, or returns none if it has vanished.
-fn describe(folder: io.Folder, name: Str, path: Str) -> (Entry, Metadata)? {
+pub fn describe(folder: io.Folder, name: Str, path: Str) -> (Entry, Metadata)? {
   metadata = try file_details.metadata_in(folder, name)
   born = match metadata.kind {
     :file => birth_of(folder.open(name).handle)

@@ -73,8 +73,8 @@ pub fn trace_spill(stray: Entry, entries: [Entry], gap: Duration) -> Spill {
   Spill { span, gap, disturbance, has_old_dates: not is_dated_from(stray, span) }
 }
 
-pub fn Spill.was_disturbed_at(self, time: Moment) -> Bool {
-  @disturbance is some(span) and span.has(time)
+pub fn Spill.was_disturbed_at(self, time: Moment, margin: Duration = 0s) -> Bool {
+  @disturbance is some(span) and span.widened(margin).has(time)
 }
 
 fn is_dated_from(entry: Entry, span: Span) -> Bool {
@@ -84,10 +84,11 @@ fn is_dated_from(entry: Entry, span: Span) -> Bool {
 // Whether the entry's date is from the spill or later, and not one that a bundle brought along.
 pub fn Spill.has_fresh_date(self, entry: Entry) -> Bool { is_dated_from(entry, @span) }
 
-// The shortest pause between the spill and a file that arrived outside it.
+// The shortest pause between the spill and a file outside it that has the same kind of date.
 pub fn Spill.nearest_pause(self, entries: [Entry]) -> Duration? {
   entries
     .filter(entry => not entry.is_folder() and not @span.has(entry.arrived()))
+    .filter(entry => is_dated_from(entry, arrival(entry)) != @has_old_dates)
     .map(entry => max(arrival(entry).start - @span.end, @span.start - arrival(entry).end))
     .min()
 }

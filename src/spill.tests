@@ -16,6 +16,11 @@ test "an old date, or one from the future, came with the bundle" {
   expect trace_first([file("f", 50_000, modified: each(7, 90_000), changed: 50_000)]).has_old_dates
 }
 
+test "the owner's own work just before an unpacking isn't taken for a pause in it" {
+  entries = [file("icon", 50_000, modified: 7), file("mine", 48_000)]
+  expect trace_first(entries).nearest_pause(entries) is none
+}
+
 test "the time that a large file takes isn't a pause, but a later edit doesn't bridge one" {
   var slow = file("video", 50_100, changed: 58_000)
   others = [file("a", 50_000), file("b", 58_100)]

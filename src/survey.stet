@@ -8,12 +8,14 @@ import ./plans { Plan }
 import ./records
 import ./scanning
 import ./spill
+import ./surroundings
 import ./verdicts { Likeness }
 
 // The paths are absolute, as `scanning.resolve` gives them.
 pub data Question { stray: Text, folder: Text?, bundle: Text?, gap: Duration }
 
-pub data Survey { root: Text, tree: Tree, plan: Plan }
+// `wider` is a folder above the root that the spill may also have reached.
+pub data Survey { root: Text, tree: Tree, plan: Plan, wider: Text? = none }
 
 pub table Refusal | message: Str {
   not_a_file      | "isn't a regular file; point to one of the bundle's files"
@@ -37,11 +39,30 @@ pub fn survey(question: Question) -> Survey {
     bundle = bundles.line_up(path, question.stray) else fail Refusal.not_in_bundle
   }
 
-  survey_folder(
-    question.folder else bundle?.base else Text(paths.parent(question.stray)),
-    question,
-    bundle,
-  )
+  if question.folder is some(given) { return survey_folder(given, question, bundle) }
+
+  var found = survey_folder(bundle?.base else paths.parent(question.stray), question, bundle)
+  while reaches_higher(found, has_bundle: bundle is not none) {
+    found = survey_folder(paths.parent(found.root), question, bundle)
+  }
+
+  if bundle is none {
+    found.wider = surroundings.wider_folder(found.root, found.plan.spill)
+  }
+
+  found
+}
+
+fn reaches_higher(found: Survey, has_bundle: Bool) -> Bool {
+  traced = found.plan.spill
+  is_new = surroundings.is_new(found.root, found.tree, traced)
+
+  // A clean copy shows where the spill ends, unless its own folder was copied along with it.
+  if has_bundle {
+    is_new and found.plan.findings.all(each => verdicts.may_move(each.verdict, true))
+  } else {
+    is_new or surroundings.has_stray_beside(found.root, traced)
+  }
 }
 
 fn survey_folder(root: Str, question: Question, bundle: Bundle?) -> Survey {

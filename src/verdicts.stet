@@ -118,6 +118,6 @@ pub fn judge_folder(
     return if likeness is :same { :intruder } else { :suspect }
   }
 
-  // An undo makes the bundle's folders anew.
-  if spill.was_disturbed_at(folder.arrived()) { :suspect } else { :owners }
+  // An undo makes the bundle's folders anew, just before it moves the files.
+  if spill.was_disturbed_at(folder.arrived(), margin: spill.gap) { :suspect } else { :owners }
 }

@@ -64,5 +64,5 @@ test "a folder is the spill's only if the spill made it" {
     == [:suspect, :owners, :owners, :intruder]
   expect judge_folder(made, unpacking(), :same, true) == :owners
   expect judge_folder(folder("d", 10_000, changed: 50_500), unpacking(), :same, false) == :owners
-  expect judge_folder(folder("d", 90_050), disturbed(), :same, false) == :suspect
+  expect judge_folder(folder("d", each(89_990, 90_050)), disturbed(), :same, false) == :suspect
 }

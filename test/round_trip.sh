@@ -1,5 +1,5 @@
 #!/bin/sh
-# Lifts a real spill, undoes that, and does both again.
+# Lifts a real spill, undoes that, and does both again from other strays.
 set -eu
 . "$(dirname "$0")/common.sh"
 needs_birth_times
@@ -17,11 +17,11 @@ echo "my change" >> game/icons/orc.png
 chmod 755 bundle/icons/big
 
 snapshot game > before
-for round in first second; do
-  expect_exit 0 lift game/axe.png --yes
+for stray in axe.png icons/big/elf.png cards/back.png; do
+  expect_exit 0 lift game/$stray --yes
   expect_names game "README.md cards cards/goblin.txt drafts icons icons/orc.png rules.txt"
   expect_exit 0 undo game-spill
-  snapshot game | diff before - || die "the $round undo wasn't exact"
+  snapshot game | diff before - || die "the undo from $stray wasn't exact"
   [ ! -e game-spill ]
   pause
 done

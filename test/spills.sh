@@ -15,7 +15,7 @@ pause
 
 for game in untarred copied preserved; do
   echo "my change" >> $game/bow.png
-  expect_exit 0 show $game/axe.png
+  expect_exit 0 show $game/icons/big/elf.png
   expect_listed "To move if you confirm" "icons/ (2 files)"
   expect_listed "To move if you confirm" hatchet.png
   expect_listed "Staying, changed" bow.png
