@@ -5,6 +5,7 @@ import zone { Zone }
 import ./lifting { Lifted }
 import ./paths
 import ./plans { Finding }
+import ./replacements { Clue }
 import ./survey { Survey }
 import ./undoing { Undone }
 import ./verdicts { Verdict }
@@ -34,6 +35,15 @@ pub fn describe(survey: Survey, local: Zone, lists_all: Bool) -> Text {
     is_cut = not lists_all and verdict is not :suspect | :overwritten
     text.add(section("{title} ({files(count)})", lines, is_cut))
   }
+
+  replaced = replacements.find(survey.plan).map(each => "{each.path} ({explain(each.clue)})")
+  text.add(
+    section(
+      "Possibly overwritten: if you had these, restore them from a backup",
+      replaced,
+      is_cut: false,
+    )
+  )
 
   unexplored = survey.tree.unexplored.map((path, why) => "{path}/ ({why})")
   text.add(section("Not looked into", unexplored, not lists_all))
@@ -76,7 +86,15 @@ table heading(verdict: Verdict) -> Str? {
   :owners      => none
 }
 
-pub fn section(title: Str, lines: [Text], is_cut: Bool) -> Text {
+fn explain(clue: Clue) -> Text {
+  match clue {
+    :leftover(path) => "your {paths.name(path)} is older than the spill"
+    :usual_name => "many projects have a file of this name"
+    :among_kin => "it landed among your own files of this type"
+  }
+}
+
+fn section(title: Str, lines: [Text], is_cut: Bool) -> Text {
   if lines.is_empty() { return "" }
 
   listed = if is_cut and lines.size > brief_lines + 1 { lines[..brief_lines] } else { lines }

@@ -12,10 +12,10 @@ pub type Home = new_folder | owners_folder | owners_hidden_folder
 pub type Verdict =
   | intruder     // it arrived in the spill, and the clean copy confirms it
   | suspect      // only its times tie it to the spill
-  | overwritten  // it's older than the spill, which probably wrote over it
   | edited       // it's from the bundle, or in one of its folders, but has changed since
   | bystander    // it arrived during the spill, but doesn't look like part of it
   | twin         // it's the same as the bundle's, but arrived at another time
+  | overwritten  // it's older than the spill, which probably wrote over it
   | owners
 
 pub table may_move(verdict: Verdict, is_confirmed: Bool) -> Bool {

@@ -19,7 +19,8 @@ for game in untarred copied preserved; do
   expect_listed "To move if you confirm" "icons/ (2 files)"
   expect_listed "To move if you confirm" hatchet.png
   expect_listed "Staying, changed" bow.png
-  [ $game = untarred ] || expect_listed "Probably overwritten" README.md
+  if [ $game = untarred ]; then sureness=Possibly; else sureness=Probably; fi
+  expect_listed "$sureness overwritten" README.md
   ! grep -q -e rules.txt -e goblin.txt out || die "the owner's files are listed"
 
   expect_exit 2 show $game/bow.png

@@ -1,0 +1,77 @@
+// Guesses which of the spill's files took the place of one of the owner's. tar and unzip delete a
+// file before they write its replacement, so its times show nothing, and only its neighbors can.
+import ./paths
+import ./plans { Finding, Plan }
+
+pub type Clue =
+  | leftover(path: Text)  // an older backup or editor's file has its name
+  | usual_name
+  | among_kin  // its folder has at least as many older files of its type as new ones
+
+pub data Replacement { path: Text, clue: Clue }
+
+// Without their extensions, and in lower case.
+const usual_stems: List<Text> = [
+  "readme", "license", "licence", "copying", "changelog", "credits", "authors", "notes", "todo",
+  "makefile", "index", "manifest", "package", "config", "settings", ".gitignore",
+]
+
+// What editors and people put before and after a file's name, for a copy of it.
+const leftover_forms: List<(Text, Text)> = [
+  ("", "~"),
+  ("", ".bak"),
+  ("", ".orig"),
+  ("", ".old"),
+  (".", ".swp"),
+  ("#", "#"),
+  (".~lock.", "#"),
+]
+
+pub fn find(plan: Plan) -> List<Replacement> {
+  files = plan.findings.filter(each => not each.entry.is_folder() and each.home is not :new_folder)
+  older = files.filter(each => each.entry.arrived() < plan.spill.span.start)
+  spilled = files.filter(each => each.verdict is :intruder | :suspect)
+  older_paths = Set.of(older.map(each => each.entry.path))
+  older_kin = count_kin(older)
+  spilled_kin = count_kin(spilled)
+
+  spilled.filter_map(found => {
+    path = found.entry.path
+    clue: Clue = if leftover_of(path, older_paths) is some(leftover) {
+      :leftover(leftover)
+    } else if usual_stems.has(split_name(path).0.lower_ascii()) {
+      :usual_name
+    } else if older_kin.get(kin_of(path)) is some(count) and count >= spilled_kin[kin_of(path)] {
+      :among_kin
+    } else {
+      return none
+    }
+
+    Replacement { path, clue }
+  })
+}
+
+fn leftover_of(path: Str, older_paths: Set<Text>) -> Text? {
+  leftover_forms
+    .map(((before, after)) => paths.join(paths.parent(path), "{before}{paths.name(path)}{after}"))
+    .first_where(candidate => older_paths.has(candidate))
+}
+
+// The stem and the extension of the path's last name.
+fn split_name(path: Str) -> (Str, Str) {
+  name = paths.name(path)
+  if name.cut_last('.') is (stem, some(extension)) and not stem.is_empty() {
+    (stem, extension)
+  } else {
+    (name, "")
+  }
+}
+
+// Files are kin if they have the same folder and the same extension.
+fn kin_of(path: Str) -> (Text, Text) { (paths.parent(path), split_name(path).1.lower_ascii()) }
+
+fn count_kin(files: [Finding]) -> Map<(Text, Text), Int> {
+  var counts = Map<(Text, Text), Int>()
+  for found in files { counts.increment(kin_of(found.entry.path)) }
+  counts
+}

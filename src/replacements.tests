@@ -1,0 +1,26 @@
+import ./entries { Tree }
+import ./samples { file, folder, unpacking }
+
+fn replaced(owners: [Text], spilled: [Text]) -> List<Replacement> {
+  entries = [folder("cards", 10_000), folder("icons", 50_000)]
+    + owners.map(path => file(path, 10_000))
+    + spilled.map(path => file(path, 50_500, modified: 7))
+  find(plans.make_plan(Tree { entries }, unpacking(), _ => :no_bundle))
+}
+
+test "an older backup shows that the name was in use" {
+  backup = each("cards/elf.svg~", "cards/.elf.svg.swp", "cards/elf.svg.bak")
+  expect replaced([backup], ["cards/elf.svg", "elf.svg"])
+    == [Replacement { path: "cards/elf.svg", clue: :leftover(backup) }]
+}
+
+test "a usual name counts only in a folder of the owner's" {
+  name = each("README.md", "Makefile", ".gitignore")
+  expect replaced([], [name, "icons/{name}"]) == [Replacement { path: name, clue: :usual_name }]
+}
+
+test "a few files among the owner's of the same type are pointed out, but not a flood" {
+  owners: List<Text> = ["cards/elf.txt", "logo.png"]
+  expect replaced(owners, ["cards/orc.TXT", "cards/orc.png", "a.png", "b.png"])
+    == [Replacement { path: "cards/orc.TXT", clue: :among_kin }]
+}
