@@ -5,6 +5,7 @@ import io
 import system
 import unix
 import zone { Zone }
+import ./archives
 import ./lifting
 import ./paths
 import ./plans
@@ -14,8 +15,9 @@ import ./scanning
 import ./survey { Question, Survey }
 import ./undoing
 
-// These are the only ways in which the program changes the disk. None of them replaces a file or
-// writes into one, and none removes a folder that holds anything.
+// These are the only ways in which the program changes the disk. Apart from the last, which works
+// in a temporary folder, none replaces a file, writes into one or removes a folder that holds
+// anything.
 claim never uses files except [
   files.read,
   io.Folder.open_to_edit,
@@ -31,6 +33,7 @@ claim never uses files except [
   file_details.set_metadata,
   unix.FileControl.set_attribute,
   io.Folder.remove,
+  archives.with_unpacked,
 ]
 
 // The only names of files that are removed: the program's own record, and a duplicate name.
@@ -49,7 +52,7 @@ Command is cli.Cli
 type Gap = Duration where it >= 0s, "can't be negative"
 
 data Search {
-  bundle: cli.File?,  // a clean copy of the bundle
+  bundle: cli.File?,  // a clean copy of the bundle: a folder, a zip or a tar
   folder: cli.File?,  // the folder that it spilled into, if that isn't found by itself
   gap: Gap = 1s,      // the longest pause within the spill
   all: Bool,          // list every file
@@ -82,18 +85,34 @@ fn absolute(file: cli.File) -> Text {
 
 fn resolved(file: cli.File?) -> Text? { scanning.resolve((try file).path()) }
 
-fn investigate(stray: cli.File, search: Search) -> Survey {
+fn examine(stray: cli.File, search: Search, clean_folder: Text?) -> Survey {
   claim never uses files except [files.read]
 
   question = Question {
     stray: absolute(stray),
     folder: resolved(search.folder),
-    bundle: resolved(search.bundle),
+    bundle: clean_folder,
     gap: search.gap,
   }
 
-  found = survey.survey(question) catch survey.Refusal(refusal) {
+  survey.survey(question) catch survey.Refusal(refusal) {
     fail Stopped { message: "{stray.text()} {refusal.message}" }
+  }
+}
+
+// Surveys the spill, and prints the report.
+fn investigate(stray: cli.File, search: Search) -> Survey {
+  claim never uses files except [files.read, archives.with_unpacked]
+
+  found = if resolved(search.bundle) is some(bundle) {
+    archives.with_unpacked(
+      bundle,
+      folder => examine(stray, search, folder),
+    ) catch archives.NotUnpacked(failure) {
+      fail Stopped { message: "{bundle} couldn't be unpacked as a zip or a tar: {failure.why}" }
+    }
+  } else {
+    examine(stray, search, none)
   }
 
   local = zone.local(system.time_zone()) catch _ { Zone.new_utc() }

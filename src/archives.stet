@@ -1,0 +1,47 @@
+// Lets the clean copy be an archive. It's unpacked by the same tools that made the spill, so the
+// names come out the same.
+import exec { any_argument }
+import file_details
+import io
+import ./scanning
+
+pub data NotUnpacked { why: Text }
+
+// Calls `f` with the absolute path of a folder that holds the bundle's files. For an archive,
+// that's a private temporary folder, which is removed afterward.
+pub fn with_unpacked<T: Owned, E>(bundle: Str, f: fn(Text) -> T fails E) -> T {
+  path = scanning.to_path(bundle)
+  if io.stat(path)?.kind == :folder { return f(bundle) }
+
+  io.with_temp_folder(folder => {
+    unpack(path, folder)
+    f(scanning.resolve(folder))
+  })
+}
+
+fn unpack(archive: Path, folder: Path) {
+  signature = file_details.open_regular_file(archive).read_exact(0, 4) else []
+  is_zip = signature == "PK\u{3}\u{4}".bytes
+  command: Command = if is_zip {
+    "unzip -qq -o -d {any_argument(folder)} {any_argument(archive)}"
+  } else {
+    "tar -x --no-same-owner -C {any_argument(folder)} -f {any_argument(archive)}"
+  }
+
+  result = exec.run(command) catch e { fail NotUnpacked { why: "{e}" } }
+  open_up(io.Folder.open_to_edit(folder))
+
+  // unzip exits with 1 after a mere warning, such as one about backslashes in names.
+  if not (result.status == :exited(0) or (is_zip and result.status == :exited(1))) {
+    fail NotUnpacked { why: result.error.utf8_lossy().trim().cut('\n').0 }
+  }
+}
+
+// The temporary folder couldn't be removed if the archive had left a read-only folder in it.
+fn open_up(top: io.Folder) {
+  file_details.set_metadata(top, mode: 0o700)
+  _ = top.walk(enter: path => {
+    file_details.set_metadata(top, path, mode: 0o700)
+    true
+  })
+}
