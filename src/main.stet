@@ -52,13 +52,16 @@ Command is cli.Cli
 type Gap = Duration where it >= 0s, "can't be negative"
 
 data Search {
-  bundle: cli.File?,  // a clean copy of the bundle: a folder, a zip or a tar
-  folder: cli.File?,  // the folder that it spilled into, if that isn't found by itself
-  gap: Gap = 1s,      // the longest pause within the spill
-  all: Bool,          // list every file
+  bundle: cli.File?,     // a clean copy of the bundle: a folder, a zip or a tar
+  folder: cli.File?,     // the folder that it spilled into, if that isn't found by itself
+  keep: List<cli.File>,  // a file or folder to leave in place
+  gap: Gap = 1s,         // the longest pause within the spill
+  all: Bool,             // list every file
 }
 
-Search is cli.Cli { bundle as "--bundle COPY", folder as "--in FOLDER" }
+Search is cli.Cli {
+  bundle as "--bundle COPY", folder as "--in FOLDER", keep as "--keep PATH"
+}
 
 data Lift {
   search: Search,
@@ -95,9 +98,19 @@ fn examine(stray: cli.File, search: Search, clean_folder: Text?) -> Survey {
     gap: search.gap,
   }
 
-  survey.survey(question) catch survey.Refusal(refusal) {
+  var found = survey.survey(question) catch survey.Refusal(refusal) {
     fail Stopped { message: "{stray.text()} {refusal.message}" }
   }
+
+  // A mistyped name mustn't let the file that was meant go.
+  for kept in search.keep {
+    full_path = absolute(kept)
+    entry = found.tree.entries.first_where(each => "{found.root}/{each.path}" == full_path)
+      else fail Stopped { message: "--keep: there's no {kept.text()} inside {found.root}/" }
+    found.plan.keep(entry.path)
+  }
+
+  found
 }
 
 // Surveys the spill, and prints the report.

@@ -461,3 +461,15 @@ test "a bundle that was copied with its own folder leaves no empty one" with sce
     expect read_file("game/cards-spill/pack/axe.png") is not none
   })
 }
+
+test "--keep holds back files and folders, and refuses a name that isn't there" with scenarios {
+  after_spill(() => {
+    expect refusal("{lift_all} --keep game/icons/ork.png").contains("no game/icons/ork.png")
+    result = run_command("{lift_all} --keep game/icons/big/ --keep game/axe.png")
+    expect result.stdout.contains(
+      "Staying, as you asked (2 files):\n  icons/big/ (1 file)\n  axe.png"
+    )
+    expect names_in("game")
+      == "axe.png cards/ cards/goblin.txt icons/ icons/big/ icons/big/elf.png rules.txt"
+  })
+}

@@ -23,7 +23,7 @@ pub fn join(folder: Str, rest: Str) -> Text {
   if folder.is_empty() { rest } else { "{folder}/{rest}" }
 }
 
-// An absolute `path`, made relative to `folder` if it lies inside.
+// `path`, made relative to `folder` if it lies inside.
 pub fn below(path: Str, folder: Str) -> Str? { (try path.strip_prefix(folder)).strip_prefix("/") }
 
 pub fn is_hidden(path: Str) -> Bool { path.starts_with(".") or path.contains("/.") }

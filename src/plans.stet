@@ -48,6 +48,14 @@ pub fn folders_above(held: [Entry]) -> Set<Text> {
   folders
 }
 
+// Holds back the file at `path`, or the folder with all that's in it.
+pub fn Plan.keep(edit self, path: Str) {
+  for edit found in @findings {
+    is_named = found.entry.path == path or paths.below(found.entry.path, path) is not none
+    if is_named and may_move(found.verdict, true) { found.verdict = :kept }
+  }
+}
+
 pub fn Plan.select(self, is_confirmed: Bool) -> Selection {
   // The files that move are exactly those whose verdicts allow it.
   claim every file in result.files {

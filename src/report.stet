@@ -82,6 +82,7 @@ table heading(verdict: Verdict) -> Str? {
   :edited      => "Staying, changed or added since the spill"
   :bystander   => "Staying, from the same moment but unlike the bundle"
   :twin        => "Staying, the same as the bundle's but from another time"
+  :kept        => "Staying, as you asked"
   :overwritten => "Probably overwritten, and staying; restore yours from a backup"
   :owners      => none
 }

@@ -15,14 +15,16 @@ pub type Verdict =
   | edited       // it's from the bundle, or in one of its folders, but has changed since
   | bystander    // it arrived during the spill, but doesn't look like part of it
   | twin         // it's the same as the bundle's, but arrived at another time
+  | kept         // it would move, but the owner has asked to keep it
   | overwritten  // it's older than the spill, which probably wrote over it
   | owners
 
-pub table may_move(verdict: Verdict, is_confirmed: Bool) -> Bool {
-  :intruder | _    => true
-  :suspect  | true => true
-  :suspect  | _    => false
-  :overwritten or :edited or :bystander or :twin or :owners | _ => false
+pub fn may_move(verdict: Verdict, is_confirmed: Bool) -> Bool {
+  match verdict {
+    :intruder => true
+    :suspect => is_confirmed
+    :edited | :bystander | :twin | :kept | :overwritten | :owners => false
+  }
 }
 
 // Judges anything but a folder.
