@@ -6,9 +6,12 @@ import ./plans { Finding, Plan }
 pub type Clue =
   | leftover(path: Text)  // an older backup or editor's file has its name
   | usual_name
-  | among_kin  // its folder has at least as many older files of its type as new ones
+  | among_kin  // it's one of a few that landed among at least as many older files of its type
 
 pub data Replacement { path: Text, clue: Clue }
+
+// With more than this in one folder, the clue says too little about any one of them.
+const max_among_kin = 10
 
 // Without their extensions, and in lower case.
 const usual_stems: List<Text> = [
@@ -41,7 +44,7 @@ pub fn find(plan: Plan) -> List<Replacement> {
       :leftover(leftover)
     } else if usual_stems.has(split_name(path).0.lower_ascii()) {
       :usual_name
-    } else if older_kin.get(kin_of(path)) is some(count) and count >= spilled_kin[kin_of(path)] {
+    } else if spilled_kin[kin_of(path)] <= min(older_kin.get(kin_of(path)) else 0, max_among_kin) {
       :among_kin
     } else {
       return none

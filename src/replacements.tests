@@ -23,4 +23,8 @@ test "a few files among the owner's of the same type are pointed out, but not a 
   owners: List<Text> = ["cards/elf.txt", "logo.png"]
   expect replaced(owners, ["cards/orc.TXT", "cards/orc.png", "a.png", "b.png"])
     == [Replacement { path: "cards/orc.TXT", clue: :among_kin }]
+
+  many = List.filled_by(11, index => "{index}.png")
+  expect replaced(many.map(name => "mine-{name}"), many[..10]).size == 10
+  expect replaced(many.map(name => "mine-{name}"), many).is_empty()
 }
