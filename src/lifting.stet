@@ -10,8 +10,8 @@ import ./plans { Selection }
 import ./records { FolderState, Record }
 import ./scanning
 
-// `destination` is none if there turned out to be nothing to do. Each problem names something that
-// was selected but stayed, and says why.
+// `destination` is none if there turned out to be nothing to do. Each problem says what was left
+// undone, and why.
 pub data Lifted {
   destination: Text? = none,
   moved: Int = 0,
@@ -52,9 +52,16 @@ pub fn lift(root_path: Str, selection: Selection, into: Text?) -> Lifted {
   }
 
   lifted.destination = destination_path
-  prepare_folders(root, destination, record.folders)
-  move_files(root, destination, current.files, edit lifted)
-  remove_folders(root, record.folders, edit lifted)
+
+  // From here on, the owner needs to hear where his files went, whatever fails.
+  {
+    prepare_folders(root, destination, record.folders)
+    move_files(root, destination, current.files, edit lifted)
+    remove_folders(root, record.folders, edit lifted)
+  } catch e {
+    lifted.problems.push("the cleanup stopped early: {e.unquoted()}")
+  }
+
   lifted
 }
 

@@ -140,6 +140,16 @@ fn confirm() -> Bool {
   answer.trim().equals_no_case_ascii("y") or answer.trim().equals_no_case_ascii("yes")
 }
 
+// Says what was done, even if standard output has failed, and returns the exit code.
+fn conclude(summary: Str, is_complete: Bool) -> u8 {
+  io.write_stdout(summary) catch e {
+    io.print_error("unspill: {e.unquoted()}\n{summary}")
+    return 1
+  }
+
+  if is_complete { 0 } else { 1 }
+}
+
 fn lift(stray: cli.File, options: Lift) -> u8 {
   // Timing alone never moves a file without confirmation.
   claim before plans.Plan.select(_, is_confirmed) {
@@ -155,8 +165,8 @@ fn lift(stray: cli.File, options: Lift) -> u8 {
   has_suspects = found.plan.findings.any(each => each.verdict is :suspect)
   is_confirmed = options.yes or (has_suspects and confirm())
   lifted = lifting.lift(found.root, found.plan.select(is_confirmed), into)
-  io.write_stdout(report.describe_lift(lifted))
-  if lifted.problems.is_empty() and (is_confirmed or not has_suspects) { 0 } else { 1 }
+  is_complete = lifted.problems.is_empty() and (is_confirmed or not has_suspects)
+  conclude(report.describe_lift(lifted), is_complete)
 }
 
 fn undo(lifted: cli.File, options: Undo) -> u8 {
@@ -167,8 +177,7 @@ fn undo(lifted: cli.File, options: Undo) -> u8 {
     fail Stopped { message: "{lifted.text()} {refusal.message}" }
   }
 
-  io.write_stdout(report.describe_undo(undone))
-  if undone.blocked.is_empty() and undone.flaws.is_empty() { 0 } else { 1 }
+  conclude(report.describe_undo(undone), undone.blocked.is_empty() and undone.flaws.is_empty())
 }
 
 fn run(command: Command) -> u8 {

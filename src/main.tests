@@ -271,7 +271,11 @@ fn undo_if_recorded() {
 test "whatever stops a lift, an undo puts everything back" with scenarios {
   after_spill(decorate_folders, () => {
     before = snapshot("game")
-    simulate(() => { _ = run_command(lift_all) })
+    simulate(() => {
+      result = run_command(lift_all)
+      if result.exit_code == 2 { expect read_file("game-spill/axe.png") is none }
+    })
+
     undo_if_recorded()
     expect snapshot("game") == before
   })
@@ -298,6 +302,15 @@ test "a file that a cut-short rename left in both folders keeps its place" with 
   })
 }
 
+test "if the record can't be saved, nothing changes" with scenarios {
+  after_spill(() => {
+    before = names_in(".")
+    main_host().edit_disk(disk => { disk.free_bytes = 0 })
+    expect refusal(lift_all).contains(".unspill-undo.json")
+    expect names_in(".") == before
+  })
+}
+
 test "a finished lift or undo survives a power cut" with scenarios {
   after_spill(() => {
     before = snapshot("game")
@@ -316,7 +329,7 @@ const operation_limit = 250
 // Runs the command, and calls `meanwhile` just before one of its file operations, or else after.
 fn interrupt(command: Str, operation: Int, meanwhile: concurrent fn()) {
   (_, outcome) =
-    sim.pause_at_file_operation(operation, 1m, () => run_command(command), _ => meanwhile())
+    sim.pause_at_file_operation(operation, 2s, () => run_command(command), _ => meanwhile())
   if outcome is none { meanwhile() }
   if operation == operation_limit { expect outcome is none }
 }

@@ -63,7 +63,7 @@ pub fn describe(survey: Survey, local: Zone, lists_all: Bool) -> Text {
 }
 
 pub fn describe_lift(lifted: Lifted) -> Text {
-  problems = section("Not moved after all", lifted.problems, is_cut: false)
+  problems = section("Left undone", lifted.problems, is_cut: false)
   destination = lifted.destination else return "{problems}\nNothing was moved.\n"
   folders = lifted.removed.with_noun("emptied folder", "emptied folders")
   "{problems}\nMoved {files(lifted.moved)} to {shown(destination)}/ and removed {folders}.\n"

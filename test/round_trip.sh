@@ -29,5 +29,5 @@ done
 # A file that a program has open for writing is about to be edited.
 exec 3>> game/bow.png
 expect_exit 1 lift game/axe.png --yes
-expect_listed "Not moved" "bow.png: a program is writing to it"
+expect_listed "Left undone" "bow.png: a program is writing to it"
 [ -f game/bow.png ]
