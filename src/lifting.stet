@@ -26,6 +26,9 @@ pub fn lift(root_path: Str, selection: Selection, into: Text?) -> Lifted {
   claim before io.Folder.rename_new(_, _, _, _, _) { io.Folder.save_new returned _ }
   claim before io.Folder.remove_folder_if_empty(_, _, _) { io.Folder.save_new returned _ }
 
+  // Only the selected files move.
+  claim before move_file(_, _, path, _) { selection.files.any(file => file.path == path) }
+
   root = io.Folder.open_to_edit(scanning.to_path(root_path))
   _lock = root.lock()
 

@@ -13,11 +13,18 @@ pub data Plan { spill: Spill, findings: List<Finding> }
 pub data Selection { files: List<Entry>, folders: List<Entry> }
 
 pub fn make_plan<E>(tree: Tree, spill: Spill, compare: fn(Entry) -> Likeness fails E) -> Plan {
+  // No plan would move a file that's older than the spill, or that was written to after it.
+  claim if succeeds {
+    every found in result.findings { not endangers_owners_work(found, spill) }
+  }
+
   var lived_in = folders_above(tree.entries.filter(entry => entry.arrived() < spill.span.start))
   lived_in.extend(tree.unexplored.keys())
 
   var findings = List<Finding>(), new_folders = Set<Text>()
   for entry in tree.entries {
+    invariant every found in findings { not endangers_owners_work(found, spill) }
+
     home = home_of(paths.parent(entry.path), new_folders)
     verdict = if entry.is_folder() {
       judge_folder(entry, spill, compare(entry), lived_in.has(entry.path))
@@ -30,6 +37,13 @@ pub fn make_plan<E>(tree: Tree, spill: Spill, compare: fn(Entry) -> Likeness fai
   }
 
   Plan { spill, findings }
+}
+
+spec fn endangers_owners_work(found: Finding, spill: Spill) -> Bool {
+  file = found.entry
+  not file.is_folder()
+    and may_move(found.verdict, true)
+    and (file.arrived() < spill.span.start or spill.span.end < file.modified() <= file.changed())
 }
 
 fn home_of(folder: Str, new_folders: Set<Text>) -> Home {
