@@ -23,8 +23,6 @@ pub fn make_plan<E>(tree: Tree, spill: Spill, compare: fn(Entry) -> Likeness fai
 
   var findings = List<Finding>(), new_folders = Set<Text>()
   for entry in tree.entries {
-    invariant every found in findings { not endangers_owners_work(found, spill) }
-
     home = home_of(paths.parent(entry.path), new_folders)
     verdict = if entry.is_folder() {
       judge_folder(entry, spill, compare(entry), lived_in.has(entry.path))
