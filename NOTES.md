@@ -3,6 +3,8 @@
 ## Open questions about the spec
 - **Does a probably overwritten file move?** Here it stays and is listed, since its name was the
   owner's and his other files may refer to it.
+- **Which files did tar or unzip overwrite?** They leave no trace of it, so those are only guessed
+  at. A guess is listed and still moves, since its contents are the bundle's.
 - **What counts as confirmation?** Here it's a `y` after the list has been shown, or `--yes`.
 - **How exact is "exactly"?** Linux lets nobody set a status change time or a birth time, so those
   can't be put back. Nor are access times, which any reading changes.
@@ -14,3 +16,23 @@
 4. A file that I had before the spill stays where it is.
 5. No file is ever deleted or replaced, by a cleanup or by its undo.
 6. I can undo the whole cleanup exactly, even one that was cut short.
+
+## Other rules
+- A folder that's older than the spill stays, even if it ends up empty. On a disk with no birth
+  times, one that held nothing older can't be told from the bundle's, and is removed until an undo.
+- A bundle file whose status alone has changed since, as by a chmod or a rename, stays. If it still
+  matches the clean copy, or changed along with the stray (`chmod -R`, an undo), it's asked about.
+- A file with a bundle's name that's older than the spill, but has changed since the spill began,
+  is listed as probably overwritten.
+- Declining the question still moves what the clean copy has confirmed.
+- A file that a program has open for writing stays.
+- With no clean copy, the search climbs from the stray's folder while the spill made that folder or
+  left a file right beside it. Weaker signs only get a hint to use `--in`. It never climbs into `/`,
+  a sticky folder, another user's or another disk.
+- Symbolic links move as links. Other disks, unreadable folders and earlier cleanups aren't entered.
+- The default destination is FOLDER-spill, numbered if that's taken, or FOLDER/spill if the folder
+  above is read-only or on another disk. It's as private as FOLDER.
+- Files come back as the same inodes. Removed folders are made anew, with their mode, owner,
+  extended attributes and modification date. A folder that the owner has used since keeps its date.
+- If a name has been taken, `undo` leaves that file in the lifted folder, and can be run again. A
+  file that was edited in the lifted folder goes back as it is.
