@@ -135,7 +135,7 @@ fn investigate(stray: cli.File, search: Search) -> Survey {
 
 // Anything but a yes is a no, and so is the end of the input.
 fn confirm() -> Bool {
-  io.write_stdout("\nMove the files that only their times tie to the spill? [y/N] ")
+  io.write_stdout("\nMove the files that need your confirmation? [y/N] ")
   answer = io.read_stdin_line(system.no_limit) else return false
   answer.trim().equals_no_case_ascii("y") or answer.trim().equals_no_case_ascii("yes")
 }

@@ -28,7 +28,7 @@ pub fn describe(survey: Survey, local: Zone, lists_all: Bool) -> Text {
   var text = "Spilled into {shown(survey.root)}/ on {start}, in {seconds} s.\n"
 
   for verdict in Verdict.all {
-    title = heading(verdict) else continue
+    title = heading(verdict, survey.has_bundle) else continue
     lines = lines_for(survey, verdict, lists_all)
     count =
       survey.plan.findings.count(each => each.verdict == verdict and not each.entry.is_folder())
@@ -76,15 +76,16 @@ pub fn describe_undo(undone: Undone) -> Text {
     + section("Not as it was before", undone.flaws, is_cut: false)
 }
 
-table heading(verdict: Verdict) -> Str? {
-  :intruder    => "To move, confirmed by the clean copy"
-  :suspect     => "To move if you confirm, going by their times alone"
-  :edited      => "Staying, changed or added since the spill"
-  :bystander   => "Staying, from the same moment but unlike the bundle"
-  :twin        => "Staying, the same as the bundle's but from another time"
-  :kept        => "Staying, as you asked"
-  :overwritten => "Probably overwritten, and staying; restore yours from a backup"
-  :owners      => none
+table heading(verdict: Verdict, has_bundle: Bool) -> Str? {
+  :intruder    | _     => "To move, confirmed by the clean copy"
+  :suspect     | false => "To move if you confirm, going by their times alone"
+  :suspect     | true  => "To move if you confirm, being unreadable or touched since the spill"
+  :edited      | _     => "Staying, changed or added since the spill"
+  :bystander   | _     => "Staying, from the same moment but unlike the bundle"
+  :twin        | _     => "Staying, the same as the bundle's but from another time"
+  :kept        | _     => "Staying, as you asked"
+  :overwritten | _     => "Probably overwritten, and staying; restore yours from a backup"
+  :owners      | _     => none
 }
 
 fn explain(clue: Clue) -> Text {

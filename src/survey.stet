@@ -15,7 +15,7 @@ import ./verdicts { Likeness }
 pub data Question { stray: Text, folder: Text?, bundle: Text?, gap: Duration }
 
 // `wider` is a folder above the root that the spill may also have reached.
-pub data Survey { root: Text, tree: Tree, plan: Plan, wider: Text? = none }
+pub data Survey { root: Text, tree: Tree, plan: Plan, has_bundle: Bool, wider: Text? = none }
 
 pub table Refusal | message: Str {
   not_a_file      | "isn't a regular file; point to one of the bundle's files"
@@ -42,7 +42,7 @@ pub fn survey(question: Question) -> Survey {
   if question.folder is some(given) { return survey_folder(given, question, bundle) }
 
   var found = survey_folder(bundle?.base else paths.parent(question.stray), question, bundle)
-  while reaches_higher(found, has_bundle: bundle is not none) {
+  while reaches_higher(found) {
     found = survey_folder(paths.parent(found.root), question, bundle)
   }
 
@@ -53,12 +53,12 @@ pub fn survey(question: Question) -> Survey {
   found
 }
 
-fn reaches_higher(found: Survey, has_bundle: Bool) -> Bool {
+fn reaches_higher(found: Survey) -> Bool {
   traced = found.plan.spill
   is_new = surroundings.is_new(found.root, found.tree, traced)
 
   // A clean copy shows where the spill ends, unless its own folder was copied along with it.
-  if has_bundle {
+  if found.has_bundle {
     is_new and found.plan.findings.all(each => verdicts.may_move(each.verdict, true))
   } else {
     is_new or surroundings.has_stray_beside(found.root, traced)
@@ -79,7 +79,7 @@ fn survey_folder(root: Str, question: Question, bundle: Bundle?) -> Survey {
 
   traced = spill.trace_spill(stray, tree.entries, question.gap) catch _ { fail Refusal.edited }
   plan = plans.make_plan(tree, traced, entry => compare(bundle, folder, root, entry))
-  Survey { root, tree, plan }
+  Survey { root, tree, plan, has_bundle: bundle is not none }
 }
 
 fn compare(bundle: Bundle?, folder: io.Folder, root: Str, entry: Entry) -> Likeness {

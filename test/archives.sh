@@ -25,6 +25,11 @@ expect_listed "Staying, changed" bow.png
 expect_listed "Possibly overwritten" README.md
 expect_names unzipped "bow.png cards cards/goblin.txt drafts rules.txt"
 
+# An undo changes every file's status, so now it asks.
+expect_exit 0 undo unzipped-spill
+expect_exit 1 lift unzipped/axe.png --bundle "icons [v2].zip" < /dev/null
+expect_listed "To move if you confirm, being" axe.png
+
 head -c 100 untarred/icons.tar.gz > cut.tar.gz
 expect_exit 2 lift untarred/axe.png --bundle cut.tar.gz
 grep -q "couldn't be unpacked" err
