@@ -58,10 +58,15 @@ pub fn trace_spill(stray: Entry, entries: [Entry], gap: Duration) -> Spill {
   arrivals = entries.map(entry => arrival(entry))
   last_change = instant(stray.changed())
 
-  // An older stray that changed while other files were arriving was overwritten by the spill.
+  // An older stray was overwritten by the spill if it changed while files with the same kind of
+  // date were arriving.
   nearby = burst(last_change, arrivals, gap)
-  was_overwritten = not nearby.has(stray.arrived())
-    and entries.any(entry => entry.kind is :file and nearby.has(entry.arrived()))
+  was_overwritten = not nearby.has(stray.arrived()) and entries.any(entry => {
+    entry.kind is :file
+      and nearby.has(entry.arrived())
+      and is_dated_from(entry, nearby) == is_dated_from(stray, nearby)
+  })
+
   span = if was_overwritten { nearby } else { burst(arrival(stray), arrivals, gap) }
   if stray.was_written_after(span.end) { fail EditedStray {} }
 

@@ -46,6 +46,11 @@ test "after a chmod or an undo, birth times still lead to the spill" {
   expect spill.disturbance == span(89_990, 90_050)
 }
 
+test "a file that the owner saved just before an undo isn't taken for the spill" {
+  stray = file("a", 50_000, modified: each(7, 50_000), changed: 90_000)
+  expect trace_first([stray, file("mine", 89_800)]).span == span(50_000, 50_000)
+}
+
 test "an edited stray is refused" {
   expect trace_first([file("a", 50_000, modified: 90_000), file("b", 50_100)]) fails EditedStray {}
 }
