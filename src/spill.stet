@@ -28,10 +28,18 @@ const time_per_kilobyte = 100us
 
 fn instant(time: Moment) -> Span { Span { start: time, end: time } }
 
+fn longest_write(entry: Entry) -> Duration {
+  time_per_file + time_per_kilobyte * (entry.stamp.size / 1000)
+}
+
+// Whether the file was written to after the writing that made it, whenever the spill was.
+pub fn was_rewritten(file: Entry) -> Bool {
+  file.modified() - file.arrived() > longest_write(file) and file.modified() <= file.changed()
+}
+
 // The time that it took to write the entry. A large file would otherwise look like a pause.
 fn arrival(entry: Entry) -> Span {
-  longest = time_per_file + time_per_kilobyte * (entry.stamp.size / 1000)
-  if not entry.is_folder() and 0s <= entry.changed() - entry.arrived() <= longest {
+  if not entry.is_folder() and 0s <= entry.changed() - entry.arrived() <= longest_write(entry) {
     Span { start: entry.arrived(), end: entry.changed() }
   } else {
     instant(entry.arrived())

@@ -1,6 +1,6 @@
 // Decides whose each file and folder is.
 import ./entries { Entry }
-import ./spill { Spill }
+import ./spill { Spill, was_rewritten }
 
 // How an entry compares with the one at the same path in the clean copy of the bundle.
 pub type Likeness = no_bundle | absent | different | same
@@ -27,6 +27,13 @@ pub fn may_move(verdict: Verdict, is_confirmed: Bool) -> Bool {
   }
 }
 
+// The file's own times show a write over half a second after its birth, plus a second per 10 MB.
+pub spec fn shows_an_edit(file: Entry) -> Bool {
+  file.born is some(birth)
+    and (file.modified() - birth).micros() > 500_000 + max(file.stamp.size, 0) / 10
+    and file.modified() <= file.changed()
+}
+
 // Judges anything but a folder.
 pub fn judge_file(file: Entry, spill: Spill, likeness: Likeness, home: Home) -> Verdict {
   // Timing alone never moves a file without confirmation.
@@ -35,6 +42,9 @@ pub fn judge_file(file: Entry, spill: Spill, likeness: Likeness, home: Home) -> 
   // A file that's been edited since the spill stays, and so does one that the bundle lacks.
   claim if spill.span.end < file.modified() <= file.changed() { not may_move(result, true) }
   claim if likeness is :different | :absent { not may_move(result, true) }
+
+  // That doesn't depend on where the spill is thought to end.
+  claim if shows_an_edit(file) and likeness is not :same { not may_move(result, true) }
 
   // A file that the owner had before the spill stays.
   claim if file.arrived() < spill.span.start { not may_move(result, true) }
@@ -78,6 +88,8 @@ fn judge_arrival(file: Entry, spill: Spill, likeness: Likeness, home: Home) -> V
   if likeness is :same {
     return if is_untouched { :intruder } else { :suspect }
   }
+
+  if was_rewritten(file) { return :edited }
 
   // A change to this file alone may be an edit that kept the date, or a rename that adopted it.
   if not is_untouched and not spill.was_disturbed_at(file.changed()) { return :edited }

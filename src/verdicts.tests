@@ -39,6 +39,17 @@ test "a bundle file that has changed since" {
   expect verdicts(file("f", 70_000), home: :new_folder) == "edited owners edited twin"
 }
 
+test "an edit shows by the file's own birth, even if the span takes it in" {
+  wide = Spill { ..copying(), span: Span { start: at(50_000), end: at(60_000) } }
+  expect verdicts(file("f", 50_000, modified: 50_500), wide) == "suspect bystander edited intruder"
+  expect verdicts(file("f", 50_000, modified: each(50_501, 55_000)), wide)
+    == "edited bystander edited intruder"
+
+  var video = file("f", 50_000, modified: 55_000)
+  video.stamp.size = 45_000_000
+  expect verdicts(video, wide) == "suspect bystander edited intruder"
+}
+
 test "a file that's older than the spill" {
   expect verdicts(file("f", 10_000)) == "owners owners owners twin"
   expect verdicts(file("f", 10_000, modified: 7, changed: each(49_900, 50_500, 51_100)))
