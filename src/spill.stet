@@ -16,7 +16,8 @@ pub data Spill {
   // The later burst that changed the stray's status without writing to it, as `chmod -R` or an
   // undone cleanup does to the whole spill.
   disturbance: Span?,
-  has_old_dates: Bool,  // the stray kept the modification date that it had in the bundle
+  has_old_dates: Bool,      // the stray kept the modification date that it had in the bundle
+  resumed: Moment? = none,  // when the owner was back at work, so that the spill was surely over
 }
 
 // The stray was written to after it arrived, so its times say nothing about the spill.
@@ -62,6 +63,36 @@ fn burst(seed: Span, events: [Span], gap: Duration) -> Span {
   span
 }
 
+// The first change after `since` to a file that arrived in `span`, at a time when nothing was being
+// written. No unpacker goes back to a file in the middle of a pause, so that was the owner.
+fn first_touch(entries: [Entry], span: Span, since: Moment) -> Moment? {
+  var touches = List<Moment>(), writes = List<Span>()
+  for entry in entries {
+    if entry.born is none { continue }
+
+    written = arrival(entry)
+    writes.push(written.widened(time_per_file))
+    if not entry.is_folder() and span.has(written.start) and not written.has(entry.changed()) {
+      touches.push(if was_rewritten(entry) { entry.modified() } else { entry.changed() })
+    }
+  }
+
+  if touches.is_empty() { return none }
+
+  writes.sort_by(each => each.start)
+  var busy_until = since, next = 0
+  for time in touches.sorted() {
+    while next < writes.size and writes[next].start <= time {
+      busy_until = max(busy_until, writes[next].end)
+      next += 1
+    }
+
+    if time > busy_until { return time }
+  }
+
+  none
+}
+
 pub fn trace_spill(stray: Entry, entries: [Entry], gap: Duration) -> Spill {
   arrivals = entries.map(entry => arrival(entry))
   last_change = instant(stray.changed())
@@ -75,7 +106,13 @@ pub fn trace_spill(stray: Entry, entries: [Entry], gap: Duration) -> Spill {
       and is_dated_from(entry, nearby) == is_dated_from(stray, nearby)
   })
 
-  span = if was_overwritten { nearby } else { burst(arrival(stray), arrivals, gap) }
+  seed = if was_overwritten { last_change } else { arrival(stray) }
+  var span = if was_overwritten { nearby } else { burst(seed, arrivals, gap) }
+  resumed = first_touch(entries, span, seed.end)
+  if resumed is some(time) and time <= span.end {
+    span = burst(seed, arrivals.filter(each => each.end < time - time_per_file), gap)
+  }
+
   if stray.was_written_after(span.end) { fail EditedStray {} }
 
   var disturbance: Span? = none
@@ -83,7 +120,7 @@ pub fn trace_spill(stray: Entry, entries: [Entry], gap: Duration) -> Spill {
     disturbance = burst(last_change, entries.map(entry => instant(entry.changed())), gap)
   }
 
-  Spill { span, gap, disturbance, has_old_dates: not is_dated_from(stray, span) }
+  Spill { span, gap, disturbance, has_old_dates: not is_dated_from(stray, span), resumed }
 }
 
 pub fn Spill.was_disturbed_at(self, time: Moment, margin: Duration = 0s) -> Bool {
@@ -97,10 +134,12 @@ fn is_dated_from(entry: Entry, span: Span) -> Bool {
 // Whether the entry's date is from the spill or later, and not one that a bundle brought along.
 pub fn Spill.has_fresh_date(self, entry: Entry) -> Bool { is_dated_from(entry, @span) }
 
-// The shortest pause between the spill and a file outside it that has the same kind of date.
+// The shortest pause between the spill and a file outside it that may be part of it: one with the
+// same kind of date, from before the owner was back at work.
 pub fn Spill.nearest_pause(self, entries: [Entry]) -> Duration? {
   entries
     .filter(entry => not entry.is_folder() and not @span.has(entry.arrived()))
+    .filter(entry => not (@resumed is some(time) and entry.arrived() >= time - time_per_file))
     .filter(entry => is_dated_from(entry, arrival(entry)) != @has_old_dates)
     .map(entry => max(arrival(entry).start - @span.end, @span.start - arrival(entry).end))
     .min()

@@ -30,6 +30,21 @@ test "the time that a large file takes isn't a pause, but a later edit doesn't b
   expect trace_first([others[0], slow, others[1]]).span == span(50_000, 58_100)
 }
 
+test "no gap reaches past the owner's first change to a spilled file, and none is suggested" {
+  // An edit, and then a chmod or an edit that kept the date
+  bow = file("bow", 50_100, modified: each(55_000, 50_100), changed: 55_000)
+  entries = [file("axe", 50_000), bow, file("notes", 60_000)]
+  spill = trace_spill(entries[0], entries, each(1s, 11s, 1h))
+  expect spill.span == span(50_000, 50_100)
+  expect spill.nearest_pause(entries) is none
+}
+
+test "a write that stalled isn't the owner's, since the next file comes right after it" {
+  entries = [file("axe", 50_000), file("bow", 50_100, modified: 55_000), file("elf", 55_010)]
+  expect trace_first(entries).nearest_pause(entries) == 4910ms
+  expect trace_spill(entries[0], entries, 5s).span == span(50_000, 55_010)
+}
+
 test "a stray that was overwritten in place leads to the spill, and not to its own birth" {
   spill = trace_first([file("README", 10_000, modified: 50_000), file("icon", 50_001)])
   expect spill.span == span(50_000, 50_001)

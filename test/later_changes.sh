@@ -10,9 +10,12 @@ sleep 4.5  # Longer than the widest gap below.
 cp -r bundle/. edited
 pause
 echo "my change" >> edited/bow.png
+pause
 echo "my notes" > edited/notes.txt
 
-# A wide gap takes in the time of the edit, but the file's own birth still gives it away.
-expect_exit 0 lift edited/axe.png --gap 4s --yes --keep edited/notes.txt
+# The edit shows that the spill was over, even with a gap that would take in the notes.
+expect_exit 0 show edited/axe.png
+! grep -q -e '--gap [1-4]s' out || die "a gap that reaches the notes is suggested"
+expect_exit 0 lift edited/axe.png --gap 4s --yes
 expect_listed "Staying, changed" bow.png
 expect_names edited "README.md bow.png cards cards/goblin.txt drafts notes.txt rules.txt"
