@@ -72,7 +72,8 @@ test "a pause is pointed out, and --gap bridges it" with scenarios {
     wait(7500ms)
     write("other/b.png", "b", is_dated: true)
     expect findings("show other/a.png").contains("(1 file)")
-    expect findings("show other/a.png").contains("try --gap 8s")
+    expect findings("show other/a.png")
+      .contains("\nb.png arrived close in time. If it's the bundle's, try --gap 8s")
     expect findings("show other/a.png --gap 8s").contains("(2 files)")
   })
 }

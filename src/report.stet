@@ -49,9 +49,9 @@ pub fn describe(survey: Survey, local: Zone, lists_all: Bool) -> Text {
   text.add(section("Not looked into", unexplored, not lists_all))
 
   if survey.plan.spill.nearest_pause(survey.tree.entries) is some(pause)
-      and pause <= suspicious_pause {
-    wider = "--gap {pause.seconds() + 1}s"
-    text.add("\nAnother file arrived close in time. If the spill paused, try {wider}.\n")
+      and pause.length <= suspicious_pause {
+    wider = "--gap {pause.length.seconds() + 1}s"
+    text.add("\n{shown(pause.path)} arrived close in time. If it's the bundle's, try {wider}.\n")
   }
 
   if survey.wider is some(folder) {

@@ -134,13 +134,19 @@ fn is_dated_from(entry: Entry, span: Span) -> Bool {
 // Whether the entry's date is from the spill or later, and not one that a bundle brought along.
 pub fn Spill.has_fresh_date(self, entry: Entry) -> Bool { is_dated_from(entry, @span) }
 
+// The time between the spill and the file at `path`.
+pub data Pause { length: Duration, path: Text }
+
 // The shortest pause between the spill and a file outside it that may be part of it: one with the
 // same kind of date, from before the owner was back at work.
-pub fn Spill.nearest_pause(self, entries: [Entry]) -> Duration? {
+pub fn Spill.nearest_pause(self, entries: [Entry]) -> Pause? {
   entries
     .filter(entry => not entry.is_folder() and not @span.has(entry.arrived()))
     .filter(entry => not (@resumed is some(time) and entry.arrived() >= time - time_per_file))
     .filter(entry => is_dated_from(entry, arrival(entry)) != @has_old_dates)
-    .map(entry => max(arrival(entry).start - @span.end, @span.start - arrival(entry).end))
-    .min()
+    .map(entry => Pause {
+      length: max(arrival(entry).start - @span.end, @span.start - arrival(entry).end),
+      path: entry.path,
+    })
+    .min_by(pause => pause.length)
 }

@@ -9,7 +9,7 @@ test "a spill reaches both ways from the stray, up to the first pause" {
   spill = trace_first(entries)
   expect spill
     == Spill { span: span(50_000, 52_000), gap: 1s, disturbance: none, has_old_dates: false }
-  expect spill.nearest_pause(entries) == 1001ms
+  expect spill.nearest_pause(entries)?.length == 1001ms
 }
 
 test "an old date, or one from the future, came with the bundle" {
@@ -41,7 +41,7 @@ test "no gap reaches past the owner's first change to a spilled file, and none i
 
 test "a write that stalled isn't the owner's, since the next file comes right after it" {
   entries = [file("axe", 50_000), file("bow", 50_100, modified: 55_000), file("elf", 55_010)]
-  expect trace_first(entries).nearest_pause(entries) == 4910ms
+  expect trace_first(entries).nearest_pause(entries) == Pause { length: 4910ms, path: "elf" }
   expect trace_spill(entries[0], entries, 5s).span == span(50_000, 55_010)
 }
 

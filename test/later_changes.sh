@@ -15,7 +15,7 @@ echo "my notes" > edited/notes.txt
 
 # The edit shows that the spill was over, even with a gap that would take in the notes.
 expect_exit 0 show edited/axe.png
-! grep -q -e '--gap [1-4]s' out || die "a gap that reaches the notes is suggested"
+! grep -q "notes.txt arrived" out || die "a gap that reaches the notes is suggested"
 expect_exit 0 lift edited/axe.png --gap 4s --yes
 expect_listed "Staying, changed" bow.png
 expect_names edited "README.md bow.png cards cards/goblin.txt drafts notes.txt rules.txt"
