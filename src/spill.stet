@@ -137,11 +137,12 @@ pub fn Spill.has_fresh_date(self, entry: Entry) -> Bool { is_dated_from(entry, @
 // The time between the spill and the file at `path`.
 pub data Pause { length: Duration, path: Text }
 
-// The shortest pause between the spill and a file outside it that may be part of it: one with the
-// same kind of date, from before the owner was back at work.
+// The shortest pause between the spill and a file outside it that may be part of it: an unedited
+// one with the same kind of date, from before the owner was back at work.
 pub fn Spill.nearest_pause(self, entries: [Entry]) -> Pause? {
   entries
     .filter(entry => not entry.is_folder() and not @span.has(entry.arrived()))
+    .filter(entry => not was_rewritten(entry))
     .filter(entry => not (@resumed is some(time) and entry.arrived() >= time - time_per_file))
     .filter(entry => is_dated_from(entry, arrival(entry)) != @has_old_dates)
     .map(entry => Pause {

@@ -21,6 +21,11 @@ test "the owner's own work just before an unpacking isn't taken for a pause in i
   expect trace_first(entries).nearest_pause(entries) is none
 }
 
+test "nor is a file that the spill overwrote" {
+  entries = [file("icon", 50_000), file("README", 48_000, modified: 50_000)]
+  expect trace_first(entries).nearest_pause(entries) is none
+}
+
 test "the time that a large file takes isn't a pause, but a later edit doesn't bridge one" {
   var slow = file("video", 50_100, changed: 58_000)
   others = [file("a", 50_000), file("b", 58_100)]

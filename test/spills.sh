@@ -21,7 +21,8 @@ for game in untarred copied preserved; do
   expect_listed "Staying, changed" bow.png
   if [ $game = untarred ]; then sureness=Possibly; else sureness=Probably; fi
   expect_listed "$sureness overwritten" README.md
-  ! grep -q -e rules.txt -e goblin.txt out || die "the owner's files are listed"
+  ! grep -v "arrived close in time" out | grep -q -e rules.txt -e goblin.txt ||
+    die "the owner's files are listed"
 
   expect_exit 2 show $game/bow.png
   grep -q "has been edited" err
