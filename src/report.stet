@@ -82,6 +82,7 @@ table heading(verdict: Verdict, has_bundle: Bool) -> Str? {
   :suspect     | true  => "To move if you confirm, being unreadable or touched since the spill"
   :edited      | _     => "Staying, changed or added since the spill"
   :bystander   | _     => "Staying, from the same moment but unlike the bundle"
+  :doubtful    | _     => "Staying, as only a clean copy can tell whose they are"
   :twin        | _     => "Staying, the same as the bundle's but from another time"
   :kept        | _     => "Staying, as you asked"
   :overwritten | _     => "Probably overwritten, and staying; restore yours from a backup"

@@ -14,6 +14,7 @@ pub type Verdict =
   | suspect      // only its times tie it to the spill
   | edited       // it's from the bundle, or in one of its folders, but has changed since
   | bystander    // it arrived during the spill, but doesn't look like part of it
+  | doubtful     // it has no birth time, and its other times fit one of the owner's just as well
   | twin         // it's the same as the bundle's, but arrived at another time
   | kept         // it would move, but the owner has asked to keep it
   | overwritten  // it's older than the spill, which probably wrote over it
@@ -23,7 +24,7 @@ pub fn may_move(verdict: Verdict, is_confirmed: Bool) -> Bool {
   match verdict {
     :intruder => true
     :suspect => is_confirmed
-    :edited | :bystander | :twin | :kept | :overwritten | :owners => false
+    :edited | :bystander | :doubtful | :twin | :kept | :overwritten | :owners => false
   }
 }
 
@@ -32,6 +33,11 @@ pub spec fn shows_an_edit(file: Entry) -> Bool {
   file.born is some(birth)
     and (file.modified() - birth).micros() > 500_000 + max(file.stamp.size, 0) / 10
     and file.modified() <= file.changed()
+}
+
+// Nothing shows that the file came after the spill began: not a birth time, nor its date.
+pub spec fn has_only_an_old_date(file: Entry, spill: Spill) -> Bool {
+  file.born is none and file.modified() < spill.span.start
 }
 
 // Judges anything but a folder.
@@ -48,6 +54,11 @@ pub fn judge_file(file: Entry, spill: Spill, likeness: Likeness, home: Home) -> 
 
   // A file that the owner had before the spill stays.
   claim if file.arrived() < spill.span.start { not may_move(result, true) }
+
+  // So does an old link of his, which a later `chown -R` makes look as new as the bundle's.
+  claim if has_only_an_old_date(file, spill) and likeness is not :same and may_move(result, true) {
+    spill.span.has(file.changed())
+  }
 
   // An untouched copy of a bundle file is lifted, with no need to ask.
   claim if likeness == :same and spill.span.has(file.arrived()) and spill.span.has(file.changed()) {
@@ -97,7 +108,8 @@ fn judge_arrival(file: Entry, spill: Spill, likeness: Likeness, home: Home) -> V
 }
 
 fn judge_newer(file: Entry, spill: Spill, likeness: Likeness, home: Home) -> Verdict {
-  // A link has no birth time here, so a disturbance makes it look newer than it is.
+  // A link has no birth time here, so a disturbance makes it look newer than it is. That goes for
+  // the owner's too, so only its date or the clean copy can tie it to the spill.
   may_be_from_spill = file.born is none
     and spill.was_disturbed_at(file.changed())
     and not file.was_written_after(spill.span.end)
@@ -105,7 +117,11 @@ fn judge_newer(file: Entry, spill: Spill, likeness: Likeness, home: Home) -> Ver
     :same => if may_be_from_spill { :suspect } else { :twin }
     :different => :edited
     :absent => :owners
-    :no_bundle if may_be_from_spill => :suspect
+    :no_bundle if may_be_from_spill => if spill.span.has(file.modified()) {
+      :suspect
+    } else {
+      :doubtful
+    }
     :no_bundle => if home is :new_folder { :edited } else { :owners }
   }
 }

@@ -63,10 +63,20 @@ test "a file that's older than the spill" {
 test "after a chmod of everything, the spill is found but has to be confirmed" {
   spilled = file("f", 50_500, modified: 7, changed: 90_050)
   expect verdicts(spilled, disturbed()) == "suspect bystander edited suspect"
-  expect verdicts(Entry { ..spilled, born: none }, disturbed()) == "suspect owners edited suspect"
   expect verdicts(file("f", 50_500, modified: 70_000, changed: 90_050), disturbed())
     == "edited bystander edited edited"
   expect verdicts(file("f", 10_000, changed: 90_050), disturbed()).starts_with("owners owners")
+}
+
+fn link(modified: Int, changed: Int) -> Entry {
+  Entry { ..file("link", changed, modified, changed), kind: :link, born: none }
+}
+
+test "after a chown of everything, a link needs its date or the clean copy to tie it to the spill" {
+  expect verdicts(link(50_500, changed: 90_050), disturbed()) == "suspect owners edited suspect"
+  old = link(each(7, 49_999, 99_000), changed: 90_050)
+  expect verdicts(Entry { ..old, kind: each(:link, :file) }, disturbed(), each(Home.all))
+    == "doubtful owners edited suspect"
 }
 
 test "a folder is the spill's only if the spill made it" {

@@ -5,10 +5,14 @@ set -eu
 needs_birth_times
 
 make_bundle
-make_project edited
+tar cf bundle.tar -C bundle .
+for game in edited chowned; do make_project $game; done
+ln -s rules.txt chowned/mine
 sleep 4.5  # Longer than the widest gap below.
 cp -r bundle/. edited
+tar xf bundle.tar -C chowned
 pause
+chown -R "$(id -u)" chowned
 echo "my change" >> edited/bow.png
 pause
 echo "my notes" > edited/notes.txt
@@ -19,3 +23,11 @@ expect_exit 0 show edited/axe.png
 expect_exit 0 lift edited/axe.png --gap 4s --yes
 expect_listed "Staying, changed" bow.png
 expect_names edited "README.md bow.png cards cards/goblin.txt drafts notes.txt rules.txt"
+
+# A link has no birth time that the program can read, so now his looks just like the bundle's.
+expect_exit 0 show chowned/axe.png --bundle bundle
+expect_listed "To move if you confirm" hatchet.png
+! grep -q "^  mine" out || die "the owner's link is listed"
+expect_exit 0 lift chowned/axe.png --yes
+expect_listed "Staying, as only a clean copy" mine
+expect_names chowned "cards cards/goblin.txt drafts hatchet.png mine rules.txt"

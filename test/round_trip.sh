@@ -17,14 +17,27 @@ echo "my change" >> game/icons/orc.png
 chmod 755 bundle/icons/big
 
 snapshot game > before
-for stray in axe.png icons/big/elf.png cards/back.png; do
-  expect_exit 0 lift game/$stray --yes
-  expect_names game "README.md cards cards/goblin.txt drafts icons icons/orc.png rules.txt"
+
+# Takes the names that should stay, and then lift's arguments.
+lift_and_undo() {
+  staying=$1
+  shift
+  expect_exit 0 lift "$@" --yes
+  expect_names game "$staying"
   expect_exit 0 undo game-spill
-  snapshot game | diff before - || die "the undo from $stray wasn't exact"
+  snapshot game | diff before - || die "the undo from $1 wasn't exact"
   [ ! -e game-spill ]
   pause
-done
+}
+
+owners="README.md cards cards/goblin.txt drafts icons icons/orc.png rules.txt"
+lift_and_undo "$owners" game/axe.png
+
+# The undo has changed the status of the link and the pipe, which was all that tied them to the spill.
+lift_and_undo "$owners" game/axe.png --bundle bundle
+undated="README.md cards cards/goblin.txt drafts hatchet.png icons icons/orc.png icons/pipe rules.txt"
+lift_and_undo "$undated" game/icons/big/elf.png
+lift_and_undo "$undated" game/cards/back.png
 
 # A file that a program has open for writing is about to be edited.
 exec 3>> game/bow.png
