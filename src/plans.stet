@@ -21,13 +21,19 @@ pub fn make_plan<E>(tree: Tree, spill: Spill, compare: fn(Entry) -> Likeness fai
   var lived_in = folders_above(tree.entries.filter(entry => entry.arrived() < spill.span.start))
   lived_in.extend(tree.unexplored.keys())
 
+  // With no birth times at all, a sweep can't be told from a spill.
+  has_births = tree.entries.any(entry => entry.born is not none)
+  unswept = folders_with_untouched(tree.entries, spill)
+
   var findings = List<Finding>(), new_folders = Set<Text>()
   for entry in tree.entries {
-    home = home_of(paths.parent(entry.path), new_folders)
+    folder = paths.parent(entry.path)
+    home = home_of(folder, new_folders)
     verdict = if entry.is_folder() {
       judge_folder(entry, spill, compare(entry), lived_in.has(entry.path))
     } else {
-      judge_file(entry, spill, compare(entry), home)
+      may_be_swept = has_births and not new_folders.has(folder) and not unswept.has(folder)
+      judge_file(entry, spill, compare(entry), home, may_be_swept)
     }
 
     if entry.is_folder() and verdict is not :owners { new_folders.add(entry.path) }
@@ -42,6 +48,16 @@ spec fn endangers_owners_work(found: Finding, spill: Spill) -> Bool {
   not file.is_folder()
     and may_move(found.verdict, true)
     and (file.arrived() < spill.span.start or spill.span.end < file.modified() <= file.changed())
+}
+
+// The folders in which something has kept its status since well before the spill.
+fn folders_with_untouched(entries: [Entry], spill: Spill) -> Set<Text> {
+  var folders = Set<Text>()
+  for entry in entries {
+    if entry.changed() < spill.span.start - spill.gap { folders.add(paths.parent(entry.path)) }
+  }
+
+  folders
 }
 
 fn home_of(folder: Str, new_folders: Set<Text>) -> Home {

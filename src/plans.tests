@@ -60,6 +60,23 @@ test "what git wrote during a copy stays, but a hidden folder of the bundle's go
   expect plan.select(true).files.map(each => each.path) == [".thumbnails/axe"]
 }
 
+test "a link with an old date moves only from beside something untouched, or from a new folder" {
+  var tree = Tree {
+    entries: [
+      folder("cards", 10_000, changed: 50_500),
+      file("cards/goblin.txt", 10_000, changed: each(49_000, 50_500, 70_000)),
+      folder("icons", 50_000),
+      file("rules.txt", 10_000),
+    ],
+  }
+
+  for path in ["link", "cards/link", "icons/link"] {
+    tree.entries.push(Entry { ..spilled(path), kind: :link, born: none })
+  }
+
+  expect selected(tree, :no_bundle, true) == "link icons/link icons/"
+}
+
 table Age | born: Int {
   earlier | 10_000
   spill   | 50_500

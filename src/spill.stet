@@ -140,8 +140,9 @@ pub data Pause { length: Duration, path: Text }
 // The shortest pause between the spill and a file outside it that may be part of it: an unedited
 // one with the same kind of date, from before the owner was back at work.
 pub fn Spill.nearest_pause(self, entries: [Entry]) -> Pause? {
+  // A link only seems to arrive when its status changes.
   entries
-    .filter(entry => not entry.is_folder() and not @span.has(entry.arrived()))
+    .filter(entry => entry.kind is :file and not @span.has(entry.arrived()))
     .filter(entry => not was_rewritten(entry))
     .filter(entry => not (@resumed is some(time) and entry.arrived() >= time - time_per_file))
     .filter(entry => is_dated_from(entry, arrival(entry)) != @has_old_dates)

@@ -40,8 +40,15 @@ pub spec fn has_only_an_old_date(file: Entry, spill: Spill) -> Bool {
   file.born is none and file.modified() < spill.span.start
 }
 
-// Judges anything but a folder.
-pub fn judge_file(file: Entry, spill: Spill, likeness: Likeness, home: Home) -> Verdict {
+// Judges anything but a folder. `may_be_swept` says that all that the owner had beside it may have
+// changed status during the spill, as it does in `tar xf icons.tar && chown -R me .`.
+pub fn judge_file(
+  file: Entry,
+  spill: Spill,
+  likeness: Likeness,
+  home: Home,
+  may_be_swept: Bool,
+) -> Verdict {
   // Timing alone never moves a file without confirmation.
   claim if may_move(result, false) { likeness == :same and spill.span.has(file.changed()) }
 
@@ -57,7 +64,7 @@ pub fn judge_file(file: Entry, spill: Spill, likeness: Likeness, home: Home) -> 
 
   // So does an old link of his, which a later `chown -R` makes look as new as the bundle's.
   claim if has_only_an_old_date(file, spill) and likeness is not :same and may_move(result, true) {
-    spill.span.has(file.changed())
+    spill.span.has(file.changed()) and not may_be_swept
   }
 
   // An untouched copy of a bundle file is lifted, with no need to ask.
@@ -68,7 +75,7 @@ pub fn judge_file(file: Entry, spill: Spill, likeness: Likeness, home: Home) -> 
   if file.arrived() < spill.span.start {
     judge_older(file, spill, likeness, home)
   } else if file.arrived() <= spill.span.end {
-    judge_arrival(file, spill, likeness, home)
+    judge_arrival(file, spill, likeness, home, may_be_swept)
   } else {
     judge_newer(file, spill, likeness, home)
   }
@@ -91,7 +98,13 @@ fn judge_older(file: Entry, spill: Spill, likeness: Likeness, home: Home) -> Ver
   }
 }
 
-fn judge_arrival(file: Entry, spill: Spill, likeness: Likeness, home: Home) -> Verdict {
+fn judge_arrival(
+  file: Entry,
+  spill: Spill,
+  likeness: Likeness,
+  home: Home,
+  may_be_swept: Bool,
+) -> Verdict {
   if likeness is :absent { return :bystander }
   if likeness is :different or file.was_written_after(spill.span.end) { return :edited }
 
@@ -101,6 +114,7 @@ fn judge_arrival(file: Entry, spill: Spill, likeness: Likeness, home: Home) -> V
   }
 
   if was_rewritten(file) { return :edited }
+  if may_be_swept and file.born is none and not spill.span.has(file.modified()) { return :doubtful }
 
   // A change to this file alone may be an edit that kept the date, or a rename that adopted it.
   if not is_untouched and not spill.was_disturbed_at(file.changed()) { return :edited }

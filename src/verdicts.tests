@@ -2,8 +2,15 @@ import ./samples { at, file, folder, unpacking }
 import ./spill { Span }
 
 // The verdicts with no bundle, and then if the bundle lacks the file, has another or has the same.
-fn verdicts(entry: Entry, spill: Spill = unpacking(), home: Home = :owners_folder) -> Text {
-  Likeness.all.map(likeness => judge_file(entry, spill, likeness, home).name).join(" ")
+fn verdicts(
+  entry: Entry,
+  spill: Spill = unpacking(),
+  home: Home = :owners_folder,
+  may_be_swept: Bool = false,
+) -> Text {
+  Likeness.all
+    .map(likeness => judge_file(entry, spill, likeness, home, may_be_swept).name)
+    .join(" ")
 }
 
 fn copying() -> Spill { Spill { ..unpacking(), has_old_dates: false } }
@@ -77,6 +84,16 @@ test "after a chown of everything, a link needs its date or the clean copy to ti
   old = link(each(7, 49_999, 99_000), changed: 90_050)
   expect verdicts(Entry { ..old, kind: each(:link, :file) }, disturbed(), each(Home.all))
     == "doubtful owners edited suspect"
+}
+
+test "so it does if the chown came during the spill" {
+  expect verdicts(link(7, changed: 50_500)) == "suspect bystander edited intruder"
+  expect verdicts(link(7, changed: 50_500), may_be_swept: true)
+    == "doubtful bystander edited intruder"
+  expect verdicts(
+    each(link(50_400, changed: 50_500), file("f", 50_500, modified: 7)),
+    may_be_swept: true,
+  ) == "suspect bystander edited intruder"
 }
 
 test "a folder is the spill's only if the spill made it" {

@@ -6,11 +6,13 @@ needs_birth_times
 
 make_bundle
 tar cf bundle.tar -C bundle .
-for game in edited chowned; do make_project $game; done
+for game in edited chowned chowned_at_once; do make_project $game; done
 ln -s rules.txt chowned/mine
+ln -s rules.txt chowned_at_once/mine
 sleep 4.5  # Longer than the widest gap below.
 cp -r bundle/. edited
 tar xf bundle.tar -C chowned
+tar xf bundle.tar -C chowned_at_once && chown -R "$(id -u)" chowned_at_once
 pause
 chown -R "$(id -u)" chowned
 echo "my change" >> edited/bow.png
@@ -28,6 +30,8 @@ expect_names edited "README.md bow.png cards cards/goblin.txt drafts notes.txt r
 expect_exit 0 show chowned/axe.png --bundle bundle
 expect_listed "To move if you confirm" hatchet.png
 ! grep -q "^  mine" out || die "the owner's link is listed"
-expect_exit 0 lift chowned/axe.png --yes
-expect_listed "Staying, as only a clean copy" mine
-expect_names chowned "cards cards/goblin.txt drafts hatchet.png mine rules.txt"
+for game in chowned chowned_at_once; do
+  expect_exit 0 lift $game/axe.png --yes
+  expect_listed "Staying, as only a clean copy" mine
+  expect_names $game "cards cards/goblin.txt drafts hatchet.png mine rules.txt"
+done
