@@ -157,11 +157,18 @@ pub fn judge_folder(
 ) -> Verdict {
   claim if may_move(result, false) { likeness == :same }
 
+  // A folder that's older than the spill stays.
+  claim if folder.arrived() < spill.span.start { result == :owners }
+
   if holds_older_entries or likeness is :absent | :different { return :owners }
-  if spill.span.has(folder.arrived()) {
+  if folder.arrived() < spill.span.start { return :owners }
+  if folder.arrived() <= spill.span.end {
     return if likeness is :same { :intruder } else { :suspect }
   }
 
-  // An undo makes the bundle's folders anew, just before it moves the files.
-  if spill.was_disturbed_at(folder.arrived(), margin: spill.gap) { :suspect } else { :owners }
+  // An undo makes the bundle's folders anew, just before it moves the files, and then gives them
+  // back their dates. A folder that the owner made at that time has no such date.
+  is_remade = spill.was_disturbed_at(folder.arrived(), margin: spill.gap)
+    and (likeness is :same or folder.modified() < folder.arrived())
+  if is_remade { :suspect } else { :owners }
 }
