@@ -8,10 +8,23 @@ pub fn parent(path: Str) -> Str {
 
 pub fn name(path: Str) -> Str { path.cut_last('/').1 else path }
 
+// Whether `path` begins with the folder's path and a slash.
+pub spec fn is_below(path: Str, folder: Str) -> Bool {
+  folder.size < path.size and path.starts_with(folder) and path[folder.size] == '/'
+}
+
 // The folders above `path`, nearest first, ending with "".
 pub fn ancestors(path: Str) -> List<Text> {
+  claim every folder: Text {
+    if is_below(path, folder) { result.has(folder) }
+  }
+
   var found = List<Text>(), rest = path
   while not rest.is_empty() {
+    invariant every folder: Text {
+      if is_below(path, folder) { found.has(folder) or is_below(rest, folder) }
+    }
+
     rest = parent(rest)
     found.push(rest)
   }

@@ -2,20 +2,22 @@
 import ./entries { Entry, Tree }
 import ./paths
 import ./spill { Spill }
-import ./verdicts { Home, Likeness, Verdict, judge_file, judge_folder, may_move }
+import ./verdicts { Home, Likeness, Verdict, judge_file, judge_folder, may_move, shows_an_edit }
 
-pub data Finding { entry: Entry, verdict: Verdict, home: Home }
+pub data Finding { entry: Entry, likeness: Likeness, verdict: Verdict, home: Home }
 
 // Each folder comes before its contents.
-pub data Plan { spill: Spill, findings: List<Finding> }
+pub type Plan { pub readonly spill: Spill, pub readonly findings: List<Finding> }
+  // Wherever a plan is made or changed, it endangers none of the owner's work.
+  claim every found in @findings { not endangers_owners_work(found, @spill) }
 
 // The files to move, and the folders to remove once that has emptied them.
 pub data Selection { files: List<Entry>, folders: List<Entry> }
 
 pub fn make_plan<E>(tree: Tree, spill: Spill, compare: fn(Entry) -> Likeness fails E) -> Plan {
-  // No plan would move a file that's older than the spill, or that was written to after it.
+  // The plan is for this spill, and leaves out nothing that could hold a folder back.
   claim if succeeds {
-    every found in result.findings { not endangers_owners_work(found, spill) }
+    result.spill == spill and result.findings.map(found => found.entry) == tree.entries
   }
 
   var lived_in = folders_above(tree.entries.filter(entry => entry.arrived() < spill.span.start))
@@ -29,25 +31,34 @@ pub fn make_plan<E>(tree: Tree, spill: Spill, compare: fn(Entry) -> Likeness fai
   for entry in tree.entries {
     folder = paths.parent(entry.path)
     home = home_of(folder, new_folders)
+    likeness = compare(entry)
     verdict = if entry.is_folder() {
-      judge_folder(entry, spill, compare(entry), lived_in.has(entry.path))
+      judge_folder(entry, spill, likeness, lived_in.has(entry.path))
     } else {
       may_be_swept = has_births and not new_folders.has(folder) and not unswept.has(folder)
-      judge_file(entry, spill, compare(entry), home, may_be_swept)
+      judge_file(entry, spill, likeness, home, may_be_swept)
     }
 
     if entry.is_folder() and verdict is not :owners { new_folders.add(entry.path) }
-    findings.push(Finding { entry, verdict, home })
+    findings.push(Finding { entry, likeness, verdict, home })
   }
 
   Plan { spill, findings }
 }
 
 spec fn endangers_owners_work(found: Finding, spill: Spill) -> Bool {
-  file = found.entry
-  not file.is_folder()
-    and may_move(found.verdict, true)
-    and (file.arrived() < spill.span.start or spill.span.end < file.modified() <= file.changed())
+  entry = found.entry
+  is_confirmed = found.likeness == :same
+  is_edited = spill.span.end < entry.modified() <= entry.changed()
+    or (shows_an_edit(entry) and not is_confirmed)
+  may_be_old_link = verdicts.has_only_an_old_date(entry, spill)
+    and not spill.span.has(entry.changed())
+    and not is_confirmed
+  has_to_stay = entry.arrived() < spill.span.start
+    or found.likeness is :different | :absent
+    or (not entry.is_folder() and (is_edited or may_be_old_link))
+  (has_to_stay and may_move(found.verdict, true))
+    or (not is_confirmed and may_move(found.verdict, false))
 }
 
 // The folders in which something has kept its status since well before the spill.
@@ -71,6 +82,12 @@ fn home_of(folder: Str, new_folders: Set<Text>) -> Home {
 
 // Every folder that holds one of these entries, at any depth.
 pub fn folders_above(held: [Entry]) -> Set<Text> {
+  claim every entry in held {
+    every folder: Text {
+      if paths.is_below(entry.path, folder) { result.has(folder) }
+    }
+  }
+
   var folders = Set<Text>()
   for entry in held { folders.extend(paths.ancestors(entry.path)) }
   folders
@@ -98,6 +115,19 @@ pub fn Plan.select(self, is_confirmed: Bool) -> Selection {
 
   // A folder is never moved whole, so it can't carry one of the owner's files away.
   claim every file in result.files { not file.is_folder() }
+
+  // Only a folder that the spill made is removed, and only if all that was found in it goes too.
+  claim every folder in result.folders {
+    folder.is_folder()
+      and folder.arrived() >= @spill.span.start
+      and @findings.any(found => found.entry == folder and may_move(found.verdict, is_confirmed))
+  }
+
+  claim every folder in result.folders {
+    every found in @findings {
+      if paths.is_below(found.entry.path, folder.path) { may_move(found.verdict, is_confirmed) }
+    }
+  }
 
   going = @findings.filter(found => may_move(found.verdict, is_confirmed)).map(found => found.entry)
   staying = @findings.filter(found => not may_move(found.verdict, is_confirmed))
