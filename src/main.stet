@@ -98,26 +98,33 @@ fn examine(stray: cli.File, search: Search, clean_folder: Text?) -> Survey {
     gap: search.gap,
   }
 
-  var found = survey.survey(question) catch survey.Refusal(refusal) {
+  survey.survey(question) catch survey.Refusal(refusal) {
     fail Stopped { message: "{stray.text()} {refusal.message}" }
   }
+}
 
-  // A mistyped name mustn't let the file that was meant go.
-  for kept in search.keep {
-    full_path = absolute(kept)
-    entry = found.tree.entries.first_where(each => "{found.root}/{each.path}" == full_path)
-      else fail Stopped { message: "--keep: there's no {kept.text()} inside {found.root}/" }
-    found.plan.keep(entry.path)
-  }
+// With a slash at its end, a link's name also stands for the folder that it leads to.
+fn paths_to_keep(kept: cli.File) -> List<Text> {
+  claim if succeeds { last absolute returned path and result.has(path) }
 
-  found
+  var named: List<Text> = [absolute(kept)]
+  if kept.text().ends_with("/") { named.push_unique(scanning.resolve(kept.path())) }
+  named
 }
 
 // Surveys the spill, and prints the report.
 fn investigate(stray: cli.File, search: Search) -> Survey {
   claim never uses files except [files.read, archives.with_unpacked]
 
-  found = if resolved(search.bundle) is some(bundle) {
+  // The plan keeps all that --keep names.
+  claim if succeeds { paths_to_keep.calls.size == search.keep.size }
+  claim if succeeds {
+    every paths_to_keep(_) returned named {
+      every path in named { result.keeps(path) }
+    }
+  }
+
+  var found = if resolved(search.bundle) is some(bundle) {
     archives.with_unpacked(
       bundle,
       folder => examine(stray, search, folder),
@@ -126,6 +133,15 @@ fn investigate(stray: cli.File, search: Search) -> Survey {
     }
   } else {
     examine(stray, search, none)
+  }
+
+  for kept in search.keep {
+    for path in paths_to_keep(kept) {
+      // A mistyped name mustn't let the file that was meant go.
+      if not found.keep(path) {
+        fail Stopped { message: "--keep: there's no {kept.text()} inside {found.root}/" }
+      }
+    }
   }
 
   local = zone.local(system.time_zone()) catch _ { Zone.new_utc() }
@@ -156,8 +172,11 @@ fn lift(stray: cli.File, options: Lift) -> u8 {
     not is_confirmed or options.yes or confirm returned true
   }
 
-  claim before lifting.lift(_, selection, _) {
-    last plans.Plan.select returned selected and selected == selection
+  // What's carried out is the plan that was shown.
+  claim before plans.Plan.select(plan, _) { last investigate returned shown and shown.plan == plan }
+  claim before lifting.lift(root, selection, _) {
+    (last investigate returned shown and shown.root == root)
+      and (last plans.Plan.select returned selected and selected == selection)
   }
 
   into: Text? = if options.into is some(given) { absolute(given) } else { none }

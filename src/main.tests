@@ -487,3 +487,12 @@ test "--keep holds back files and folders, and refuses a name that isn't there" 
       == "axe.png cards/ cards/goblin.txt icons/ icons/big/ icons/big/elf.png rules.txt"
   })
 }
+
+test "--keep with a link's name and a slash keeps the folder that it leads to" with scenarios {
+  after_spill(() => {
+    main_host().run_function(() => file_details.make_symlink("icons/big", "game/shortcut"))
+    expect run_command("{lift_all} --keep game/shortcut/").exit_code == 0
+    expect names_in("game")
+      == "cards/ cards/goblin.txt icons/ icons/big/ icons/big/elf.png rules.txt shortcut"
+  })
+}

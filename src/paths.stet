@@ -13,6 +13,8 @@ pub spec fn is_below(path: Str, folder: Str) -> Bool {
   folder.size < path.size and path.starts_with(folder) and path[folder.size] == '/'
 }
 
+pub spec fn is_at_or_below(path: Str, top: Str) -> Bool { path == top or is_below(path, top) }
+
 // The folders above `path`, nearest first, ending with "".
 pub fn ancestors(path: Str) -> List<Text> {
   claim every folder: Text {

@@ -6,10 +6,21 @@ import ./verdicts { Home, Likeness, Verdict, judge_file, judge_folder, may_move,
 
 pub data Finding { entry: Entry, likeness: Likeness, verdict: Verdict, home: Home }
 
-// Each folder comes before its contents.
-pub type Plan { pub readonly spill: Spill, pub readonly findings: List<Finding> }
+// Each folder comes before its contents. `kept` has the paths that the owner has asked to keep.
+pub type Plan {
+  pub readonly spill: Spill,
+  pub readonly findings: List<Finding>,
+  pub readonly kept: List<Text> = [],
+}
   // Wherever a plan is made or changed, it endangers none of the owner's work.
   claim every found in @findings { not endangers_owners_work(found, @spill) }
+
+  // Nor does it move what he has asked to keep.
+  claim every found in @findings {
+    every path in @kept {
+      if paths.is_at_or_below(found.entry.path, path) { not may_move(found.verdict, true) }
+    }
+  }
 
 // The files to move, and the folders to remove once that has emptied them.
 pub data Selection { files: List<Entry>, folders: List<Entry> }
@@ -95,6 +106,9 @@ pub fn folders_above(held: [Entry]) -> Set<Text> {
 
 // Holds back the file at `path`, or the folder with all that's in it.
 pub fn Plan.keep(edit self, path: Str) {
+  claim @kept == old @kept + [Text(path)]
+
+  @kept.push(path)
   for edit found in @findings {
     is_named = found.entry.path == path or paths.below(found.entry.path, path) is not none
     if is_named and may_move(found.verdict, true) { found.verdict = :kept }
@@ -115,6 +129,11 @@ pub fn Plan.select(self, is_confirmed: Bool) -> Selection {
 
   // A folder is never moved whole, so it can't carry one of the owner's files away.
   claim every file in result.files { not file.is_folder() }
+
+  // Nothing that the owner has asked to keep is moved or removed.
+  claim every entry in result.files + result.folders {
+    every path in @kept { not paths.is_at_or_below(entry.path, path) }
+  }
 
   // Only a folder that the spill made is removed, and only if all that was found in it goes too.
   claim every folder in result.folders {

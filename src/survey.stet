@@ -17,6 +17,21 @@ pub data Question { stray: Text, folder: Text?, bundle: Text?, gap: Duration }
 // `wider` is a folder above the root that the spill may also have reached.
 pub data Survey { root: Text, tree: Tree, plan: Plan, has_bundle: Bool, wider: Text? = none }
 
+pub spec fn Survey.keeps(self, absolute: Str) -> Bool {
+  paths.below(absolute, @root) is some(path) and @plan.kept.has(path)
+}
+
+// Holds back what's at this path, or returns false if the survey found nothing there.
+pub fn Survey.keep(edit self, absolute: Str) -> Bool {
+  claim if result { @keeps(absolute) }
+
+  path = paths.below(absolute, @root) else return false
+  if not @tree.entries.any(entry => entry.path == path) { return false }
+
+  @plan.keep(path)
+  true
+}
+
 pub table Refusal | message: Str {
   not_a_file      | "isn't a regular file; point to one of the bundle's files"
   outside_folder  | "isn't inside the folder given by --in"
