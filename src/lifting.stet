@@ -26,8 +26,19 @@ pub fn lift(root_path: Str, selection: Selection, into: Text?) -> Lifted {
   claim before io.Folder.rename_new(_, _, _, _, _) { io.Folder.save_new returned _ }
   claim before io.Folder.remove_folder_if_empty(_, _, _) { io.Folder.save_new returned _ }
 
-  // Only the selected files move.
-  claim before move_file(_, _, path, _) { selection.files.any(file => file.path == path) }
+  // Only the selected files move, under their own names, and only the selected folders are removed.
+  claim before io.Folder.rename_new(_, from, to, _, _) {
+    from == to and selection.files.any(file => file.path == from)
+  }
+
+  claim before io.Folder.remove_folder_if_empty(_, path, _) {
+    selection.folders.any(folder => folder.path == path)
+  }
+
+  // The record names each file that moves.
+  claim before io.Folder.rename_new(_, from, _, _, _) {
+    last make_record returned saved and saved.files.has(from)
+  }
 
   root = io.Folder.open_to_edit(scanning.to_path(root_path))
   _lock = root.lock()
@@ -73,6 +84,12 @@ fn stamp_at(folder: io.Folder, path: Str) -> Stamp? {
 }
 
 fn make_record(root: io.Folder, root_path: Str, selection: Selection) -> Record {
+  claim if succeeds {
+    every state in result.folders {
+      if state.is_to_remove { selection.folders.any(folder => folder.path == state.path) }
+    }
+  }
+
   to_remove = Set.of(selection.folders.map(folder => folder.path))
   affected = plans.folders_above(selection.files + selection.folders).union(to_remove)
   Record {

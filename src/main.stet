@@ -41,6 +41,13 @@ claim before io.Folder.remove(_, removed, _) {
   removed == records.file_name or last undoing.is_second_name(path: removed) returned true
 }
 
+// No other command can start a cleanup, and so skip the checks in `lift`.
+claim never uses lifting.lift except [lift]
+
+// Only a cleanup and its undo move or remove anything.
+claim never uses io.Folder.rename_new except [lifting.lift, undoing.undo]
+claim never uses io.Folder.remove_folder_if_empty except [lifting.lift, undoing.undo]
+
 // Lifts an accidentally unpacked or copied bundle out of the folder that it spilled into.
 type Command =
   | show(stray: cli.File, Search)  // list what came with this stray file, and change nothing

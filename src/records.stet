@@ -44,6 +44,8 @@ pub fn with_folder<T: Owned>(
 }
 
 pub fn state_of(folder: io.Folder, path: Str, is_to_remove: Bool) -> FolderState {
+  claim if succeeds { result.path == path and result.is_to_remove == is_to_remove }
+
   metadata = file_details.metadata_of(folder)
   FolderState {
     path,
