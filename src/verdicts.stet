@@ -73,7 +73,7 @@ pub fn judge_file(
   }
 
   if file.arrived() < spill.span.start {
-    judge_older(file, spill, likeness, home)
+    judge_older(file, spill, likeness)
   } else if file.arrived() <= spill.span.end {
     judge_arrival(file, spill, likeness, home, may_be_swept)
   } else {
@@ -81,7 +81,7 @@ pub fn judge_file(
   }
 }
 
-fn judge_older(file: Entry, spill: Spill, likeness: Likeness, home: Home) -> Verdict {
+fn judge_older(file: Entry, spill: Spill, likeness: Likeness) -> Verdict {
   // A write in place isn't an arrival, so the spill's first and last ones lie just outside it.
   around = spill.span.widened(spill.gap)
   is_changed = file.changed() >= around.start
@@ -90,7 +90,8 @@ fn judge_older(file: Entry, spill: Spill, likeness: Likeness, home: Home) -> Ver
     :same => if is_changed { :overwritten } else { :twin }
     :different => if is_changed { :overwritten } else { :owners }
     :absent => :owners
-    :no_bundle => if was_hit and not looks_homemade(file, spill, home) {
+    // A hidden folder is no excuse here, since a lost .git/config is worth a false alarm.
+    :no_bundle => if was_hit and not looks_homemade(file, spill, :owners_folder) {
       :overwritten
     } else {
       :owners

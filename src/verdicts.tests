@@ -61,7 +61,7 @@ test "a file that's older than the spill" {
   expect verdicts(file("f", 10_000)) == "owners owners owners twin"
   expect verdicts(file("f", 10_000, modified: 7, changed: each(49_900, 50_500, 51_100)))
     == "overwritten owners overwritten overwritten"
-  expect verdicts(file("f", 10_000, modified: 50_500), copying())
+  expect verdicts(file("f", 10_000, modified: 50_500), copying(), each(Home.all))
     == "overwritten owners overwritten overwritten"
   expect verdicts(file("f", 10_000, modified: 50_500)) == "owners owners overwritten overwritten"
   expect verdicts(file("f", 10_000, modified: 70_000)) == "owners owners overwritten overwritten"

@@ -7,10 +7,14 @@ needs_birth_times
 make_bundle
 tar cf bundle.tar -C bundle .
 for game in untarred copied preserved; do make_project $game; done
+mkdir -p dotted/.settings hidden/.settings
+for path in dotted/axe.png dotted/.settings/palette dotted/.settings/theme hidden/.settings/theme
+do echo "$path" > $path; done
 pause
 tar xf bundle.tar -C untarred
 cp -r bundle/. copied
 cp -a bundle/. preserved
+cp -r dotted/. hidden
 pause
 
 for game in untarred copied preserved; do
@@ -27,3 +31,8 @@ for game in untarred copied preserved; do
   expect_exit 2 show $game/bow.png
   grep -q "has been edited" err
 done
+
+# In a hidden folder of the owner's, a copied file may as well be one that his own programs wrote.
+expect_exit 0 show hidden/axe.png
+expect_listed "Staying, from the same moment" .settings/palette
+expect_listed "Probably overwritten" .settings/theme
