@@ -49,6 +49,19 @@ fn arrival(entry: Entry) -> Span {
 
 // Grows `seed` over the events that can be reached from it with no pause longer than `gap`.
 fn burst(seed: Span, events: [Span], gap: Duration) -> Span {
+  claim result.start <= seed.start and seed.end <= result.end
+  claim every began: Moment {
+    if seed.start >= began and events.all(each => each.start >= began or began - each.end > gap) {
+      result.start >= began
+    }
+  }
+
+  claim every ended: Moment {
+    if seed.end <= ended and events.all(each => each.end <= ended or each.start - ended > gap) {
+      result.end <= ended
+    }
+  }
+
   var span = seed
   for event in events.sorted_by(each => each.start) {
     if event.start - span.end > gap { break }
@@ -93,7 +106,41 @@ fn first_touch(entries: [Entry], span: Span, since: Moment) -> Moment? {
   none
 }
 
+// The microseconds that writing a file may take: half a second, plus a second for each 10 MB.
+pub spec fn writing_micros(file: Entry) -> Int { 500_000 + max(file.stamp.size, 0) / 10 }
+
+// Whether the entry had been written more than `gap` before `time`.
+spec fn was_settled(entry: Entry, gap: Duration, time: Moment) -> Bool {
+  (time - entry.arrived()).micros() > writing_micros(entry) + gap.micros()
+}
+
 pub fn trace_spill(stray: Entry, entries: [Entry], gap: Duration) -> Spill {
+  claim if succeeds {
+    result.span.has(stray.arrived()) or result.span.has(stray.changed())
+  }
+
+  // Whenever the spill really began, the span starts no earlier, if a pause came before it.
+  claim if succeeds {
+    every began: Moment {
+      if stray.arrived() >= began
+          and stray.changed() >= began
+          and entries.all(each => each.arrived() >= began or was_settled(each, gap, began)) {
+        result.span.start >= began
+      }
+    }
+  }
+
+  // And it ends no later than the spill really did, if a pause came after it.
+  claim if succeeds {
+    every ended: Moment {
+      if stray.arrived() <= ended
+          and stray.changed() <= ended
+          and entries.all(each => was_settled(each, 0s, ended) or each.arrived() - ended > gap) {
+        result.span.end <= ended
+      }
+    }
+  }
+
   arrivals = entries.map(entry => arrival(entry))
   last_change = instant(stray.changed())
 

@@ -81,6 +81,17 @@ fn reaches_higher(found: Survey) -> Bool {
 }
 
 fn survey_folder(root: Str, question: Question, bundle: Bundle?) -> Survey {
+  // The plan covers the tree that was scanned, and is for the spill that was traced in it.
+  claim if succeeds {
+    result.plan.findings.map(found => found.entry) == result.tree.entries
+  }
+
+  claim if succeeds {
+    any spill.trace_spill(_, entries, gap) returned spilled {
+      entries == result.tree.entries and gap == question.gap and spilled == result.plan.spill
+    }
+  }
+
   relative = paths.below(question.stray, root) else fail Refusal.outside_folder
   folder = io.Folder.open_to_read(scanning.to_path(root))
   if folder.exists(records.file_name) { fail Refusal.already_lifted }

@@ -1,6 +1,6 @@
 // Decides whose each file and folder is.
 import ./entries { Entry }
-import ./spill { Spill, was_rewritten }
+import ./spill { Spill, was_rewritten, writing_micros }
 
 // How an entry compares with the one at the same path in the clean copy of the bundle.
 pub type Likeness = no_bundle | absent | different | same
@@ -28,10 +28,10 @@ pub fn may_move(verdict: Verdict, is_confirmed: Bool) -> Bool {
   }
 }
 
-// The file's own times show a write over half a second after its birth, plus a second per 10 MB.
+// The file's own times show a write too long after its birth to be the one that made it.
 pub spec fn shows_an_edit(file: Entry) -> Bool {
   file.born is some(birth)
-    and (file.modified() - birth).micros() > 500_000 + max(file.stamp.size, 0) / 10
+    and (file.modified() - birth).micros() > writing_micros(file)
     and file.modified() <= file.changed()
 }
 
