@@ -57,7 +57,7 @@ pub fn lift(root_path: Str, selection: Selection, into: Text?) -> Lifted {
     selection.folders.filter(folder => { stamp_at(root, folder.path)?.inode == folder.stamp.inode })
   if current.is_empty() { return lifted }
 
-  record = make_record(root, root_path, current)
+  record = make_record(root, root_path, current, into)
   destination_path = make_destination(root_path, record.folders[0].working_mode(), into)
   destination = io.Folder.open_to_edit(scanning.to_path(destination_path))
   destination.save_new(records.file_name, json.encode(record)) catch e {
@@ -83,7 +83,7 @@ fn stamp_at(folder: io.Folder, path: Str) -> Stamp? {
   scanning.stamp_of(try file_details.metadata_in(folder, path))
 }
 
-fn make_record(root: io.Folder, root_path: Str, selection: Selection) -> Record {
+fn make_record(root: io.Folder, root_path: Str, selection: Selection, into: Text?) -> Record {
   claim if succeeds {
     every state in result.folders {
       if state.is_to_remove { selection.folders.any(folder => folder.path == state.path) }
@@ -91,7 +91,13 @@ fn make_record(root: io.Folder, root_path: Str, selection: Selection) -> Record 
   }
 
   to_remove = Set.of(selection.folders.map(folder => folder.path))
-  affected = plans.folders_above(selection.files + selection.folders).union(to_remove)
+  var affected = plans.folders_above(selection.files + selection.folders).union(to_remove)
+
+  // Making the destination changes the date of the folder that it's in.
+  if into is some(path) and paths.below(path, root_path) is some(inside) {
+    affected.extend(paths.ancestors(inside))
+  }
+
   Record {
     root: root_path,
     root_inode: file_details.metadata_of(root).inode,

@@ -8,6 +8,7 @@ import server/scenarios {
   start_command, wait,
 }
 import ./records
+import ./snapshots { snapshot }
 
 fn write(path: Str, text: Str, is_dated: Bool = false) {
   main_host().run_function(() => {
@@ -161,18 +162,6 @@ test "a file that's edited or added while the question waits stays, with its fol
     expect process.stdout().contains("axe.png: it changed after it was examined")
     expect names_in("game")
       == "axe.png cards/ cards/goblin.txt icons/ icons/big/ icons/big/mine.png rules.txt"
-  })
-}
-
-// All that an undo has to put back: names, modes, owners and dates, and each file's inode and text.
-fn snapshot(folder: Str) -> List<Text> {
-  main_host().run_function(() => {
-    top = io.Folder.open_to_read(system.any_path(folder))
-    ([""] + top.walk(enter: _ => true).map(entry => entry.name)).map(path => {
-      facts = file_details.metadata_in(top, path) else panic("it was just listed")
-      contents = if facts.kind is :file { "{facts.inode} {top.read_text(path)}" } else { "" }
-      "{path} {facts.mode.to_radix(8, 4)} {facts.user}:{facts.group} {facts.modified} {contents}"
-    })
   })
 }
 
@@ -494,5 +483,15 @@ test "--keep with a link's name and a slash keeps the folder that it leads to" w
     expect run_command("{lift_all} --keep game/shortcut/").exit_code == 0
     expect names_in("game")
       == "cards/ cards/goblin.txt icons/ icons/big/ icons/big/elf.png rules.txt shortcut"
+  })
+}
+
+test "undo gives its date back to a folder that only held the destination" with scenarios {
+  after_spill(() => {
+    write("game/old/drafts/first.txt", "my draft")
+    before = snapshot("game")
+    expect run_command("{lift_all} --into game/old/drafts/aside").exit_code == 0
+    expect run_command("undo game/old/drafts/aside").exit_code == 0
+    expect snapshot("game") == before
   })
 }

@@ -1,0 +1,102 @@
+// Lifts drawn trees on a simulated machine, and checks that an undo leaves no difference.
+import system { FileTime }
+import server/scenarios { main_host, run_command, wait }
+import ./main
+import ./snapshots { listing, snapshot }
+
+// Each folder comes before those inside it.
+const folder_paths: [Text; 6] = ["", "a", "a/b", "a/b/c", "a b", ".d\né"]
+
+const file_paths: [Text; 8] = [
+  "f", "a/f", "a/b.f", "a/b/f", "a/b/c/f", "a/b/c/-g", "a b/f", ".d\né/\"f\\",
+]
+
+type Maker = bundle | owner
+type Kind = file | link | pipe | second_name
+
+table Mode  | bits: Int {
+  usual     | 0o755
+  private   | 0o700
+  read_only | 0o555
+  shared    | 0o2775
+  sticky    | 0o1777
+}
+
+data DrawnFolder { maker: Maker, mode: Mode, group: u8, date: u16?, attribute: u8? }
+data DrawnFile { maker: Maker, kind: Kind }
+data Drawn { folders: [DrawnFolder; 6], files: [DrawnFile?; 8] }
+
+table Place | path: Text {
+  beside    | "aside"
+  inside    | "game/aside"
+  deep      | "game/a/aside"
+}
+
+// Makes this maker's part of the tree, with the folders that it needs.
+fn build(drawn: Drawn, maker: Maker) {
+  game = io.Folder.open_or_create("game")
+  game.save(maker.name, "first")
+  for index, path in folder_paths {
+    if drawn.folders[index].maker == maker and not path.is_empty() { game.make_folders(path) }
+  }
+
+  for index, path in file_paths {
+    some(file) = drawn.files[index] else continue
+    if file.maker != maker { continue }
+
+    io.make_folders(system.any_path(paths.parent("game/{path}")))
+    match file.kind {
+      :file => game.save(path, "contents of {path}")
+      :link => file_details.make_symlink("nowhere", system.any_path("game/{path}"))
+      :pipe => file_details.make_pipe(system.any_path("game/{path}"), 0o600)
+      :second_name => file_details.make_hard_link_in(game, maker.name, path)
+    }
+  }
+}
+
+// Gives the folders all that's easy to lose when they're emptied or made anew.
+fn decorate(drawn: Drawn) {
+  for index, path in folder_paths {
+    wanted = drawn.folders[index]
+    folder = io.Folder.open_to_edit(system.any_path("game/{path}"))
+    if wanted.attribute is some(value) {
+      expect FileControl.set_attribute(folder.handle, "user.tag", [value]) == :done
+    }
+
+    date = wanted.date.map(seconds => FileTime.from_seconds(seconds, 123_456_789))
+    mode = if index == 0 and wanted.mode is :read_only { 0o755 } else { wanted.mode.bits }
+    file_details.set_metadata(folder, mode: mode, modified: date, group: Int(wanted.group))
+  }
+}
+
+fn after_drawn_spill(drawn: Drawn, scene: fn()) {
+  scenarios.run(main.main, autostart: false, () => {
+    main_host().run_function(() => build(drawn, :owner))
+    wait(1h)
+    main_host().run_function(() => {
+      build(drawn, :bundle)
+      decorate(drawn)
+      io.sync_tree("/here")
+    })
+
+    wait(1h)
+    scene()
+  })
+}
+
+test "an undo puts any tree back exactly" (drawn: Drawn, place: Place) with scenarios {
+  after_drawn_spill(drawn, () => {
+    before = snapshot("game")
+    lifted = run_command("lift game/bundle --in game --yes --into {place.path}")
+    if place is :deep and drawn.folders[1].mode is :read_only {
+      expect lifted.exit_code == 2
+    } else {
+      expect listing(place.path).has("bundle") and not listing("game").has("bundle")
+      wait(1h)
+      expect run_command("undo {place.path}").exit_code == 0
+    }
+
+    expect snapshot("game") == before
+    expect not listing(".").has(place.path)
+  })
+}
