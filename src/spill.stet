@@ -23,6 +23,9 @@ pub data Spill {
 // The stray was written to after it arrived, so its times say nothing about the spill.
 pub data EditedStray {}
 
+// The stray's status changed just as other files arrived, so the spill may be either event.
+pub data UnclearStray {}
+
 // Writing a file and setting its date may take this long, plus `time_per_kilobyte` (10 MB/s).
 const time_per_file = 500ms
 const time_per_kilobyte = 100us
@@ -106,6 +109,34 @@ fn first_touch(entries: [Entry], span: Span, since: Moment) -> Moment? {
   none
 }
 
+// An older stray was overwritten by the spill if it changed while files with the same kind of date
+// were arriving. `nearby` is the burst of arrivals around that change.
+fn is_overwritten(stray: Entry, entries: [Entry], nearby: Span, gap: Duration) -> Bool {
+  has_first_date = 0s <= stray.modified() - stray.arrived() <= longest_write(stray)
+  if nearby.has(stray.arrived()) or has_first_date { return false }
+
+  is_fresh = is_dated_from(stray, nearby)
+  newcomers = entries.filter(entry => {
+    entry.kind is :file and nearby.has(entry.arrived()) and is_dated_from(entry, nearby) == is_fresh
+  })
+
+  if is_fresh { return not newcomers.is_empty() }
+
+  // An old date shows no write, so an undo or a chmod next to a download leaves the same times.
+  writing = instant(stray.changed()).widened(longest_write(stray))
+  if not newcomers.any(entry => writing.has(entry.arrived())) { return false }
+
+  changed_with_its_peers = entries.any(entry => {
+    entry.kind is :file
+      and entry.path != stray.path
+      and arrival(stray).widened(gap).has(entry.arrived())
+      and writing.has(entry.changed())
+  })
+
+  if changed_with_its_peers { fail UnclearStray {} }
+  true
+}
+
 // The microseconds that writing a file may take: half a second, plus a second for each 10 MB.
 pub spec fn writing_micros(file: Entry) -> Int { 500_000 + max(file.stamp.size, 0) / 10 }
 
@@ -144,15 +175,8 @@ pub fn trace_spill(stray: Entry, entries: [Entry], gap: Duration) -> Spill {
   arrivals = entries.map(entry => arrival(entry))
   last_change = instant(stray.changed())
 
-  // An older stray was overwritten by the spill if it changed while files with the same kind of
-  // date were arriving.
   nearby = burst(last_change, arrivals, gap)
-  was_overwritten = not nearby.has(stray.arrived()) and entries.any(entry => {
-    entry.kind is :file
-      and nearby.has(entry.arrived())
-      and is_dated_from(entry, nearby) == is_dated_from(stray, nearby)
-  })
-
+  was_overwritten = is_overwritten(stray, entries, nearby, gap)
   seed = if was_overwritten { last_change } else { arrival(stray) }
   var span = if was_overwritten { nearby } else { burst(seed, arrivals, gap) }
   resumed = first_touch(entries, span, seed.end)

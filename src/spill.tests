@@ -71,6 +71,21 @@ test "a file that the owner saved just before an undo isn't taken for the spill"
   expect trace_first([stray, file("mine", 89_800)]).span == span(50_000, 50_000)
 }
 
+test "nor is one with an old date, which he downloaded then" {
+  download = file("mine", 89_800, modified: 7)
+  expect trace_first([file("a", 50_000, changed: 90_000), download]).span == span(50_000, 50_000)
+
+  unpacked = ["a", "b"].map(name => file(name, 50_000, modified: 7, changed: 90_000))
+  expect trace_first(unpacked + [download]) fails UnclearStray {}
+  expect trace_first(unpacked + [file("mine", 89_400, modified: 7)]).span == span(50_000, 50_000)
+}
+
+test "a stray that cp -a overwrote leads to the spill too" {
+  stray = file("README", 10_000, modified: 7, changed: 50_000)
+  entries = [stray, file("rules", 10_000), file("icon", 50_001, modified: 7)]
+  expect trace_first(entries).span == span(50_000, 50_001)
+}
+
 test "an edited stray is refused" {
   expect trace_first([file("a", 50_000, modified: 90_000), file("b", 50_100)]) fails EditedStray {}
 }

@@ -40,6 +40,7 @@ pub table Refusal | message: Str {
   not_in_bundle   | "isn't in the clean copy of the bundle"
   unlike_bundle   | "differs from the clean copy; point to a stray that you haven't touched"
   edited          | "has been edited since it arrived; point to a stray that you haven't touched"
+  unclear         | "changed just as other files arrived; point to another stray, or lower --gap"
 }
 
 pub fn survey(question: Question) -> Survey {
@@ -103,7 +104,13 @@ fn survey_folder(root: Str, question: Question, bundle: Bundle?) -> Survey {
   stray = tree.entries.first_where(entry => entry.path == relative) else fail Refusal.outside_folder
   if compare(bundle, folder, root, stray) is :different { fail Refusal.unlike_bundle }
 
-  traced = spill.trace_spill(stray, tree.entries, question.gap) catch _ { fail Refusal.edited }
+  traced = spill.trace_spill(stray, tree.entries, question.gap) catch e {
+    fail match e {
+      spill.EditedStray(_) => Refusal.edited
+      spill.UnclearStray(_) => Refusal.unclear
+    }
+  }
+
   plan = plans.make_plan(tree, traced, entry => compare(bundle, folder, root, entry))
   Survey { root, tree, plan, has_bundle: bundle is not none }
 }

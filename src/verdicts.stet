@@ -170,6 +170,6 @@ pub fn judge_folder(
   // An undo makes the bundle's folders anew, just before it moves the files, and then gives them
   // back their dates. A folder that the owner made at that time has no such date.
   is_remade = spill.was_disturbed_at(folder.arrived(), margin: spill.gap)
-    and (likeness is :same or folder.modified() < folder.arrived())
+    and folder.modified() < folder.arrived()
   if is_remade { :suspect } else { :owners }
 }

@@ -102,13 +102,13 @@ test "a folder is the spill's only if the spill made it" {
     == [:suspect, :owners, :owners, :intruder]
   expect judge_folder(made, unpacking(), :same, true) == :owners
   expect judge_folder(folder("d", 10_000, changed: 50_500), unpacking(), :same, false) == :owners
-  expect judge_folder(folder("d", each(89_990, 90_050)), disturbed(), :same, false) == :suspect
+
+  remade = folder("d", each(89_990, 90_050), changed: 50_500)
+  expect judge_folder(remade, disturbed(), each(:same, :no_bundle), false) == :suspect
 }
 
 test "a folder that the owner made near the time of a chmod isn't taken for one that an undo made" {
-  expect judge_folder(folder("d", 89_990), disturbed(), :no_bundle, false) == :owners
-  expect judge_folder(folder("d", 89_990, changed: 50_500), disturbed(), :no_bundle, false)
-    == :suspect
+  expect judge_folder(folder("d", 89_990), disturbed(), each(Likeness.all), false) == :owners
 
   // His edits just before the spill, and a chmod just after it, make one long disturbance.
   busy = Spill { ..unpacking(), disturbance: Span { start: at(49_200), end: at(51_500) } }

@@ -1,0 +1,213 @@
+// Draws whole histories of a project, and judges each cleanup by who really made each file.
+import file_details
+import io
+import sim
+import system { FileTime }
+import unix { FileInfo }
+import server/scenarios { main_host, run_command, wait }
+import ./main
+import ./paths
+import ./snapshots { listing, snapshot }
+import ./workshop { Births, Sweep, Thing, Tool, Truth, Workshop, note_birth }
+
+// The owner and the bundle draw from the same few names, so that they often collide.
+table Spot | path: Text {
+  bow      | "bow.png"
+  notes    | "notes"
+  back     | "cards/back.png"
+  goblin   | "cards/goblin"
+  elf      | "icons/big/elf.png"
+  imp      | "icons/imp.png"
+  setting  | ".settings/theme"
+}
+
+// These are in every bundle, and the owner leaves them alone.
+table Stray | path: Text {
+  top       | "axe.png"
+  inner     | "icons/orc.png"
+}
+
+table Delay | time: Duration {
+  later     | 1h
+  soon      | 5s
+  at_once   | 700ms
+}
+
+table Gap | time: Duration {
+  usual   | 1s
+  wide    | 11s
+}
+
+type Step =
+  | write_into(Spot)
+  | write_keeping_date(Spot)
+  | make(Spot, Thing)  // as an editor saves, if the name is taken
+  | rename(Spot, Spot)
+  | chmod(Spot)
+  | sweep(Sweep)
+  | lift_and_undo
+
+type Steps = List<(Delay, Step)> where it.size <= 6
+
+data History {
+  owned: [Thing?; 7],
+  bundle: [Thing?; 7],
+  tool: Tool,
+  swept_at_once: Sweep?,
+  steps: Steps,
+  stray: Stray,
+  gap: Gap,
+  has_clean_copy: Bool,
+  kept: Spot?,
+}
+
+fn at_spots(things: [Thing?]) -> List<(Text, Thing)> {
+  Spot.all.filter_map(spot => (Text(spot.path), try things[Int(spot)]))
+}
+
+// Whether any step changes the status of the whole spill.
+fn History.is_disturbed(self) -> Bool {
+  @swept_at_once is not none or @steps.any(((_, step)) => step is :sweep(_) | :lift_and_undo)
+}
+
+fn set_up(history: History) -> Workshop {
+  bundle = Stray.all.map(stray => (Text(stray.path), Thing.file)) + at_spots(history.bundle)
+  var shop = main_host().run_function(() => {
+    var clean = Workshop { game: io.Folder.open_or_create("clean") }
+    clean.unpack(bundle, :tar)
+    var shop = Workshop { game: io.Folder.open_or_create("game") }
+    note_birth(file_details.metadata_of(shop.game).inode, FileTime.of(Clock.now()))
+    shop.mark("", :owners)
+    for (path, thing) in [(Text("rules.txt"), Thing.file)] + at_spots(history.owned) {
+      shop.make(path, thing, "mine", :owners)
+    }
+
+    shop
+  })
+
+  wait(1h)
+  main_host().run_function(() => {
+    shop.unpack(bundle, history.tool)
+    if history.swept_at_once is some(sweep) { shop.sweep(sweep) }
+  })
+
+  shop
+}
+
+// `is_close` says that no pause longer than the gap has passed since the spill.
+fn take_step(edit shop: Workshop, step: Step, is_close: Bool) {
+  match step {
+    :write_into(spot) | :write_keeping_date(spot) => {
+      before = shop.look(spot.path) else return
+      if before.kind is not :file { return }
+
+      shop.write_into(spot.path, "my drawing")
+      keeps_date = step is :write_keeping_date(_)
+      if keeps_date {
+        file_details.set_metadata(shop.game, spot.path, modified: before.modified)
+      }
+
+      if shop.truth_at(spot.path) is some(:spilled | :touched | :edited_keeping_date) {
+        shop.mark(spot.path, if keeps_date { :edited_keeping_date } else { :edited })
+      }
+    }
+    :make(spot, thing) =>
+      shop.make(spot.path, thing, "mine", if is_close { :unknowable } else { :owners })
+    :rename(from, to) => {
+      kind = shop.look(from.path)?.kind else return
+      if kind is :folder
+          or shop.look(to.path) is not none
+          or shop.look(paths.parent(to.path)) is none {
+        return
+      }
+
+      shop.game.rename_new(from.path, to.path)
+      if shop.truth_at(to.path) == :spilled { shop.mark(to.path, :touched) }
+      if shop.truth_at(to.path) == :owners and kind is :link and is_close {
+        shop.mark(to.path, :unknowable)
+      }
+    }
+    :chmod(spot) => if shop.look(spot.path)?.kind == :file {
+      file_details.set_metadata(shop.game, spot.path, mode: 0o600)
+      if shop.truth_at(spot.path) == :spilled { shop.mark(spot.path, :touched) }
+    }
+    :sweep(sweep) => shop.sweep(sweep)
+    :lift_and_undo => panic("the caller runs commands")
+  }
+}
+
+type Fate = stays | goes | either
+
+// What the rules ask of a confirmed cleanup. NOTES.md gives the reason for each `either`.
+fn fate(history: History, path: Str, kind: system.FileKind, truth: Truth) -> Fate {
+  if history.kept is some(spot) and spot.path == path { return :stays }
+
+  by_times = not history.has_clean_copy
+  match truth {
+    :owners | :overwritten | :edited => :stays
+    :edited_keeping_date => if by_times and history.is_disturbed() { :either } else { :stays }
+    :unknowable => if by_times or kind is :folder { :either } else { :stays }
+    :touched => :either
+    :spilled if kind is :folder => :either
+    :spilled if kind is :link and (history.is_disturbed() or by_times) => :either
+    :spilled if by_times and history.tool is :cp_r and paths.is_hidden(path) => :either
+    :spilled => :goes
+  }
+}
+
+// Lifts the spill, judges what that did, and undoes it.
+fn lift_and_undo(history: History, shop: Workshop) {
+  before = listing("game")
+  exact = snapshot("game")
+  var command = "lift game/{history.stray.path} --into aside --all --gap {history.gap.time}"
+  if history.has_clean_copy { command += " --bundle clean" }
+  if history.kept is some(spot) and before.has(spot.path) { command += " --keep game/{spot.path}" }
+
+  if not history.has_clean_copy {
+    expect run_command(command, input: "n\n").exit_code == 1
+    expect snapshot("game") == exact
+  }
+
+  expect run_command("{command} --yes").exit_code == 0
+  after = listing("game")
+  for path, facts in before {
+    truth = shop.ledger.get(facts.inode) else Truth.spilled  // An undo makes folders anew.
+    is_in_place = after.get(path)?.inode == facts.inode
+    wanted = fate(history, path, facts.kind, truth)
+    expect (path, truth, is_in_place) != (path, truth, false) or wanted is not :stays
+    expect (path, truth, is_in_place) != (path, truth, true) or wanted is not :goes
+  }
+
+  undone_at = FileTime.of(Clock.now())
+  expect run_command("undo aside").exit_code == 0
+  expect snapshot("game") == exact
+  for path, facts in listing("game") {
+    if facts.kind is :folder and not after.has(path) {
+      main_host().run_function(() => note_birth(facts.inode, undone_at))
+    }
+  }
+}
+
+fn play(history: History) {
+  sim.set_max_delay(0ms)  // The history says how long each pause is.
+  scenarios.run(() => with FileInfo = Births {} { main.main() }, autostart: false, () => {
+    var shop = set_up(history), is_close = true
+    for (delay, step) in history.steps {
+      wait(delay.time)
+      is_close = is_close and delay.time <= history.gap.time
+      if step is :lift_and_undo {
+        lift_and_undo(history, shop)
+      } else {
+        main_host().run_function(() => take_step(edit shop, step, is_close))
+      }
+    }
+
+    wait(1h)
+    lift_and_undo(history, shop)
+  })
+}
+
+test "a cleanup moves what was spilled, and nothing of the owner's" (history: History)
+    with scenarios {
+  play(history)
+}
