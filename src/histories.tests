@@ -65,10 +65,14 @@ fn at_spots(things: [Thing?]) -> List<(Text, Thing)> {
   Spot.all.filter_map(spot => (Text(spot.path), try things[Int(spot)]))
 }
 
-// Whether any step changes the status of the whole spill.
-fn History.is_disturbed(self) -> Bool {
-  @swept_at_once is not none or @steps.any(((_, step)) => step is :sweep(_) | :lift_and_undo)
+fn History.is_swept(self) -> Bool {
+  @swept_at_once is not none or @steps.any(((_, step)) => step is :sweep(_))
 }
+
+fn History.has_undo(self) -> Bool { @steps.any(((_, step)) => step is :lift_and_undo) }
+
+// Whether any step changes the status of the whole spill.
+fn History.is_disturbed(self) -> Bool { @is_swept() or @has_undo() }
 
 fn set_up(history: History) -> Workshop {
   bundle = Stray.all.map(stray => (Text(stray.path), Thing.file)) + at_spots(history.bundle)
@@ -94,6 +98,11 @@ fn set_up(history: History) -> Workshop {
   shop
 }
 
+fn Workshop.note_touch(edit self, path: Str) {
+  if @truth_at(path) == :spilled { @mark(path, :touched) }
+  if @truth_at(path) == :overwritten { @mark(path, :owners) }
+}
+
 // `is_close` says that no pause longer than the gap has passed since the spill.
 fn take_step(edit shop: Workshop, step: Step, is_close: Bool) {
   match step {
@@ -107,7 +116,8 @@ fn take_step(edit shop: Workshop, step: Step, is_close: Bool) {
         file_details.set_metadata(shop.game, spot.path, modified: before.modified)
       }
 
-      if shop.truth_at(spot.path) is some(:spilled | :touched | :edited_keeping_date) {
+      shop.note_touch(spot.path)
+      if shop.truth_at(spot.path) is some(:touched | :edited_keeping_date) {
         shop.mark(spot.path, if keeps_date { :edited_keeping_date } else { :edited })
       }
     }
@@ -122,21 +132,21 @@ fn take_step(edit shop: Workshop, step: Step, is_close: Bool) {
       }
 
       shop.game.rename_new(from.path, to.path)
-      if shop.truth_at(to.path) == :spilled { shop.mark(to.path, :touched) }
+      shop.note_touch(to.path)
       if shop.truth_at(to.path) == :owners and kind is :link and is_close {
         shop.mark(to.path, :unknowable)
       }
     }
     :chmod(spot) => if shop.look(spot.path)?.kind == :file {
       file_details.set_metadata(shop.game, spot.path, mode: 0o600)
-      if shop.truth_at(spot.path) == :spilled { shop.mark(spot.path, :touched) }
+      shop.note_touch(spot.path)
     }
     :sweep(sweep) => shop.sweep(sweep)
     :lift_and_undo => panic("the caller runs commands")
   }
 }
 
-type Fate = stays | goes | either
+type Fate = stays | goes | goes_if_emptied | either
 
 // What the rules ask of a confirmed cleanup. NOTES.md gives the reason for each `either`.
 fn fate(history: History, path: Str, kind: system.FileKind, truth: Truth) -> Fate {
@@ -148,8 +158,12 @@ fn fate(history: History, path: Str, kind: system.FileKind, truth: Truth) -> Fat
     :edited_keeping_date => if by_times and history.is_disturbed() { :either } else { :stays }
     :unknowable => if by_times or kind is :folder { :either } else { :stays }
     :touched => :either
-    :spilled if kind is :folder => :either
-    :spilled if kind is :link and (history.is_disturbed() or by_times) => :either
+    :spilled if kind is :folder => if history.has_undo() { :either } else { :goes_if_emptied }
+    :spilled if kind is :link and history.is_disturbed() => :either
+
+    // Only the top folder is sure to have something untouched beside the link.
+    :spilled if kind is :link and by_times and history.tool.dates_links and path.contains("/") =>
+      :either
     :spilled if by_times and history.tool is :cp_r and paths.is_hidden(path) => :either
     :spilled => :goes
   }
@@ -168,15 +182,33 @@ fn lift_and_undo(history: History, shop: Workshop) {
     expect snapshot("game") == exact
   }
 
-  expect run_command("{command} --yes").exit_code == 0
+  lifted = run_command("{command} --yes")
+  expect lifted.exit_code == 0
   after = listing("game")
+  overwrites = "{(lifted.stdout.cut_text("Probably overwritten").1 else "").cut_text("\n\n").0}\n"
+  var mistakes = List<Text>()
   for path, facts in before {
     truth = shop.ledger.get(facts.inode) else Truth.spilled  // An undo makes folders anew.
     is_in_place = after.get(path)?.inode == facts.inode
-    wanted = fate(history, path, facts.kind, truth)
-    expect (path, truth, is_in_place) != (path, truth, false) or wanted is not :stays
-    expect (path, truth, is_in_place) != (path, truth, true) or wanted is not :goes
+    match fate(history, path, facts.kind, truth) {
+      :stays => if not is_in_place { mistakes.push("{path} was {truth}, and has gone") }
+      :goes => if is_in_place { mistakes.push("{path} was left behind") }
+      :goes_if_emptied => if is_in_place
+          and not after.any((other, _) => paths.below(other, path) is not none) {
+        mistakes.push("{path}/ was left behind, empty")
+      }
+      :either => {}
+    }
+
+    // A later change of status wipes out the only sign that `cp -a` leaves.
+    if truth is :overwritten
+        and not history.is_swept()
+        and not overwrites.contains("\n  {path}\n") {
+      mistakes.push("{path} isn't listed as overwritten")
+    }
   }
+
+  expect mistakes == []
 
   undone_at = FileTime.of(Clock.now())
   expect run_command("undo aside").exit_code == 0
@@ -210,4 +242,19 @@ fn play(history: History) {
 test "a cleanup moves what was spilled, and nothing of the owner's" (history: History)
     with scenarios {
   play(history)
+}
+
+test "an edit stays, whichever tool spilled and whatever comes after it" with scenarios {
+  after_edit: Step = each(:make(:notes, :file), :sweep(:chown), :lift_and_undo)
+  play(History {
+    owned: [none, none, none, :link, none, none, :file],
+    bundle: [:file, none, :file, none, :link, :folder, :file],
+    tool: each(Tool.all),
+    swept_at_once: each(none, Sweep.chown),
+    steps: [(:soon, :write_into(:bow)), (:soon, after_edit)],
+    stray: :top,
+    gap: each(Gap.all),
+    has_clean_copy: each(false, true),
+    kept: none,
+  })
 }
