@@ -100,3 +100,22 @@ test "an undo puts any tree back exactly" (drawn: Drawn, place: Place) with scen
     expect not listing(".").has(place.path)
   })
 }
+
+test "so it does if the lift or the undo is cut short" (drawn: Drawn, stops_undo: Bool)
+    with scenarios {
+  set_time_limit(120s)
+  after_drawn_spill(drawn, () => {
+    before = snapshot("game")
+    lift = "lift game/bundle --in game --yes --into aside"
+    if stops_undo { _ = run_command(lift) }
+    simulate(() => {
+      _ = run_command(if stops_undo { "undo aside" } else { lift })
+    })
+
+    if listing(".").has("aside/{records.file_name}") {
+      expect run_command("undo aside").exit_code == 0
+    }
+
+    expect snapshot("game") == before
+  })
+}
