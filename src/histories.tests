@@ -245,13 +245,14 @@ test "a cleanup moves what was spilled, and nothing of the owner's" (history: Hi
 }
 
 test "an edit stays, whichever tool spilled and whatever comes after it" with scenarios {
+  change: Step = each(:write_into(:bow), :write_keeping_date(:bow))
   after_edit: Step = each(:make(:notes, :file), :sweep(:chown), :lift_and_undo)
   play(History {
     owned: [none, none, none, :link, none, none, :file],
     bundle: [:file, none, :file, none, :link, :folder, :file],
     tool: each(Tool.all),
     swept_at_once: each(none, Sweep.chown),
-    steps: [(:soon, :write_into(:bow)), (:soon, after_edit)],
+    steps: [(:soon, change), (:soon, after_edit)],
     stray: :top,
     gap: each(Gap.all),
     has_clean_copy: each(false, true),
