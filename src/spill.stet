@@ -41,9 +41,20 @@ pub fn was_rewritten(file: Entry) -> Bool {
   file.modified() - file.arrived() > longest_write(file) and file.modified() <= file.changed()
 }
 
+// Whether something else was born well before the file's last change. Files are unpacked one at a
+// time, so this one was complete by then. `births` is sorted.
+fn was_overtaken(file: Entry, births: [Moment]) -> Bool {
+  if file.changed() - file.arrived() <= time_per_file { return false }
+
+  next = births.get(births.partition_point(birth => birth <= file.arrived())) else return false
+  file.changed() - next > time_per_file
+}
+
 // The time that it took to write the entry. A large file would otherwise look like a pause.
-fn arrival(entry: Entry) -> Span {
-  if not entry.is_folder() and 0s <= entry.changed() - entry.arrived() <= longest_write(entry) {
+fn arrival(entry: Entry, births: [Moment] = []) -> Span {
+  if not entry.is_folder()
+      and 0s <= entry.changed() - entry.arrived() <= longest_write(entry)
+      and not was_overtaken(entry, births) {
     Span { start: entry.arrived(), end: entry.changed() }
   } else {
     instant(entry.arrived())
@@ -81,15 +92,16 @@ fn burst(seed: Span, events: [Span], gap: Duration) -> Span {
 
 // The first change after `since` to a file that arrived in `span`, at a time when nothing was being
 // written. No unpacker goes back to a file in the middle of a pause, so that was the owner.
-fn first_touch(entries: [Entry], span: Span, since: Moment) -> Moment? {
+fn first_touch(entries: [Entry], births: [Moment], span: Span, since: Moment) -> Moment? {
   var touches = List<Moment>(), writes = List<Span>()
   for entry in entries {
     if entry.born is none { continue }
 
-    written = arrival(entry)
+    written = arrival(entry, births)
     writes.push(written.widened(time_per_file))
     if not entry.is_folder() and span.has(written.start) and not written.has(entry.changed()) {
-      touches.push(if was_rewritten(entry) { entry.modified() } else { entry.changed() })
+      was_edited = entry.was_written_after(written.start + time_per_file)
+      touches.push(if was_edited { entry.modified() } else { entry.changed() })
     }
   }
 
@@ -172,14 +184,14 @@ pub fn trace_spill(stray: Entry, entries: [Entry], gap: Duration) -> Spill {
     }
   }
 
-  arrivals = entries.map(entry => arrival(entry))
+  births = entries.filter_map(entry => entry.born).sorted()
+  arrivals = entries.map(entry => arrival(entry, births))
   last_change = instant(stray.changed())
-
   nearby = burst(last_change, arrivals, gap)
   was_overwritten = is_overwritten(stray, entries, nearby, gap)
-  seed = if was_overwritten { last_change } else { arrival(stray) }
+  seed = if was_overwritten { last_change } else { arrival(stray, births) }
   var span = if was_overwritten { nearby } else { burst(seed, arrivals, gap) }
-  resumed = first_touch(entries, span, seed.end)
+  resumed = first_touch(entries, births, span, seed.end)
   if resumed is some(time) and time <= span.end {
     span = burst(seed, arrivals.filter(each => each.end < time - time_per_file), gap)
   }

@@ -35,6 +35,14 @@ test "the time that a large file takes isn't a pause, but a later edit doesn't b
   expect trace_first([others[0], slow, others[1]]).span == span(50_000, 58_100)
 }
 
+test "an edit of a large file isn't taken for a slow write, if others were born in between" {
+  var video = file("video", 50_100, modified: 58_000)
+  video.stamp.size = 200_000_000
+  entries = [file("a", 50_000), video, file("b", 50_200), file("notes", 58_900)]
+  expect trace_spill(entries[0], entries, each(1s, 11s)).span == span(50_000, 50_200)
+  expect trace_spill(video, entries, 1s) fails EditedStray {}
+}
+
 test "no gap reaches past the owner's first change to a spilled file, and none is suggested" {
   // An edit, and then a chmod or an edit that kept the date
   bow = file("bow", 50_100, modified: each(55_000, 50_100), changed: 55_000)
