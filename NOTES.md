@@ -8,6 +8,16 @@
 - **What counts as confirmation?** Here it's a `y` after the list has been shown, or `--yes`.
 - **How exact is "exactly"?** Linux lets nobody set a status change time or a birth time, so those
   can't be put back. Nor are access times, which any reading changes.
+- **Is confirmation enough where the times can't tell?** With no clean copy, these look just like
+  the bundle's, so they're listed and move on a yes, against rules 3 and 4:
+  - What I made or saved anew within `--gap` of the spill, and a link that I renamed then.
+  - An edit within half a second of the file's birth, plus a second per 10 MB if it was born last.
+  - An edit that kept the file's date, if a `chmod -R`, a `chown -R` or an undo came with or after it.
+  - On a disk with no birth times, any file of mine that changed along with the stray, which after a
+    `chmod -R` is all of them.
+
+  With a clean copy, the same goes only for something of mine that's identical to the bundle's and
+  has no birth time. That moves unasked if its status changed during the spill.
 
 ## Rules that must always hold
 1. A folder that holds any of my files is never removed.
@@ -16,12 +26,27 @@
 4. A file that I had before the spill stays where it is.
 5. No file is ever deleted or replaced, by a cleanup or by its undo.
 6. I can undo the whole cleanup exactly, even one that was cut short.
+7. A path that I give to `--keep` never moves.
 
 ## Other rules
 - A folder that's older than the spill stays, even if it ends up empty. On a disk with no birth
   times, one that held nothing older can't be told from the bundle's, and is removed until an undo.
 - A bundle file whose status alone has changed since, as by a chmod or a rename, stays. If it still
   matches the clean copy, or changed along with the stray (`chmod -R`, an undo), it's asked about.
+- Links, pipes and unreadable files have no birth time that can be read. With no clean copy, one
+  that isn't dated within the spill moves only if its status last changed then, and it's in a new
+  folder or beside something that's untouched since before the spill.
+- With no clean copy, a file that `cp -r` was very slow to write can't be told from an edited one,
+  and stays. That's over half a second, plus a second per 10 MB.
+- My first change to a spilled file, in a pause, ends the spill whatever `--gap` says. The hint to
+  raise `--gap` names the file that it would take in.
+- With no clean copy, a freshly dated file that arrived in a hidden folder of mine stays, since my
+  own programs write there at any time. A file that `cp` overwrote there is listed like any other.
+- A folder that an undo made anew is the bundle's only while it has the date that the undo gave it,
+  and until the stray's status changes again. After that it stays, even if it ends up empty.
+- A stray with an old date is refused if it and a file born with it changed just as other old-dated
+  files arrived, since the spill could be either event.
+- `--keep LINK` keeps the link, and `--keep LINK/` also the folder that it leads to.
 - A file with a bundle's name that's older than the spill, but has changed since the spill began,
   is listed as probably overwritten.
 - Declining the question still moves what the clean copy has confirmed.
