@@ -12,7 +12,8 @@
   the bundle's, so they're listed and move on a yes, against rules 3 and 4:
   - What I made or saved anew within `--gap` of the spill, and a link that I renamed then.
   - An edit within half a second of the file's birth, plus a second per 10 MB if it was born last.
-  - An edit that kept the file's date, if a `chmod -R`, a `chown -R` or an undo came with or after it.
+  - An edit that kept the file's date, if a `chmod -R` or `chown -R` came after it, or an undo
+    came within `--gap` of it.
   - On a disk with no birth times, any file of mine that changed along with the stray, which after a
     `chmod -R` is all of them.
 

@@ -31,6 +31,13 @@ pub fn make_plan<E>(tree: Tree, spill: Spill, compare: fn(Entry) -> Likeness fai
     result.spill == spill and result.findings.map(found => found.entry) == tree.entries
   }
 
+  // It does move each untouched file that the clean copy confirms, with no need to ask.
+  claim if succeeds {
+    every found in result.findings {
+      if is_plainly_spilled(found, spill) { may_move(found.verdict, false) }
+    }
+  }
+
   var lived_in = folders_above(tree.entries.filter(entry => entry.arrived() < spill.span.start))
   lived_in.extend(tree.unexplored.keys())
 
@@ -57,19 +64,27 @@ pub fn make_plan<E>(tree: Tree, spill: Spill, compare: fn(Entry) -> Likeness fai
   Plan { spill, findings }
 }
 
+spec fn is_plainly_spilled(found: Finding, spill: Spill) -> Bool {
+  not found.entry.is_folder()
+    and found.likeness == :same
+    and spill.span.has(found.entry.arrived())
+    and spill.span.has(found.entry.changed())
+}
+
 spec fn endangers_owners_work(found: Finding, spill: Spill) -> Bool {
   entry = found.entry
-  is_confirmed = found.likeness == :same
+  is_matched = found.likeness == :same
   is_edited = spill.span.end < entry.modified() <= entry.changed()
-    or (shows_an_edit(entry) and not is_confirmed)
+    or (shows_an_edit(entry) and not is_matched)
   may_be_old_link = verdicts.has_only_an_old_date(entry, spill)
     and not spill.span.has(entry.changed())
-    and not is_confirmed
+    and not is_matched
   has_to_stay = entry.arrived() < spill.span.start
     or found.likeness is :different | :absent
     or (not entry.is_folder() and (is_edited or may_be_old_link))
+  needs_a_yes = not is_matched or (not entry.is_folder() and not spill.span.has(entry.changed()))
   (has_to_stay and may_move(found.verdict, true))
-    or (not is_confirmed and may_move(found.verdict, false))
+    or (needs_a_yes and may_move(found.verdict, false))
 }
 
 // The folders in which something has kept its status since well before the spill.

@@ -33,7 +33,7 @@ lift_and_undo() {
 owners="README.md cards cards/goblin.txt drafts icons icons/orc.png rules.txt"
 lift_and_undo "$owners" game/axe.png
 
-# The undo has changed the status of the link and the pipe, which was all that tied them to the spill.
+# The undo has changed the status of the link and the pipe, which alone tied them to the spill.
 lift_and_undo "$owners" game/axe.png --bundle bundle
 undated="README.md cards cards/goblin.txt drafts hatchet.png icons icons/orc.png icons/pipe rules.txt"
 lift_and_undo "$undated" game/icons/big/elf.png
