@@ -1,0 +1,103 @@
+// Spills a bundle over the owner's files, and checks that the report warns of what he really lost.
+import io
+import sim
+import unix { FileInfo }
+import server/scenarios { main_host, run_command, wait }
+import ./main
+import ./workshop { Births, Thing, Tool, Workshop }
+
+// What the owner had under one of the bundle's names.
+type Slot = free | taken
+
+// How long the tool takes for each file.
+table Pace | time: Duration {
+  quick    | 0s
+  slow     | 700ms
+  asking   | 5s
+}
+
+// The tool writes the files in this order. The stray, axe.png, comes between the two lists.
+data Mishap {
+  before: [Slot; 4] = [:free; 4],
+  after: [Slot; 4] = [:free; 4],
+  tool: Tool,
+  pace: Pace = :quick,
+  has_clean_copy: Bool = false,
+}
+
+fn Mishap.slots(self) -> List<(Text, Slot)> {
+  var slots = List<(Text, Slot)>()
+  for index, slot in @before { slots.push(("a{index}.png", slot)) }
+  slots.push(("axe.png", :free))
+  for index, slot in @after { slots.push(("b{index}.png", slot)) }
+  slots
+}
+
+fn spill(mishap: Mishap) {
+  var shop = main_host().run_function(() => {
+    var clean = Workshop { game: io.Folder.open_or_create("clean") }
+    var shop = Workshop { game: io.Folder.open_or_create("game") }
+    shop.make("rules.txt", :file, "mine", :owners)
+    for (path, slot) in mishap.slots() {
+      clean.unpack([(path, Thing.file)], :tar)
+      if slot is :taken { shop.make(path, :file, "mine", :owners) }
+    }
+
+    shop
+  })
+
+  wait(1h)
+  for (path, _) in mishap.slots() {
+    wait(mishap.pace.time)
+    main_host().run_function(() => shop.unpack([(path, Thing.file)], mishap.tool))
+  }
+
+  wait(1h)
+}
+
+fn with_report(mishap: Mishap, check: fn(Text)) {
+  sim.set_max_delay(0ms)  // The pace says how long each pause is.
+  scenarios.run(() => with FileInfo = Births {} { main.main() }, autostart: false, () => {
+    spill(mishap)
+    var command = "show game/axe.png --in game"
+    if mishap.has_clean_copy { command += " --bundle clean" }
+
+    // As README.md says, a tool that stopped to ask needs a wider gap.
+    if mishap.pace is :asking and not (mishap.has_clean_copy and mishap.tool is :cp_r) {
+      command += " --gap 6s"
+    }
+
+    shown = run_command(command)
+    expect shown.stderr == ""
+    check(shown.stdout)
+  })
+}
+
+// The first word of each line under the heading that begins with these words.
+fn listed(report: Str, heading: Str) -> List<Text> {
+  (_, some(rest)) = report.cut_text("\n{heading}") else return []
+  rest.cut_text("\n\n").0.lines()[1..].map(line => Text(line.trim().cut(' ').0))
+}
+
+test "a run of overwrites that outlasts the gap is listed to its end" with scenarios {
+  run: [Slot; 4] = [:free, :taken, :taken, :taken]
+  with_report(
+    Mishap { before: run, after: run, tool: :cp_r, pace: :slow, has_clean_copy: each(false, true) },
+    report => {
+      expect listed(report, "Probably overwritten").join(" ")
+        == "a1.png a2.png a3.png b1.png b2.png b3.png"
+    },
+  )
+}
+
+test "the clean copy shows what cp -i overwrote before it stopped to ask" with scenarios {
+  with_report(
+    Mishap {
+      before: [:taken, :free, :free, :free],
+      tool: :cp_r,
+      pace: :asking,
+      has_clean_copy: true,
+    },
+    report => { expect listed(report, "Probably overwritten") == ["a0.png"] },
+  )
+}
