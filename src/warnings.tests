@@ -101,3 +101,11 @@ test "the clean copy shows what cp -i overwrote before it stopped to ask" with s
     report => { expect listed(report, "Probably overwritten") == ["a0.png"] },
   )
 }
+
+test "the report warns of each file that was written into, and of no other" (mishap: Mishap)
+    with scenarios {
+  with_report(mishap, report => {
+    lost = mishap.slots().filter(((_, slot)) => slot is :taken and mishap.tool.writes_in_place)
+    expect listed(report, "Probably overwritten") == lost.map(((path, _)) => path)
+  })
+}
