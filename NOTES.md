@@ -50,6 +50,9 @@
 - `--keep LINK` keeps the link, and `--keep LINK/` also the folder that it leads to.
 - A file with a bundle's name that's older than the spill, but has changed since the spill began,
   is listed as probably overwritten.
+- So is any older file that has been written into and now matches the clean copy. With no clean
+  copy, it's one that was written within `--gap` of the spill or of another such write, allowing a
+  second for each 10 MB. A run of those that outlasts `--gap` counts as a pause for what moves.
 - Declining the question still moves what the clean copy has confirmed.
 - A file that a program has open for writing stays.
 - With no clean copy, the search climbs from the stray's folder while the spill made that folder or

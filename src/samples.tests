@@ -24,5 +24,5 @@ pub fn folder(path: Str, born: Int, changed: Int? = none) -> Entry {
 // A spill from 50 s to 51 s, whose files kept their dates.
 pub fn unpacking() -> Spill {
   span = Span { start: at(50_000), end: at(51_000) }
-  Spill { span, gap: 1s, disturbance: none, has_old_dates: true }
+  Spill { span, reach: span, gap: 1s, disturbance: none, has_old_dates: true }
 }

@@ -12,6 +12,9 @@ pub fn Span.widened(self, margin: Duration) -> Span {
 
 pub data Spill {
   span: Span,
+  // The span, extended over the writes into older files that run on from it. Those aren't arrivals,
+  // and may be the owner's own, so this only decides what he's warned of.
+  reach: Span,
   gap: Duration,  // the longest pause that counts as part of one burst
   // The later burst that changed the stray's status without writing to it, as `chmod -R` or an
   // undone cleanup does to the whole spill.
@@ -32,9 +35,9 @@ const time_per_kilobyte = 100us
 
 fn instant(time: Moment) -> Span { Span { start: time, end: time } }
 
-fn longest_write(entry: Entry) -> Duration {
-  time_per_file + time_per_kilobyte * (entry.stamp.size / 1000)
-}
+fn time_for_bytes(entry: Entry) -> Duration { time_per_kilobyte * (entry.stamp.size / 1000) }
+
+fn longest_write(entry: Entry) -> Duration { time_per_file + time_for_bytes(entry) }
 
 // Whether the file was written to after the writing that made it, whenever the spill was.
 pub fn was_rewritten(file: Entry) -> Bool {
@@ -59,6 +62,15 @@ fn arrival(entry: Entry, births: [Moment] = []) -> Span {
   } else {
     instant(entry.arrived())
   }
+}
+
+// When a tool that keeps the bundle's dates, or one that doesn't, may have written into the file.
+fn overwriting(file: Entry, keeps_dates: Bool) -> Span? {
+  has_own_date = is_dated_from(file, instant(file.changed()))
+  if file.kind is not :file or (keeps_dates and has_own_date) { return none }
+
+  end = if keeps_dates { file.changed() } else { file.modified() }
+  Span { start: end - time_for_bytes(file), end }
 }
 
 // Grows `seed` over the events that can be reached from it with no pause longer than `gap`.
@@ -203,7 +215,12 @@ pub fn trace_spill(stray: Entry, entries: [Entry], gap: Duration) -> Spill {
     disturbance = burst(last_change, entries.map(entry => instant(entry.changed())), gap)
   }
 
-  Spill { span, gap, disturbance, has_old_dates: not is_dated_from(stray, span), resumed }
+  has_old_dates = not is_dated_from(stray, span)
+  older = entries.filter(entry => entry.arrived() < span.start)
+  var writes = arrivals + older.filter_map(entry => overwriting(entry, has_old_dates))
+  if resumed is some(time) { writes.retain(each => each.end <= time) }
+
+  Spill { span, reach: burst(span, writes, gap), gap, disturbance, has_old_dates, resumed }
 }
 
 pub fn Spill.was_disturbed_at(self, time: Moment, margin: Duration = 0s) -> Bool {

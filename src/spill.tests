@@ -7,8 +7,9 @@ fn trace_first(entries: [Entry]) -> Spill { trace_spill(entries[0], entries, 1s)
 test "a spill reaches both ways from the stray, up to the first pause" {
   entries = [51_000, 10_000, 52_000, 50_000, 53_001, 48_999].map(born => file("f", born))
   spill = trace_first(entries)
+  whole = span(50_000, 52_000)
   expect spill
-    == Spill { span: span(50_000, 52_000), gap: 1s, disturbance: none, has_old_dates: false }
+    == Spill { span: whole, reach: whole, gap: 1s, disturbance: none, has_old_dates: false }
   expect spill.nearest_pause(entries)?.length == 1001ms
 }
 
@@ -56,6 +57,17 @@ test "a write that stalled isn't the owner's, since the next file comes right af
   entries = [file("axe", 50_000), file("bow", 50_100, modified: 55_000), file("elf", 55_010)]
   expect trace_first(entries).nearest_pause(entries) == Pause { length: 4910ms, path: "elf" }
   expect trace_spill(entries[0], entries, 5s).span == span(50_000, 55_010)
+}
+
+test "writes into older files extend the reach and not the span, until the owner is back" {
+  var video = file("video", 10_000, modified: 53_000)
+  video.stamp.size = 20_000_000
+  entries = [file("axe", 50_000), video, file("rules", 10_000, modified: 53_900)]
+  expect trace_first(entries).span == span(50_000, 50_000)
+  expect trace_first(entries).reach == span(50_000, 53_900)
+
+  edited = file("bow", 50_000, modified: 53_500)
+  expect trace_first(entries + [edited]).reach == span(50_000, 53_000)
 }
 
 test "a stray that was overwritten in place leads to the spill, and not to its own birth" {

@@ -82,12 +82,15 @@ pub fn judge_file(
 }
 
 fn judge_older(file: Entry, spill: Spill, likeness: Likeness) -> Verdict {
-  // A write in place isn't an arrival, so the spill's first and last ones lie just outside it.
-  around = spill.span.widened(spill.gap)
-  is_changed = file.changed() >= around.start
+  around = spill.reach.widened(spill.gap)
+
+  // The reach may take in new files, beyond a run of overwrites.
+  is_new = spill.reach.has(file.arrived()) and not was_rewritten(file)
+  is_changed = file.changed() >= around.start and not is_new
   was_hit = is_changed and (around.has(file.changed()) or around.has(file.modified()))
   match likeness {
-    :same => if is_changed { :overwritten } else { :twin }
+    // The bundle's contents were written into it, even if that was before a pause, as with `cp -i`.
+    :same => if is_changed or was_rewritten(file) { :overwritten } else { :twin }
     :different => if is_changed { :overwritten } else { :owners }
     :absent => :owners
     // A hidden folder is no excuse here, since a lost .git/config is worth a false alarm.
