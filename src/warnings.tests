@@ -22,6 +22,7 @@ data Mishap {
   after: [Slot; 4] = [:free; 4],
   tool: Tool,
   pace: Pace = :quick,
+  ends_with_chmod: Bool = false,  // of the whole project
   has_clean_copy: Bool = false,
 }
 
@@ -52,6 +53,7 @@ fn spill(mishap: Mishap) {
     main_host().run_function(() => shop.unpack([(path, Thing.file)], mishap.tool))
   }
 
+  if mishap.ends_with_chmod { main_host().run_function(() => shop.sweep(:chmod)) }
   wait(1h)
 }
 
@@ -100,6 +102,13 @@ test "the clean copy shows what cp -i overwrote before it stopped to ask" with s
     },
     report => { expect listed(report, "Probably overwritten") == ["a0.png"] },
   )
+}
+
+test "a chmod -R right after the spill doesn't make the owner's files look overwritten"
+    with scenarios {
+  with_report(Mishap { tool: each(Tool.all), ends_with_chmod: true }, report => {
+    expect listed(report, "Probably overwritten") == []
+  })
 }
 
 test "the report warns of each file that was written into, and of no other" (mishap: Mishap)
