@@ -6,8 +6,8 @@ import server/scenarios { main_host, run_command, wait }
 import ./main
 import ./workshop { Births, Thing, Tool, Workshop }
 
-// What the owner had under one of the bundle's names.
-type Slot = free | taken
+// What the owner had under one of the bundle's names. The tool was told to skip a spared file.
+type Slot = free | taken | spared
 
 // How long the tool takes for each file.
 table Pace | time: Duration {
@@ -20,6 +20,7 @@ table Pace | time: Duration {
 data Mishap {
   before: [Slot; 4] = [:free; 4],
   after: [Slot; 4] = [:free; 4],
+  has_revised: Bool = false,  // the owner had edited his files in place, before the spill
   tool: Tool,
   pace: Pace = :quick,
   ends_with_chmod: Bool = false,  // of the whole project
@@ -34,21 +35,30 @@ fn Mishap.slots(self) -> List<(Text, Slot)> {
   slots
 }
 
+fn Mishap.owned(self) -> List<Text> {
+  @slots().filter(((_, slot)) => slot is not :free).map(((path, _)) => path) + ["rules.txt"]
+}
+
 fn spill(mishap: Mishap) {
   var shop = main_host().run_function(() => {
     var clean = Workshop { game: io.Folder.open_or_create("clean") }
     var shop = Workshop { game: io.Folder.open_or_create("game") }
-    shop.make("rules.txt", :file, "mine", :owners)
-    for (path, slot) in mishap.slots() {
-      clean.unpack([(path, Thing.file)], :tar)
-      if slot is :taken { shop.make(path, :file, "mine", :owners) }
-    }
-
+    for (path, _) in mishap.slots() { clean.unpack([(path, Thing.file)], :tar) }
+    for path in mishap.owned() { shop.make(path, :file, "mine", :owners) }
     shop
   })
 
   wait(1h)
-  for (path, _) in mishap.slots() {
+  if mishap.has_revised {
+    main_host().run_function(() => {
+      for path in mishap.owned() { shop.write_into(path, "my second draft") }
+    })
+  }
+
+  wait(1h)
+  for (path, slot) in mishap.slots() {
+    if slot is :spared { continue }
+
     wait(mishap.pace.time)
     main_host().run_function(() => shop.unpack([(path, Thing.file)], mishap.tool))
   }
@@ -114,7 +124,13 @@ test "a chmod -R right after the spill doesn't make the owner's files look overw
 test "the report warns of each file that was written into, and of no other" (mishap: Mishap)
     with scenarios {
   with_report(mishap, report => {
-    lost = mishap.slots().filter(((_, slot)) => slot is :taken and mishap.tool.writes_in_place)
-    expect listed(report, "Probably overwritten") == lost.map(((path, _)) => path)
+    warned = listed(report, "Probably overwritten")
+    taken = mishap.slots().filter(((_, slot)) => slot is :taken).map(((path, _)) => path)
+    lost = if mishap.tool.writes_in_place { taken } else { [] }
+    expect lost.filter(path => not warned.has(path)) == []
+
+    // A chmod leaves a revised file with just the times that `cp -a` would.
+    looks_lost = mishap.ends_with_chmod and mishap.has_revised and mishap.tool.dates_files
+    expect warned.all(path => lost.has(path) or (looks_lost and mishap.owned().has(path)))
   })
 }
