@@ -48,8 +48,9 @@
 - A stray with an old date is refused if it and a file born with it changed just as other old-dated
   files arrived, since the spill could be either event.
 - `--keep LINK` keeps the link, and `--keep LINK/` also the folder that it leads to.
-- A file with a bundle's name that's older than the spill, but has changed since the spill began,
-  is listed as probably overwritten.
+- A file with a bundle's name that's older than the spill, but may have been written since the spill
+  began, is listed as probably overwritten. One that still has the date of its birth isn't, unless
+  it matches the clean copy.
 - So is any older file that has been written into and now matches the clean copy. With no clean
   copy, it's one that was written within `--gap` of the spill or of another such write, allowing a
   second for each 10 MB. A run of those that outlasts `--gap` counts as a pause for what moves.

@@ -44,6 +44,15 @@ pub fn was_rewritten(file: Entry) -> Bool {
   file.modified() - file.arrived() > longest_write(file) and file.modified() <= file.changed()
 }
 
+// These two decide warnings, so they allow no time for the file's size, which may be the bundle's.
+pub fn was_written_later(file: Entry) -> Bool {
+  file.was_written_after(file.arrived() + time_per_file)
+}
+
+pub fn is_dated_at_birth(file: Entry) -> Bool {
+  0s <= file.modified() - file.arrived() <= time_per_file
+}
+
 // Whether something else was born well before the file's last change. Files are unpacked one at a
 // time, so this one was complete by then. `births` is sorted.
 fn was_overtaken(file: Entry, births: [Moment]) -> Bool {
@@ -67,7 +76,9 @@ fn arrival(entry: Entry, births: [Moment] = []) -> Span {
 // When a tool that keeps the bundle's dates, or one that doesn't, may have written into the file.
 fn overwriting(file: Entry, keeps_dates: Bool) -> Span? {
   has_own_date = is_dated_from(file, instant(file.changed()))
-  if file.kind is not :file or (keeps_dates and has_own_date) { return none }
+  if file.kind is not :file or is_dated_at_birth(file) or (keeps_dates and has_own_date) {
+    return none
+  }
 
   end = if keeps_dates { file.changed() } else { file.modified() }
   Span { start: end - time_for_bytes(file), end }

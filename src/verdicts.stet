@@ -1,6 +1,6 @@
 // Decides whose each file and folder is.
 import ./entries { Entry }
-import ./spill { Spill, was_rewritten, writing_micros }
+import ./spill { Spill, is_dated_at_birth, was_rewritten, was_written_later, writing_micros }
 
 // How an entry compares with the one at the same path in the clean copy of the bundle.
 pub type Likeness = no_bundle | absent | different | same
@@ -85,16 +85,22 @@ fn judge_older(file: Entry, spill: Spill, likeness: Likeness) -> Verdict {
   around = spill.reach.widened(spill.gap)
 
   // The reach may take in new files, beyond a run of overwrites.
-  is_new = spill.reach.has(file.arrived()) and not was_rewritten(file)
+  is_new = spill.reach.has(file.arrived()) and not was_written_later(file)
   is_changed = file.changed() >= around.start and not is_new
-  was_hit = is_changed and (around.has(file.changed()) or around.has(file.modified()))
+
+  // A chmod or a rename changes its status too, so its date has to fit as well.
+  written = if spill.has_old_dates { file.changed() } else { file.modified() }
+  is_written = is_changed and written >= around.start and not is_dated_at_birth(file)
   match likeness {
     // The bundle's contents were written into it, even if that was before a pause, as with `cp -i`.
-    :same => if is_changed or was_rewritten(file) { :overwritten } else { :twin }
-    :different => if is_changed { :overwritten } else { :owners }
+    :same if was_written_later(file) or (is_changed and spill.has_old_dates) => :overwritten
+    :same => :twin
+    :different => if is_written { :overwritten } else { :owners }
     :absent => :owners
     // A hidden folder is no excuse here, since a lost .git/config is worth a false alarm.
-    :no_bundle => if was_hit and not looks_homemade(file, spill, :owners_folder) {
+    :no_bundle => if is_written
+        and written <= around.end
+        and not looks_homemade(file, spill, :owners_folder) {
       :overwritten
     } else {
       :owners

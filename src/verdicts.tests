@@ -67,6 +67,13 @@ test "a file that's older than the spill" {
   expect verdicts(file("f", 10_000, modified: 70_000)) == "owners owners overwritten overwritten"
 }
 
+test "a large file that was overwritten soon after its birth isn't taken for a slow write" {
+  var video = file("f", 40_000, modified: 50_500)
+  video.stamp.size = 200_000_000
+  spill = Spill { ..copying(), reach: Span { start: at(30_500), end: at(51_000) } }
+  expect verdicts(video, spill) == "overwritten owners overwritten overwritten"
+}
+
 test "after a chmod of everything, the spill is found but has to be confirmed" {
   spilled = file("f", 50_500, modified: 7, changed: 90_050)
   expect verdicts(spilled, disturbed()) == "suspect bystander edited suspect"

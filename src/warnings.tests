@@ -74,8 +74,11 @@ fn with_report(mishap: Mishap, check: fn(Text)) {
     var command = "show game/axe.png --in game"
     if mishap.has_clean_copy { command += " --bundle clean" }
 
-    // As README.md says, a tool that stopped to ask needs a wider gap.
-    if mishap.pace is :asking and not (mishap.has_clean_copy and mishap.tool is :cp_r) {
+    // As README.md says, a pause needs a wider gap. A chmod wipes out the times at which `cp -a`
+    // wrote into files, which leaves one.
+    if mishap.pace is not :quick and mishap.tool is :cp_a and mishap.ends_with_chmod {
+      command += " --gap 30s"
+    } else if mishap.pace is :asking and not (mishap.has_clean_copy and mishap.tool is :cp_r) {
       command += " --gap 6s"
     }
 
