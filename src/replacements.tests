@@ -28,3 +28,10 @@ test "a few files among the owner's of the same type are pointed out, but not a 
   expect replaced(many.map(name => "mine-{name}"), many[..10]).size == 10
   expect replaced(many.map(name => "mine-{name}"), many).is_empty()
 }
+
+test "a README that the owner keeps is still pointed out" {
+  tree = Tree { entries: [file("README.md", 50_500, modified: 7)] }
+  var plan = plans.make_plan(tree, unpacking(), _ => :no_bundle)
+  plan.keep("README.md")
+  expect find(plan) == [Replacement { path: "README.md", clue: :usual_name }]
+}
