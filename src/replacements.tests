@@ -35,3 +35,34 @@ test "a README that the owner keeps is still pointed out" {
   plan.keep("README.md")
   expect find(plan) == [Replacement { path: "README.md", clue: :usual_name }]
 }
+
+type Afterward = left_alone | kept | edited | chmodded
+
+const spilled_names: [Text; 5] = ["README.md", "a.png", "b.png", "cards/elf.svg", "cards/orc.txt"]
+
+test "nothing that the owner does with the spilled files changes the guesses" (
+  afterward: [Afterward; 5],
+  has_clean_copy: Bool,
+) {
+  owners: List<Text> = ["logo.png", "cards/elf.svg~", "cards/imp.txt"]
+  var entries = [folder("cards", 10_000)] + owners.map(path => file(path, 10_000))
+  for index, path in spilled_names {
+    entries.push(match afterward[index] {
+      :left_alone | :kept => file(path, 50_500, modified: 7)
+      :edited => file(path, 50_500, modified: 70_000)
+      :chmodded => file(path, 50_500, modified: 7, changed: 70_000)
+    })
+  }
+
+  var plan = plans.make_plan(Tree { entries }, unpacking(), entry => {
+    if not has_clean_copy { return :no_bundle }
+    if owners.has(entry.path) { return :absent }
+    if entry.modified() == samples.at(70_000) { :different } else { :same }
+  })
+
+  for index, path in spilled_names {
+    if afterward[index] is :kept { plan.keep(path) }
+  }
+
+  expect find(plan) == replaced(owners, spilled_names)
+}
