@@ -33,7 +33,11 @@ const leftover_forms: List<(Text, Text)> = [
 pub fn find(plan: Plan) -> List<Replacement> {
   files = plan.findings.filter(each => not each.entry.is_folder() and each.home is not :new_folder)
   older = files.filter(each => each.entry.arrived() < plan.spill.span.start)
-  spilled = files.filter(each => each.verdict is :intruder | :suspect)
+  spilled = files.filter(each => {
+    each.verdict is :intruder | :suspect | :kept
+      or (each.verdict is :edited and plan.spill.span.has(each.entry.arrived()))
+  })
+
   older_paths = Set.of(older.map(each => each.entry.path))
   older_kin = count_kin(older)
   spilled_kin = count_kin(spilled)
