@@ -1,6 +1,8 @@
 // Spills a bundle over the owner's files, and checks that the report warns of what he really lost.
+import file_details
 import io
 import sim
+import system
 import unix { FileInfo }
 import server/scenarios { main_host, run_command, wait }
 import ./main
@@ -16,10 +18,17 @@ table Pace | time: Duration {
   asking   | 5s
 }
 
+// Where the owner's link, link.png, leads. The bundle has a file of that name.
+table Target | path: Text {
+  inside     | "rules.txt"
+  outside    | "../shared.txt"
+}
+
 // The tool writes the files in this order. The stray, axe.png, comes between the two lists.
 data Mishap {
   before: [Slot; 4] = [:free; 4],
   after: [Slot; 4] = [:free; 4],
+  link: Target? = none,
   has_revised: Bool = false,  // the owner had edited his files in place, before the spill
   tool: Tool,
   pace: Pace = :quick,
@@ -39,12 +48,27 @@ fn Mishap.owned(self) -> List<Text> {
   @slots().filter(((_, slot)) => slot is not :free).map(((path, _)) => path) + ["rules.txt"]
 }
 
+// An unpacker replaces a link to a file, and cp writes through it.
+fn write_at_link(edit shop: Workshop, target: Target, tool: Tool) {
+  if not tool.writes_in_place { return shop.unpack([("link.png", Thing.file)], tool) }
+
+  file = io.open_to_write(system.any_path("game/{target.path}"))
+  file.write_at(0, "picture of link.png")
+  if tool.dates_files { file_details.set_metadata(file, modified: workshop.long_ago) }
+}
+
 fn spill(mishap: Mishap) {
   var shop = main_host().run_function(() => {
     var clean = Workshop { game: io.Folder.open_or_create("clean") }
     var shop = Workshop { game: io.Folder.open_or_create("game") }
     for (path, _) in mishap.slots() { clean.unpack([(path, Thing.file)], :tar) }
     for path in mishap.owned() { shop.make(path, :file, "mine", :owners) }
+    if mishap.link is some(target) {
+      clean.unpack([("link.png", Thing.file)], :tar)
+      io.save("shared.txt", "mine")
+      shop.make("link.png", :link, target.path, :owners)
+    }
+
     shop
   })
 
@@ -61,6 +85,9 @@ fn spill(mishap: Mishap) {
 
     wait(mishap.pace.time)
     main_host().run_function(() => shop.unpack([(path, Thing.file)], mishap.tool))
+    if path == "axe.png" and mishap.link is some(target) {
+      main_host().run_function(() => write_at_link(edit shop, target, mishap.tool))
+    }
   }
 
   if mishap.ends_with_chmod { main_host().run_function(() => shop.sweep(:chmod)) }
@@ -129,8 +156,17 @@ test "the report warns of each file that was written into, and of no other" (mis
   with_report(mishap, report => {
     warned = listed(report, "Probably overwritten")
     taken = mishap.slots().filter(((_, slot)) => slot is :taken).map(((path, _)) => path)
-    lost = if mishap.tool.writes_in_place { taken } else { [] }
+    var lost: List<Text> = if mishap.tool.writes_in_place { taken } else { [] }
     expect lost.filter(path => not warned.has(path)) == []
+
+    // What was lost through a link may be listed under either name.
+    links = listed(report, "Links that the spill")
+    if mishap.link is some(target) and mishap.tool.writes_in_place {
+      expect links == ["link.png"] or (links == [] and warned.has(target.path))
+      lost.push(target.path)
+    } else {
+      expect links == []
+    }
 
     // A chmod leaves a revised file with just the times that `cp -a` would.
     looks_lost = mishap.ends_with_chmod and mishap.has_revised and mishap.tool.dates_files

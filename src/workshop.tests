@@ -60,7 +60,7 @@ pub type Truth =
 // The ledger goes by inode.
 pub data Workshop { game: io.Folder, ledger: Map<Int, Truth> = Map() }
 
-const long_ago = FileTime.from_seconds(1_500_000_000)
+pub const long_ago = FileTime.from_seconds(1_500_000_000)
 
 pub fn Workshop.look(self, path: Str) -> Metadata? { file_details.metadata_in(@game, path) }
 
