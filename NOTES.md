@@ -60,6 +60,8 @@
   left a file right beside it. Weaker signs only get a hint to use `--in`. It never climbs into `/`,
   a sticky folder, another user's or another disk.
 - Symbolic links move as links. Other disks, unreadable folders and earlier cleanups aren't entered.
+- With no clean copy, a link is listed as one that the spill may have gone through only if it leads
+  out of FOLDER, to something whose status last changed within `--gap` of the spill.
 - The default destination is FOLDER-spill, numbered if that's taken, or FOLDER/spill if the folder
   above is read-only or on another disk. It's as private as FOLDER.
 - Files come back as the same inodes. Removed folders are made anew, with their mode, owner,

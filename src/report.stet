@@ -45,6 +45,9 @@ pub fn describe(survey: Survey, local: Zone, lists_all: Bool) -> Text {
     )
   )
 
+  links = survey.detours.map(each => "{each.link} -> {each.target}")
+  text.add(section("Links that the spill may have gone through; check there", links, is_cut: false))
+
   unexplored = survey.tree.unexplored.map((path, why) => "{path}/ ({why})")
   text.add(section("Not looked into", unexplored, not lists_all))
 

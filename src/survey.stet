@@ -2,6 +2,7 @@
 import file_details
 import io
 import ./bundles { Bundle }
+import ./detours { Detour }
 import ./entries { Entry, Tree }
 import ./paths
 import ./plans { Plan }
@@ -15,7 +16,14 @@ import ./verdicts { Likeness }
 pub data Question { stray: Text, folder: Text?, bundle: Text?, gap: Duration }
 
 // `wider` is a folder above the root that the spill may also have reached.
-pub data Survey { root: Text, tree: Tree, plan: Plan, has_bundle: Bool, wider: Text? = none }
+pub data Survey {
+  root: Text,
+  tree: Tree,
+  plan: Plan,
+  has_bundle: Bool,
+  detours: List<Detour>,
+  wider: Text? = none,
+}
 
 pub spec fn Survey.keeps(self, absolute: Str) -> Bool {
   paths.below(absolute, @root) is some(path) and @plan.kept.has(path)
@@ -112,7 +120,7 @@ fn survey_folder(root: Str, question: Question, bundle: Bundle?) -> Survey {
   }
 
   plan = plans.make_plan(tree, traced, entry => compare(bundle, folder, root, entry))
-  Survey { root, tree, plan, has_bundle: bundle is not none }
+  Survey { root, tree, plan, has_bundle: bundle is not none, detours: detours.find(root, plan) }
 }
 
 fn compare(bundle: Bundle?, folder: io.Folder, root: Str, entry: Entry) -> Likeness {

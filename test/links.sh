@@ -15,6 +15,7 @@ ln -s rules.txt copied/bow.png
 ln -s ../shared unzipped/icons
 ln -s ../quiet unzipped/other
 ln -s loop unzipped/loop
+ln -s . unzipped/top
 pause
 cp -r bundle/. copied
 unzip -qo icons.zip -d unzipped
