@@ -25,13 +25,38 @@ for folder, _, _ in sorted(os.walk(sys.argv[1])):
 mkdir probe
 let_in probe default 1 || { echo "this needs python3 and access control lists" > "$SKIP_FILE"; exit 0; }
 
+# The bundle has a folder with each mix of the two lists, and a plain one inside each.
 make_bundle
-make_project game
-let_in game default 1234
-pause
-cp -a bundle/* game
+for kinds in access default access,default; do
+  mkdir -p bundle/$kinds/plain
+  for kind in $(echo $kinds | tr , ' '); do let_in bundle/$kinds $kind 77; done
+done
 
-attributes game > before
-expect_exit 0 lift game/axe.png --yes
-expect_exit 0 undo game-spill
-attributes game | diff before - || die "the undo wasn't exact"
+# A project hands down a list or its group, from before the spill or only since.
+games=
+for tool in -a -r; do
+  for gift in list group; do
+    for time in before since; do games="$games $gift.$time.$tool"; done
+  done
+done
+
+hand_down() {
+  case $1 in
+    list.*) let_in "$1" default 1234 ;;
+    group.*) chmod g+s "$1" ;;
+  esac
+}
+
+for game in $games; do make_project $game; done
+for game in *.before.*; do hand_down $game; done
+pause
+for game in $games; do cp "${game##*.}" bundle/* $game; done
+for game in *.since.*; do hand_down $game; done
+
+for game in $games; do
+  { snapshot $game; attributes $game; } > expected
+  expect_exit 0 lift $game/axe.png --in $game --yes
+  [ ! -e $game/access ] || die "$game: the folders weren't removed"
+  expect_exit 0 undo $game-spill
+  { snapshot $game; attributes $game; } | diff expected - || die "$game: the undo wasn't exact"
+done
