@@ -4,7 +4,7 @@ import io
 import json
 import unix { FileControl }
 import ./paths
-import ./records { FolderState, Record }
+import ./records { Attribute, FolderState, Record }
 import ./scanning
 
 // `blocked` files are still in the lifted folder, and the record is kept for another try. `flaws`
@@ -155,17 +155,27 @@ fn restore(folder: io.Folder, state: FolderState, is_reopened: Bool) {
       file_details.set_metadata(folder, user: state.user, group: state.group)
     }
 
-    for attribute in state.attributes {
-      if now.attributes.has(attribute) { continue }
-      outcome = FileControl.set_attribute(folder.handle, attribute.name, attribute.value)
-      if outcome is :failed(reason) { fail folder.error("", reason) }
-    }
-
+    restore_attributes(folder, now.attributes, state.attributes)
     file_details.set_metadata(folder, mode: state.mode)
   }
 
   if has_same_contents and now.modified != state.modified {
     file_details.set_metadata(folder, modified: state.modified, accessed: state.accessed)
+  }
+}
+
+// A new folder inherits these from the one above it. Linux removes one that's set to nothing.
+const access_lists: List<Text> = ["system.posix_acl_access", "system.posix_acl_default"]
+
+fn restore_attributes(folder: io.Folder, present: [Attribute], wanted: [Attribute]) {
+  inherited = access_lists.filter(name => {
+    present.any(each => each.name == name) and not wanted.any(each => each.name == name)
+  })
+
+  missing = wanted.filter(attribute => not present.has(attribute))
+  for attribute in inherited.map(name => Attribute { name, value: [] }) + missing {
+    outcome = FileControl.set_attribute(folder.handle, attribute.name, attribute.value)
+    if outcome is :failed(reason) { fail folder.error("", reason) }
   }
 }
 
