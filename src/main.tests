@@ -495,3 +495,15 @@ test "undo gives its date back to a folder that only held the destination" with 
     expect snapshot("game") == before
   })
 }
+
+test "the lifted folder isn't open to a group that the project was closed to" with scenarios {
+  after_spill(() => {
+    main_host().run_function(() => {
+      file_details.set_metadata(io.Folder.open_to_edit("game"), mode: 0o750, group: 7)
+    })
+
+    expect run_command(lift_all).exit_code == 0
+    lifted = snapshots.listing("game-spill")[""]
+    expect lifted.group == 7 or lifted.mode == 0o700
+  })
+}
