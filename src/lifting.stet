@@ -40,6 +40,9 @@ pub fn lift(root_path: Str, selection: Selection, into: Text?) -> Lifted {
     last make_record returned saved and saved.files.has(from)
   }
 
+  // Nobody else is let into the destination, whoever the root and the folders above it kept out.
+  claim before file_details.make_folder(_, mode, _) { (mode & 0o077) == 0 }
+
   root = io.Folder.open_to_edit(scanning.to_path(root_path))
   _lock = root.lock()
 
