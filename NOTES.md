@@ -63,7 +63,7 @@
 - With no clean copy, a link is listed as one that the spill may have gone through only if it leads
   out of FOLDER, to something whose status last changed within `--gap` of the spill.
 - The default destination is FOLDER-spill, numbered if that's taken, or FOLDER/spill if the folder
-  above is read-only or on another disk. It's as private as FOLDER.
+  above is read-only or on another disk. Only the user who lifted can open it.
 - Files come back as the same inodes. Removed folders are made anew, with their mode, owner,
   extended attributes and modification date. A folder that the owner has used since keeps its date.
 - If a name has been taken, `undo` leaves that file in the lifted folder, and can be run again. A

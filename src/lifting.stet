@@ -19,6 +19,7 @@ pub data Lifted {
   problems: List<Text> = [],
 }
 
+const private_mode = 0o700
 const changed_meanwhile = "it changed after it was examined"
 
 pub fn lift(root_path: Str, selection: Selection, into: Text?) -> Lifted {
@@ -61,7 +62,7 @@ pub fn lift(root_path: Str, selection: Selection, into: Text?) -> Lifted {
   if current.is_empty() { return lifted }
 
   record = make_record(root, root_path, current, into)
-  destination_path = make_destination(root_path, record.folders[0].working_mode(), into)
+  destination_path = make_destination(root_path, into)
   destination = io.Folder.open_to_edit(scanning.to_path(destination_path))
   destination.save_new(records.file_name, json.encode(record)) catch e {
     _ = io.remove_folder_if_empty(scanning.to_path(destination_path))
@@ -113,24 +114,22 @@ fn make_record(root: io.Folder, root_path: Str, selection: Selection, into: Text
 
 // Files are only ever renamed, which keeps all that there is to them, so the destination has to be
 // on the root's disk. By default it's beside the root, or inside if that can't be done.
-fn make_destination(root: Str, mode: Int, into: Text?) -> Text {
-  require 0 <= mode <= 0o777
-
+fn make_destination(root: Str, into: Text?) -> Text {
   if into is some(path) {
     if not is_on_same_disk(paths.parent(path), root) {
       fail io.error(scanning.to_path(path), :cross_device)
     }
 
-    file_details.make_folder(scanning.to_path(path), mode)
+    file_details.make_folder(scanning.to_path(path), private_mode)
     return path
   }
 
   if root.is_empty() or not is_on_same_disk(paths.parent(root), root) {
-    return make_numbered("{root}/spill", mode)
+    return make_numbered("{root}/spill")
   }
 
-  make_numbered("{root}-spill", mode) catch io.Error { reason: :denied | :read_only, .. } {
-    make_numbered("{root}/spill", mode)
+  make_numbered("{root}-spill") catch io.Error { reason: :denied | :read_only, .. } {
+    make_numbered("{root}/spill")
   }
 }
 
@@ -143,16 +142,14 @@ fn disk_of(path: Str) -> (Int, Int?) {
   (file_details.metadata_of(folder).device, mount)
 }
 
-fn make_numbered(first_choice: Str, mode: Int) -> Text {
-  require 0 <= mode <= 0o777
-
+fn make_numbered(first_choice: Str) -> Text {
   var path = Text(first_choice), number = 1
   while io.exists(scanning.to_path(path)) {
     number += 1
     path = "{first_choice}-{number}"
   }
 
-  file_details.make_folder(scanning.to_path(path), mode)
+  file_details.make_folder(scanning.to_path(path), private_mode)
   path
 }
 
