@@ -7,8 +7,20 @@ command -v zip > /dev/null || { echo "zip isn't installed" > "$SKIP_FILE"; exit 
 make_bundle
 mkdir game
 cp -a bundle/. game
-(cd bundle && zip -qry ../whole.zip . && zip -q ../icons1.zip axe.png)
+(cd bundle && zip -qry ../whole.zip . && tar cf ../whole.tar .)
 
-cp whole.zip "icons[1].zip"
-expect_exit 0 show game/axe.png --bundle "icons[1].zip"
-expect_listed "To move, confirmed by the clean copy (8 files)" bow.png
+# This one has other contents, and is what each pattern below would match.
+mkdir other
+echo "another axe" > other/axe.png
+(cd other && zip -q ../icons1.zip axe.png)
+
+for archive in whole.zip whole.tar; do
+  for name in 'icons[1].zip' 'icons[0-9].zip' 'icons?.zip' 'icons*.zip' 'icon\s[1].zip' '[i.zip' \
+    icons1 host:icons -icons.zip
+  do
+    cp $archive "./$name"
+    expect_exit 0 show game/axe.png --bundle "./$name"
+    expect_listed "To move, confirmed by the clean copy (8 files)" bow.png
+    rm "./$name"
+  done
+done
