@@ -13,8 +13,14 @@ pub fn with_unpacked<T: Owned, E>(bundle: Str, f: fn(Text) -> T fails E) -> T {
   path = scanning.to_path(bundle)
   if io.stat(path)?.kind == :folder { return f(bundle) }
 
-  io.with_temp_folder(folder => {
-    unpack(path, folder)
+  io.with_temp_folder(scratch => {
+    // unzip takes an archive's name as a pattern, so it only gets to see a plain one.
+    alias: Path = "{scratch}/archive"
+    file_details.make_symlink(path, alias)
+
+    folder: Path = "{scratch}/files"
+    file_details.make_folder(folder, 0o700, durable: false)
+    unpack(alias, folder)
     f(scanning.resolve(folder))
   })
 }
