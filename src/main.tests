@@ -411,6 +411,20 @@ test "a name that the bundle has at two levels is lined up by its neighbors" wit
   })
 }
 
+test "so it is after the owner has deleted some strays by hand" with scenarios {
+  after_spill(() => {
+    for top in ["clean", "other"] {
+      for path in ["a", "b", "c", "large/a", "large/b", "large/c"] {
+        write("{top}/{path}", "picture of {path}", is_dated: true)
+      }
+    }
+
+    for path in ["other/a", "other/b"] { remove_file(path) }
+    expect run_command("lift other/large/c --bundle clean").exit_code == 0
+    expect names_in("other") == ""
+  })
+}
+
 test "a difference in the last byte of a large file is found" with scenarios {
   after_spill(() => {
     for folder in ["clean", "other"] {
