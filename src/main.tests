@@ -425,6 +425,27 @@ test "so it is after the owner has deleted some strays by hand" with scenarios {
   })
 }
 
+type Presence = never_bundled | deleted | present
+
+const repeated_names: [Text; 9] = ["a", "b", "c", "x/a", "x/b", "x/c", "x/x/a", "x/x/b", "x/x/c"]
+
+test "any untouched stray lines the clean copy up, whatever else is left" (presence: [Presence; 9])
+    with scenarios {
+  after_spill(() => {
+    stray = each("a", "x/a", "x/x/a")
+    write("other/mine", "mine")
+    wait(1h)
+    for index, path in repeated_names {
+      state = if path == stray { Presence.present } else { presence[index] }
+      if state is not :never_bundled { write("clean/{path}", "picture of {path}", is_dated: true) }
+      if state is :present { write("other/{path}", "picture of {path}", is_dated: true) }
+    }
+
+    expect run_command("lift other/{stray} --bundle clean").exit_code == 0
+    expect names_in("other") == "mine"
+  })
+}
+
 test "a difference in the last byte of a large file is found" with scenarios {
   after_spill(() => {
     for folder in ["clean", "other"] {
