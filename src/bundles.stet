@@ -18,8 +18,9 @@ pub fn line_up(path: Str, stray: Str) -> Bundle? {
   folder = io.Folder.open_to_read(scanning.to_path(path))
   top_names = folder.list_names()
 
-  // With both a.png and icons/a.png in the bundle, the stray's neighbors tell which it is.
-  var best: Text? = none, most_found = 0
+  // With both a.png and icons/a.png in the bundle, the stray's contents tell which it is, or else
+  // its neighbors.
+  var best: Text? = none, best_fit = (false, 0)
   for base in paths.ancestors(stray) {
     inside = paths.below(stray, base) else panic("a path is below its ancestors")
     if look_up(folder, inside)?.kind != :file { continue }
@@ -29,10 +30,19 @@ pub fn line_up(path: Str, stray: Str) -> Bundle? {
       if io.exists(scanning.to_path("{base}/{name}")) { found += 1 }
     }
 
-    if found > most_found { (best, most_found) = (base, found) }
+    fit = (is_copy_of(stray, folder, inside), found)
+    if fit > best_fit { (best, best_fit) = (base, fit) }
   }
 
   Bundle { folder, path, base: try best }
+}
+
+fn is_copy_of(file: Str, folder: io.Folder, original: Str) -> Bool {
+  {
+    have_same_bytes(io.open(scanning.to_path(file)), folder.open(original))
+  } catch io.Error { reason: :denied, .. } {
+    false
+  }
 }
 
 fn look_up(folder: io.Folder, path: Str) -> Metadata? {

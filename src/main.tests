@@ -413,6 +413,8 @@ test "a name that the bundle has at two levels is lined up by its neighbors" wit
 
 test "so it is after the owner has deleted some strays by hand" with scenarios {
   after_spill(() => {
+    write("other/mine", "mine")
+    wait(1h)
     for top in ["clean", "other"] {
       for path in ["a", "b", "c", "large/a", "large/b", "large/c"] {
         write("{top}/{path}", "picture of {path}", is_dated: true)
@@ -421,7 +423,7 @@ test "so it is after the owner has deleted some strays by hand" with scenarios {
 
     for path in ["other/a", "other/b"] { remove_file(path) }
     expect run_command("lift other/large/c --bundle clean").exit_code == 0
-    expect names_in("other") == ""
+    expect names_in("other") == "mine"
   })
 }
 
