@@ -44,7 +44,7 @@ pub fn was_rewritten(file: Entry) -> Bool {
   file.modified() - file.arrived() > longest_write(file) and file.modified() <= file.changed()
 }
 
-// These two decide warnings, so they allow no time for the file's size, which may be the bundle's.
+// This and the next decide warnings, so they allow no time for the size, which may be the bundle's.
 pub fn was_written_later(file: Entry) -> Bool {
   file.was_written_after(file.arrived() + time_per_file)
 }

@@ -93,8 +93,8 @@ fn judge_older(file: Entry, spill: Spill, likeness: Likeness) -> Verdict {
   is_written = is_changed and written >= around.start and not is_dated_at_birth(file)
   match likeness {
     // The bundle's contents were written into it, even if that was before a pause, as with `cp -i`.
-    :same if was_written_later(file) or (is_changed and spill.has_old_dates) => :overwritten
-    :same => :twin
+    :same if was_rewritten(file) => :overwritten
+    :same => if is_written or (is_changed and spill.has_old_dates) { :overwritten } else { :twin }
     :different => if is_written { :overwritten } else { :owners }
     :absent => :owners
     // A hidden folder is no excuse here, since a lost .git/config is worth a false alarm.

@@ -74,6 +74,12 @@ test "a large file that was overwritten soon after its birth isn't taken for a s
   expect verdicts(video, spill) == "overwritten owners overwritten overwritten"
 }
 
+test "nor is the owner's own copy of it, which was slow to write, taken for an overwrite" {
+  var video = file("f", 10_000, modified: 12_000)
+  video.stamp.size = 200_000_000
+  expect verdicts(video, copying()) == "owners owners owners twin"
+}
+
 test "after a chmod of everything, the spill is found but has to be confirmed" {
   spilled = file("f", 50_500, modified: 7, changed: 90_050)
   expect verdicts(spilled, disturbed()) == "suspect bystander edited suspect"
