@@ -123,6 +123,13 @@ pub fn folders_above(held: [Entry]) -> Set<Text> {
 pub fn Plan.keep(edit self, path: Str) {
   claim @kept == old @kept + [Text(path)]
 
+  // It holds back nothing else.
+  claim @findings.size == old @findings.size
+  claim every index in 0..@findings.size {
+    before = (old @findings)[index]
+    paths.is_at_or_below(before.entry.path, path) or @findings[index] == before
+  }
+
   @kept.push(path)
   for edit found in @findings {
     is_named = found.entry.path == path or paths.below(found.entry.path, path) is not none
