@@ -10,15 +10,25 @@
   can't be put back. Nor are access times, which any reading changes.
 - **Is confirmation enough where the times can't tell?** With no clean copy, these look just like
   the bundle's, so they're listed and move on a yes, against rules 3 and 4:
-  - What I made or saved anew within `--gap` of the spill, and a link that I renamed then.
+  - What I made or saved anew within `--gap` of the spill, and a link that I renamed then. Each
+    of those extends the spill, so an export that writes a file every half second is taken in whole.
   - An edit within half a second of the file's birth, plus a second per 10 MB if it was born last.
   - An edit that kept the file's date, if a `chmod -R` or `chown -R` came after it, or an undo
     came within `--gap` of it.
   - On a disk with no birth times, any file of mine that changed along with the stray, which after a
     `chmod -R` is all of them.
 
-  With a clean copy, the same goes only for something of mine that's identical to the bundle's and
-  has no birth time. That moves unasked if its status changed during the spill.
+  With a clean copy, the same goes only for something of mine that's identical to the bundle's. That
+  moves unasked if I made it within `--gap`, or it has no birth time and its status changed then.
+- **Is a file edited if its contents are still the bundle's?** Here it is, if its date shows a write.
+  So every stray is refused as edited, even with a clean copy, once `cp -r` has been run twice, or
+  once a date from the future has passed and a `chmod -R` or an undo has come. The alternative is to
+  ask about those that match the clean copy.
+- **Which is worse, a false alarm or a missed overwrite?** A `chmod -R` and `cp -a` can leave the
+  same times. After a spill that kept its dates, a `chmod -R` within `--gap` gets each file of mine
+  listed as probably overwritten, unless it still has the date of its birth. With no clean copy,
+  what `cp -a` overwrote is missed after a later `chmod -R`, or if it got that very date back, as
+  from an old backup of the project.
 
 ## Rules that must always hold
 1. A folder that holds any of my files is never removed.
@@ -66,5 +76,7 @@
   above is read-only or on another disk. Only the user who lifted can open it.
 - Files come back as the same inodes. Removed folders are made anew, with their mode, owner,
   extended attributes and modification date. A folder that the owner has used since keeps its date.
+- `undo` goes to the very folder that was cleaned, even from a copy of the lifted folder, unless
+  `--in` names another. A folder with `.unspill-undo.json` in it counts as a lifted one.
 - If a name has been taken, `undo` leaves that file in the lifted folder, and can be run again. A
   file that was edited in the lifted folder goes back as it is.
