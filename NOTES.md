@@ -1,34 +1,10 @@
 # Notes
 
 ## Open questions about the spec
-- **Does a probably overwritten file move?** Here it stays and is listed, since its name was the
-  owner's and his other files may refer to it.
-- **Which files did tar or unzip overwrite?** They leave no trace of it, so those are only guessed
-  at. A guess is listed and still moves, since its contents are the bundle's.
-- **What counts as confirmation?** Here it's a `y` after the list has been shown, or `--yes`.
-- **How exact is "exactly"?** Linux lets nobody set a status change time or a birth time, so those
-  can't be put back. Nor are access times, which any reading changes.
-- **Is confirmation enough where the times can't tell?** With no clean copy, these look just like
-  the bundle's, so they're listed and move on a yes, against rules 3 and 4:
-  - What I made or saved anew within `--gap` of the spill, and a link that I renamed then. Each
-    of those extends the spill, so an export that writes a file every half second is taken in whole.
-  - An edit within half a second of the file's birth, plus a second per 10 MB if it was born last.
-  - An edit that kept the file's date, if a `chmod -R` or `chown -R` came after it, or an undo
-    came within `--gap` of it.
-  - On a disk with no birth times, any file of mine that changed along with the stray, which after a
-    `chmod -R` is all of them.
-
-  With a clean copy, the same goes only for something of mine that's identical to the bundle's. That
-  moves unasked if I made it within `--gap`, or it has no birth time and its status changed then.
 - **Is a file edited if its contents are still the bundle's?** Here it is, if its date shows a write.
   So every stray is refused as edited, even with a clean copy, once `cp -r` has been run twice, or
   once a date from the future has passed and a `chmod -R` or an undo has come. The alternative is to
   ask about those that match the clean copy.
-- **Which is worse, a false alarm or a missed overwrite?** A `chmod -R` and `cp -a` can leave the
-  same times. After a spill that kept its dates, a `chmod -R` within `--gap` gets each file of mine
-  listed as probably overwritten, unless it still has the date of its birth. With no clean copy,
-  what `cp -a` overwrote is missed after a later `chmod -R`, or if it got that very date back, as
-  from an old backup of the project.
 
 ## Rules that must always hold
 1. A folder that holds any of my files is never removed.
@@ -39,7 +15,28 @@
 6. I can undo the whole cleanup exactly, even one that was cut short.
 7. A path that I give to `--keep` never moves.
 
+## Limits that the owner has accepted
+- Confirmation is enough where the times can't tell. With no clean copy, these look just like the
+  bundle's, so they're listed and move on a yes, in spite of rules 3 and 4:
+  - What I made or saved anew within `--gap` of the spill, and a link that I renamed then. Each
+    of those extends the spill, so an export that writes a file every half second is taken in whole.
+  - An edit within half a second of the file's birth, plus a second per 10 MB if it was born last.
+  - An edit that kept the file's date, if a `chmod -R` or `chown -R` came after it, or an undo
+    came within `--gap` of it.
+  - On a disk with no birth times, any file of mine that changed along with the stray, which after a
+    `chmod -R` is all of them.
+- With a clean copy, the same goes only for something of mine that's identical to the bundle's. That
+  moves unasked if I made it within `--gap`, or it has no birth time and its status changed then.
+- An undo doesn't put back status change, birth or access times.
+- A `chmod -R` and `cp -a` can leave the same times. After a spill that kept its dates, a `chmod -R`
+  within `--gap` gets each file of mine listed as probably overwritten, unless it still has the date
+  of its birth. With no clean copy, what `cp -a` overwrote is missed after a later `chmod -R`, or if
+  it got that very date back, as from an old backup of the project.
+
 ## Other rules
+- Confirmation is a `y` after the list has been shown, or `--yes`, which needs no clean copy.
+- A probably overwritten file is listed and stays. What tar or unzip overwrote is only a guess, so
+  it's listed and moves.
 - A folder that's older than the spill stays, even if it ends up empty. On a disk with no birth
   times, one that held nothing older can't be told from the bundle's, and is removed until an undo.
 - A bundle file whose status alone has changed since, as by a chmod or a rename, stays. If it still
