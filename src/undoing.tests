@@ -1,6 +1,7 @@
-// Lifts drawn trees on a simulated machine, and checks that an undo leaves no difference.
+// Lifts drawn trees on a simulated machine, and checks what the lift and its undo leave.
 import system { FileTime }
-import server/scenarios { main_host, run_command, wait }
+import unix
+import server/scenarios { becomes_true, main_host, run_command, start_command, wait }
 import ./main
 import ./snapshots { listing, snapshot }
 
@@ -117,5 +118,32 @@ test "so it does if the lift or the undo is cut short" (drawn: Drawn, stops_undo
     }
 
     expect snapshot("game") == before
+  })
+}
+
+// The folders in the project that have another mode than they had `before`.
+fn folders_with_new_modes(before: Map<Text, unix.Metadata>) -> List<Text> {
+  listing("game").filter_map((path, now) => {
+    if now.kind is :folder and now.mode != before[path].mode { path } else { none }
+  })
+}
+
+test "a folder that stays keeps its mode, whichever file holds it back" (drawn: Drawn)
+    with scenarios {
+  after_drawn_spill(drawn, () => {
+    before = listing("game")
+    process = start_command("lift game/bundle --in game --into aside")
+    expect becomes_true(1m, () => process.stdout().contains("[y/N]"))
+    held = each("a/f", "a/b/c/f", "a b/f")
+    if before.has(held) {
+      main_host().run_function(() => {
+        file_details.set_metadata(io.Folder.open_to_edit("game"), held, group: 7)
+      })
+    }
+
+    process.type_text("y\n")
+    expect process.wait_for_exit(1m) is some(0 | 1)
+    expect listing("game").has(held) == before.has(held)
+    expect folders_with_new_modes(before) == []
   })
 }

@@ -52,3 +52,10 @@ expect_names() {
   actual=$(cd "$1" && find . -mindepth 1 -printf '%P\n' | LC_ALL=C sort | xargs)
   [ "$actual" = "$2" ] || die "$1 holds: $actual"
 }
+
+# The icons of a small pack, in icons/. Its README.md has the name of one of the project's files.
+make_icons() {
+  mkdir -p icons/big
+  for name in README.md axe.png bow.png big/axe.png big/bow.png
+  do echo "picture of $name" > "icons/$name"; done
+}
