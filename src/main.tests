@@ -316,6 +316,9 @@ test "a finished lift or undo survives a power cut" with scenarios {
 // More file operations than a lift or an undo of the sample bundle makes.
 const operation_limit = 250
 
+// More changes to the disk than a lift of it makes.
+const change_limit = 60
+
 // Runs the command, and calls `meanwhile` just before one of its file operations, or else after.
 fn interrupt(command: Str, operation: Int, meanwhile: concurrent fn()) {
   (_, outcome) =
@@ -331,6 +334,21 @@ test "the owner's work stays in his project, at whatever moment of a lift he sav
     path = each("game/icons/orc.png", "game/icons/big/mine.png")
     interrupt(lift_all, each(1..=operation_limit), () => write(path, "my work"))
     expect read_file(path) == "my work"
+  })
+}
+
+test "a folder that stays keeps its mode, whichever change the disk refuses" with scenarios {
+  set_time_limit(120s)
+  after_spill(decorate_folders, () => {
+    refused = each(0..change_limit)
+    first = main_host().edit_disk(disk => {
+      disk.failing_changes = [refused]
+      disk.changes_tried
+    })
+
+    _ = run_command(lift_all)
+    expect main_host().edit_disk(disk => disk.changes_tried) - first < change_limit
+    if snapshots.listing("game").get("icons/big") is some(big) { expect big.mode == 0o555 }
   })
 }
 
