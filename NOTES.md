@@ -63,6 +63,8 @@
   second for each 10 MB. A run of those that outlasts `--gap` counts as a pause for what moves.
 - Declining the question still moves what the clean copy has confirmed.
 - A file that a program has open for writing stays.
+- A folder that stays keeps its mode. If a lift is killed, a read-only one may be left writable
+  until the undo.
 - With no clean copy, the search climbs from the stray's folder while the spill made that folder or
   left a file right beside it. Weaker signs only get a hint to use `--in`. It never climbs into `/`,
   a sticky folder, another user's or another disk.

@@ -78,6 +78,7 @@ pub fn lift(root_path: Str, selection: Selection, into: Text?) -> Lifted {
     remove_folders(root, record.folders, edit lifted)
   } catch e {
     lifted.problems.push("the cleanup stopped early: {e.unquoted()}")
+    close_folders(root, record.folders, edit lifted)
   }
 
   lifted
@@ -229,4 +230,17 @@ fn remove_folders(root: io.Folder, folders: [FolderState], edit lifted: Lifted) 
   }
 
   root.sync_all(folders.map(folder => folder.path))
+}
+
+// After a failure, gives their modes back to the read-only folders that are still there.
+fn close_folders(root: io.Folder, folders: [FolderState], edit lifted: Lifted) {
+  for folder in folders {
+    if not folder.is_to_remove or not folder.is_read_only() { continue }
+
+    file_details.set_metadata(root, folder.path, mode: folder.mode) catch e {
+      if e.reason is not :missing {
+        lifted.problems.push("{folder.path}/: its mode couldn't be put back")
+      }
+    }
+  }
 }
