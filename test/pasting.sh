@@ -1,0 +1,43 @@
+#!/bin/bash
+# What the program prints to be pasted into bash works there, whatever the path is.
+set -eu
+. "$(dirname "$0")/common.sh"
+needs_birth_times
+
+mkdir bin
+ln -s "$PROGRAM" bin/unspill
+PATH="$PWD/bin:$PATH"
+
+# Prints the rest of the last line after the given words, once it's known to be safe to show.
+printed_after() {
+  ! LC_ALL=C grep -q '[[:cntrl:]]' out || die "a control character was printed"
+  tail -n 1 out | LC_ALL=C sed -n "s/^.*$1//p" | grep . || die "expected '$1' on the last line"
+}
+
+make_icons
+touch -d 2019-05-05 icons/*.* icons/big/*
+tar cf icons.tar -C icons .
+games=($'jeu\xe9' $'two\tparts' $'it\'s\nmine')
+for game in "${games[@]}"; do make_project "$game"; done
+pause
+
+for game in "${games[@]}"; do
+  (cd "$game" && tar xf ../icons.tar)
+  snapshot "$game" > before
+  expect_exit 0 lift "$game/axe.png" --in "$game" --yes
+  bash -c "$(printed_after 'To take it back: ')" > out 2> err || die "the undo failed"
+  grep -q "Put 5 files back" out || die "not all were put back"
+  snapshot "$game" | diff before -
+done
+
+# A spill into two of the project's folders, and none beside them, only gets a hint.
+pause
+for game in "${games[@]}"; do
+  cp -p icons/axe.png "$game/cards"
+  cp -p icons/bow.png "$game/drafts"
+  expect_exit 0 show "$game/cards/axe.png"
+  option=$(printed_after 'part of it, try ')
+  STRAY="$game/cards/axe.png" bash -c "unspill show \"\$STRAY\" $option" > out 2> err ||
+    die "the hint failed"
+  expect_listed "To move if you confirm" drafts/bow.png
+done
