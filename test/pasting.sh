@@ -41,3 +41,34 @@ for game in "${games[@]}"; do
     die "the hint failed"
   expect_listed "To move if you confirm" drafts/bow.png
 done
+
+# Every byte, each kind of character that isn't shown, and what means something to bash. Each is
+# tried alone, and after a tab. A digit follows, which an escape mustn't take in.
+pieces=('é' $'\xc2\x85' $'\xe2\x80\xae' $'\xe2\x80\xa8' $'\xef\xbf\xbd' $'\xf4\x8f\xbb\xa9')
+pieces+=($'\xed\xa0\x80' '\x41' "\\'" "'!!" '$(false)' '{a,b}' '$HOME')
+for code in $(seq 1 46) $(seq 48 255); do
+  printf -v piece "\\x$(printf %02x "$code")"
+  pieces+=("$piece")
+done
+
+mkdir lifted
+echo picture > lifted/axe.png
+here=$(pwd -P)
+for piece in "${pieces[@]}"; do
+  for name in "${piece}1" $'\t'"${piece}1x"; do
+    expect_exit 0 lift lifted/axe.png --in lifted --gap 0s --yes --into "./$name"
+    printed_after 'To take it back: ' >> commands
+    printf 'undo\0%s\0' "$here/$name" >> expected
+    expect_exit 0 undo "$here/$name"
+  done
+done
+
+iconv -f UTF-8 -t UTF-8 commands > /dev/null
+! LC_ALL=C grep -q -e $'\xc2\x85' -e $'\xe2\x80' commands || die "an unsafe character was printed"
+
+# Only an interactive bash gives "!" its meaning.
+for locale in C C.UTF-8; do
+  { echo 'unspill() { printf "%s\0" "$@"; }'; cat commands; } |
+    HISTFILE= LC_ALL=$locale bash --norc --noediting -i 2> err | cmp - expected ||
+    die "bash read another path in the locale $locale"
+done
