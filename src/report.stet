@@ -1,6 +1,7 @@
 // Words a survey for the owner.
 import printf
 import shlex
+import system
 import zone { Zone }
 import ./lifting { Lifted }
 import ./paths
@@ -18,6 +19,24 @@ const suspicious_pause = 2m
 
 // A bundle's author chose its names, so they mustn't be able to control the terminal.
 pub fn shown(path: Str) -> Text { printf.replace_control_chars(path) }
+
+// The path as a word that bash reads back exactly, and that's still safe to show.
+fn pasteable(path: Str) -> Text {
+  if shown(path) == path { return shlex.quote(path) }
+
+  var word = "$'"
+  for byte in system.raw_name_bytes(path) {
+    if byte.is_letter() or byte.is_digit() or byte is '/' | '.' | '-' | '_' | ' ' {
+      word.push_char(Char(byte))
+    } else {
+      word.add("\\x{byte.hex(2)}")
+    }
+  }
+
+  word + "'"
+}
+
+expect pasteable("/my game") == "'/my game'" and pasteable("/it's\t1") == `$'/it\x27s\x091'`
 
 pub fn files(count: Int) -> Text { count.with_noun("file", "files") }
 
@@ -58,7 +77,7 @@ pub fn describe(survey: Survey, local: Zone, lists_all: Bool) -> Text {
   }
 
   if survey.wider is some(folder) {
-    option = "--in {shown(shlex.quote(folder))}"
+    option = "--in {pasteable(folder)}"
     text.add("\nFiles arrived nearby at the same time. If they're part of it, try {option}\n")
   }
 
@@ -70,7 +89,7 @@ pub fn describe_lift(lifted: Lifted) -> Text {
   destination = lifted.destination else return "{problems}\nNothing was moved.\n"
   folders = lifted.removed.with_noun("emptied folder", "emptied folders")
   "{problems}\nMoved {files(lifted.moved)} to {shown(destination)}/ and removed {folders}.\n"
-    + "To take it back: unspill undo {shown(shlex.quote(destination))}\n"
+    + "To take it back: unspill undo {pasteable(destination)}\n"
 }
 
 pub fn describe_undo(undone: Undone) -> Text {
