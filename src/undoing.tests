@@ -128,6 +128,16 @@ fn folders_with_new_modes(before: Map<Text, unix.Metadata>) -> List<Text> {
   })
 }
 
+// In a sticky folder, the runtime won't change a file by name if it has a second one.
+fn touch(path: Str, kind: system.FileKind) {
+  game = io.Folder.open_to_edit("game")
+  if kind is :file {
+    file_details.set_metadata(game.open(path), group: 7)
+  } else {
+    file_details.set_metadata(game, path, group: 7)
+  }
+}
+
 test "a folder that stays keeps its mode, whichever file holds it back" (drawn: Drawn)
     with scenarios {
   after_drawn_spill(drawn, () => {
@@ -135,11 +145,7 @@ test "a folder that stays keeps its mode, whichever file holds it back" (drawn: 
     process = start_command("lift game/bundle --in game --into aside")
     expect becomes_true(1m, () => process.stdout().contains("[y/N]"))
     held = each("a/f", "a/b/c/f", "a b/f")
-    if before.has(held) {
-      main_host().run_function(() => {
-        file_details.set_metadata(io.Folder.open_to_edit("game"), held, group: 7)
-      })
-    }
+    if before.get(held) is some(facts) { main_host().run_function(() => touch(held, facts.kind)) }
 
     process.type_text("y\n")
     expect process.wait_for_exit(1m) is some(0 | 1)
