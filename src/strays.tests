@@ -1,5 +1,4 @@
 // Points to any of the bundle's files, with a clean copy, after more has happened to them.
-import file_details
 import io
 import sim
 import unix { FileInfo }
@@ -89,5 +88,57 @@ fn lift_after(story: Story, stray: Name, says_yes: Bool, check: fn(CommandResult
 test "the owner's README stays if he points to it after cp -a has been run twice" with scenarios {
   lift_after(Story { tool: :cp_a, steps: [:spill_again] }, :readme, true, (result, moved) => {
     expect moved == [] and result.exit_code == 2
+  })
+}
+
+// Whether the file that had this name after the first spill still has it.
+fn Story.still_has(self, name: Name) -> Bool {
+  not @steps.any(step => {
+    step == :save(name)
+      or step == :delete(name)
+      or (step is :spill_again and not @tool.writes_in_place)
+  })
+}
+
+fn Story.is_edited(self, name: Name) -> Bool {
+  @steps.last_where(step => step == :spill_again or step == :write_into(name)) == :write_into(name)
+}
+
+fn Story.is_his(self, name: Name) -> Bool {
+  @before[Int(name)] is not :lacked and @tool.writes_in_place and @still_has(name)
+}
+
+// Whether a file that the spill added is left to tell by. README.md gives the limit.
+fn Story.has_witness(self) -> Bool {
+  Name.all.any(name => {
+    not @is_his(name) and @still_has(name) and not (@tool.dates_files and @is_edited(name))
+  })
+}
+
+fn check_his_files_stay(story: Story) {
+  says_yes = each(false, true)
+  lift_after(story, each(Name.all), says_yes, (_, moved) => {
+    may_move = Name.all.filter(name => {
+      not story.is_his(name) or (says_yes and not story.has_witness())
+    })
+
+    expect moved.filter(path => not may_move.any(name => name.path == path)) == []
+  })
+}
+
+test "what the owner had before the spill stays, whichever file he points to" (story: Story)
+    with scenarios {
+  check_his_files_stay(story)
+}
+
+test "so it does if he had one of the names, all but one, or all" with scenarios {
+  check_his_files_stay(Story {
+    before: each(
+      [Before.added_alone, :lacked, :lacked, :lacked, :lacked],
+      [Before.from_the_start, :from_the_start, :lacked, :from_the_start, :from_the_start],
+      [Before.from_the_start; 5],
+    ),
+    tool: each(:cp_r, :cp_a),
+    steps: [each(Step.spill_again, Step.chmod_all)],
   })
 }
