@@ -54,6 +54,9 @@
   and until the stray's status changes again. After that it stays, even if it ends up empty.
 - A stray with an old date is refused if it and a file born with it changed just as other old-dated
   files arrived, since the spill could be either event.
+- With a clean copy, a stray that has changed since its birth is refused if it may be a file of mine
+  that the spill overwrote. It may be, if a matching file with a carried-over date is younger, or if
+  it was born along with files of mine, and with no more of the bundle's than are gone by now.
 - `--keep LINK` keeps the link, and `--keep LINK/` also the folder that it leads to.
 - A file with a bundle's name that's older than the spill, but may have been written since the spill
   began, is listed as probably overwritten. One that still has the date of its birth isn't, unless

@@ -49,6 +49,11 @@ fn look_up(folder: io.Folder, path: Str) -> Metadata? {
   file_details.metadata_in(folder, path) catch io.Error { reason: :link, .. } { none }
 }
 
+pub fn Bundle.count_files(self) -> Int {
+  // What can't be read is never compared either.
+  @folder.walk(enter: _ => true, on_failure: (_, _) => {}).count(each => each.stat.kind is :file)
+}
+
 // Compares an entry of the folder `root`, whose absolute path is `root_path`.
 pub fn Bundle.compare(self, root: io.Folder, root_path: Str, entry: Entry) -> Likeness {
   absolute = "{root_path}/{entry.path}"

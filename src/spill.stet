@@ -53,6 +53,10 @@ pub fn is_dated_at_birth(file: Entry) -> Bool {
   0s <= file.modified() - file.arrived() <= time_per_file
 }
 
+pub fn are_born_together(first: Entry, second: Entry) -> Bool {
+  instant(first.arrived()).widened(time_per_file).has(second.arrived())
+}
+
 // Whether something else was born well before the file's last change. Files are unpacked one at a
 // time, so this one was complete by then. `births` is sorted.
 fn was_overtaken(file: Entry, births: [Moment]) -> Bool {

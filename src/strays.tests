@@ -142,3 +142,18 @@ test "so it does if he had one of the names, all but one, or all" with scenarios
     steps: [each(Step.spill_again, Step.chmod_all)],
   })
 }
+
+fn delete_all(names: [Name]) -> List<Step> { names.map(name => Step.delete(name)) }
+
+test "what he made with the rest of his project stays, even with all that the spill added gone"
+    with scenarios {
+  story = Story {
+    before: [:from_the_start, each(:lacked, :from_the_start), :lacked, :lacked, :lacked],
+    tool: each(:cp_r, :cp_a),
+    steps: [Step.spill_again] + delete_all([:axe, :elf, :orc]),
+  }
+
+  lift_after(story, :readme, true, (result, moved) => {
+    expect moved == [] and result.exit_code == 2
+  })
+}

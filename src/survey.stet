@@ -4,6 +4,7 @@ import io
 import ./bundles { Bundle }
 import ./detours { Detour }
 import ./entries { Entry, Tree }
+import ./origins
 import ./paths
 import ./plans { Plan }
 import ./records
@@ -49,6 +50,7 @@ pub table Refusal | message: Str {
   unlike_bundle   | "differs from the clean copy; point to a stray that you haven't touched"
   edited          | "has been edited since it arrived; point to a stray that you haven't touched"
   unclear         | "changed just as other files arrived; point to another stray, or lower --gap"
+  may_be_owners   | "may be a file of yours that the spill overwrote; point to another stray"
 }
 
 pub fn survey(question: Question) -> Survey {
@@ -120,6 +122,12 @@ fn survey_folder(root: Str, question: Question, bundle: Bundle?) -> Survey {
   }
 
   plan = plans.make_plan(tree, traced, entry => compare(bundle, folder, root, entry))
+  if bundle is some(clean)
+      and not traced.span.has(stray.changed())
+      and origins.may_be_owners(stray, plan, clean.count_files()) {
+    fail Refusal.may_be_owners
+  }
+
   Survey { root, tree, plan, has_bundle: bundle is not none, detours: detours.find(root, plan) }
 }
 
