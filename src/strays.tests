@@ -1,6 +1,7 @@
 // Points to any of the bundle's files, with a clean copy, after more has happened to them.
 import io
 import sim
+import system { FileTime }
 import unix { FileInfo }
 import server/scenarios { CommandResult, main_host, run_command, wait }
 import ./main
@@ -20,6 +21,8 @@ type Before = lacked | from_the_start | added_alone
 
 type Step =
   | spill_again
+  | touch(Name)
+  | backdate(Name)
   | write_into(Name)
   | save(Name)  // as an editor does, by putting a new file in its place
   | delete(Name)
@@ -30,7 +33,9 @@ type Steps = List<Step> where it.size <= 5
 data Story {
   before: [Before; 5] = [:from_the_start, :lacked, :lacked, :lacked, :lacked],
   tool: Tool,
+  is_dated_ahead: Bool = false,  // the bundle's dates are still to come when it's first spilled
   steps: Steps,
+  is_busy: Bool = false,  // a program of the owner's saves a new file along with each step
 }
 
 fn bundle() -> List<(Text, Thing)> { Name.all.map(name => (Text(name.path), Thing.file)) }
@@ -38,6 +43,10 @@ fn bundle() -> List<(Text, Thing)> { Name.all.map(name => (Text(name.path), Thin
 fn take_step(edit shop: Workshop, step: Step, tool: Tool) {
   match step {
     :spill_again => shop.unpack(bundle(), tool)
+    :touch(name) => if shop.look(name.path) is not none {
+      shop.write_into(name.path, shop.game.read_text(name.path))
+    }
+    :backdate(name) => if shop.look(name.path) is not none { shop.backdate(name.path) }
     :write_into(name) => if shop.look(name.path) is not none {
       shop.write_into(name.path, "my drawing")
     }
@@ -64,9 +73,15 @@ fn tell(story: Story) {
     }
   }
 
-  for step in [Step.spill_again] + story.steps {
+  wait(3s)
+  if story.is_dated_ahead { shop.date = FileTime.of(Clock.now() + 2s) }
+  main_host().run_function(() => shop.unpack(bundle(), story.tool))
+  for index, step in story.steps {
     wait(3s)
-    main_host().run_function(() => take_step(edit shop, step, story.tool))
+    main_host().run_function(() => {
+      take_step(edit shop, step, story.tool)
+      if story.is_busy { shop.make("autosave{index}", :file, "mine", :owners) }
+    })
   }
 
   wait(3s)
@@ -108,10 +123,21 @@ fn Story.is_his(self, name: Name) -> Bool {
   @before[Int(name)] is not :lacked and @tool.writes_in_place and @still_has(name)
 }
 
+fn Story.is_touched(self, name: Name) -> Bool {
+  @steps.any(step => {
+    step == :touch(name) or step == :backdate(name) or step is :spill_again | :chmod_all
+  })
+}
+
 // Whether a file that the spill added is left to tell by. README.md gives the limit.
 fn Story.has_witness(self) -> Bool {
+  // Only an old date on each of them hides that cp -r wrote into several of his files.
+  backdated = Name.all.count(name => @is_his(name) and @steps.has(:backdate(name)))
+  if backdated > 1 and not @tool.dates_files { return false }
+
+  has_old_dates = @tool.dates_files or backdated > 0
   Name.all.any(name => {
-    not @is_his(name) and @still_has(name) and not (@tool.dates_files and @is_edited(name))
+    not @is_his(name) and @still_has(name) and not (has_old_dates and @is_edited(name))
   })
 }
 
@@ -139,7 +165,7 @@ test "so it does if he had one of the names, all but one, or all" with scenarios
       [Before.from_the_start; 5],
     ),
     tool: each(:cp_r, :cp_a),
-    steps: [each(Step.spill_again, Step.chmod_all)],
+    steps: [each(Step.spill_again, Step.chmod_all, Step.backdate(:readme))],
   })
 }
 
@@ -156,4 +182,45 @@ test "what he made with the rest of his project stays, even with all that the sp
   lift_after(story, :readme, true, (result, moved) => {
     expect moved == [] and result.exit_code == 2
   })
+}
+
+// Whether the names that the first spill added lead to it. A later one starts afresh if it makes
+// files, and the times can't tell once half of them have gone.
+fn Story.is_traceable(self) -> Bool {
+  gone = Name.all.count(name => not @still_has(name))
+  left = Name.all.count(name => @still_has(name) and not @is_his(name))
+  is_remade = @steps.has(:spill_again) and gone > 0
+  left > gone and not is_remade
+}
+
+fn check_matching_files_move(story: Story) {
+  matching = Name.all.filter(name => {
+    story.still_has(name) and not story.is_his(name) and not story.is_edited(name)
+  })
+
+  if matching.is_empty() or not story.is_traceable() { return }
+
+  says_yes = each(false, true)
+  lift_after(story, matching[each(0..matching.size)], says_yes, (result, moved) => {
+    going = matching.filter(name => says_yes or not story.is_touched(name))
+    expect moved.sorted() == going.map(name => name.path).sorted()
+    expect result.exit_code == if going == matching { 0 } else { 1 }
+  })
+}
+
+test "he can point to any spilled file that matches, and the touched ones need a yes" (story: Story)
+    with scenarios {
+  check_matching_files_move(story)
+}
+
+test "so he can after each kind of later date" with scenarios {
+  steps: Steps = each(
+    [:spill_again],
+    [:touch(:axe)],
+    [:chmod_all],
+    [:save(:orc), :touch(:axe)],
+    [:delete(:orc), :chmod_all],
+  )
+  tool = each(:cp_r, Tool.cp_a)
+  check_matching_files_move(Story { tool, is_dated_ahead: true, steps, is_busy: each(false, true) })
 }

@@ -72,6 +72,9 @@ pub fn judge_file(
     result == :intruder
   }
 
+  // Whatever its date, one that still has the bundle's contents isn't edited, and a yes moves it.
+  claim if likeness == :same and spill.span.has(file.arrived()) { may_move(result, true) }
+
   if file.arrived() < spill.span.start {
     judge_older(file, spill, likeness)
   } else if file.arrived() <= spill.span.end {

@@ -57,8 +57,8 @@ pub type Truth =
   | touched     // spilled, and then renamed or given a mode of its own
   | unknowable  // the owner's, but it came within the gap, when it may as well have been spilled
 
-// The ledger goes by inode.
-pub data Workshop { game: io.Folder, ledger: Map<Int, Truth> = Map() }
+// The ledger goes by inode. `date` is the one that dated things come with.
+pub data Workshop { game: io.Folder, ledger: Map<Int, Truth> = Map(), date: FileTime = long_ago }
 
 pub const long_ago = FileTime.from_seconds(1_500_000_000)
 
@@ -72,7 +72,7 @@ pub fn Workshop.mark(edit self, path: Str, truth: Truth) {
 }
 
 pub fn Workshop.backdate(self, path: Str) {
-  file_details.set_metadata(@game, path, modified: long_ago)
+  file_details.set_metadata(@game, path, modified: @date)
 }
 
 // Makes something new, and the folders above it, in place of any file that had its name.
