@@ -1,19 +1,25 @@
 # Notes
 
 ## Open questions about the spec
-- **Is a file edited if its contents are still the bundle's?** Here it is, if its date shows a write.
-  So every stray is refused as edited, even with a clean copy, once `cp -r` has been run twice, or
-  once a date from the future has passed and a `chmod -R` or an undo has come. The alternative is to
-  ask about those that match the clean copy.
+- **What if the times can't tell whether a changed stray was mine, though I didn't have every name?**
+  Once what the spill added has been deleted, files of mine that it overwrote look just like spilled
+  files that were copied twice. So rule 4 and "I can point to it" clash there. The program refuses
+  such a stray on the signs under "Other rules", and asks if there are none. That leaves two limits:
+  - If I had most of the bundle's names, made together with nothing else, and every file that the
+    spill added has been deleted or saved anew, mine move on a yes. With `cp -a`, or old dates put
+    back, no write shows, and that can also happen to a single file, or if those were edited.
+  - After two copies, deleting half of the strays by hand gets the others refused.
 
 ## Rules that must always hold
 1. A folder that holds any of my files is never removed.
 2. No file moves on timing alone unless I've confirmed it.
-3. A bundle file that I've edited since the spill stays where it is.
-4. A file that I had before the spill stays where it is.
+3. A bundle file that I've edited since the spill stays where it is. With a clean copy, contents
+   decide what's edited, and a file whose contents differ from it never moves.
+4. A file that I had before the spill stays where it is, whichever stray I point to.
 5. No file is ever deleted or replaced, by a cleanup or by its undo.
 6. I can undo the whole cleanup exactly, even one that was cut short.
 7. A path that I give to `--keep` never moves.
+8. A file that was written or touched after the spill never moves without my yes.
 
 ## Limits that the owner has accepted
 - Confirmation is enough where the times can't tell. With no clean copy, these look just like the
@@ -27,6 +33,7 @@
     `chmod -R` is all of them.
 - With a clean copy, the same goes only for something of mine that's identical to the bundle's. That
   moves unasked if I made it within `--gap`, or it has no birth time and its status changed then.
+- If I already had every one of the bundle's names, and point to one, it's enough that I'm asked.
 - An undo doesn't put back status change, birth or access times.
 - A `chmod -R` and `cp -a` can leave the same times. After a spill that kept its dates, a `chmod -R`
   within `--gap` gets each file of mine listed as probably overwritten, unless it still has the date
@@ -41,6 +48,10 @@
   times, one that held nothing older can't be told from the bundle's, and is removed until an undo.
 - A bundle file whose status alone has changed since, as by a chmod or a rename, stays. If it still
   matches the clean copy, or changed along with the stray (`chmod -R`, an undo), it's asked about.
+- A link or a pipe that matches the clean copy and changed along with the stray is asked about,
+  whatever its date, since a second `cp` makes it anew.
+- If a second `cp` adds a file, as when I had deleted one, it counts as the spill, and the first
+  one's files as probably overwritten.
 - Links, pipes and unreadable files have no birth time that can be read. With no clean copy, one
   that isn't dated within the spill moves only if its status last changed then, and it's in a new
   folder or beside something that's untouched since before the spill.
@@ -53,10 +64,12 @@
 - A folder that an undo made anew is the bundle's only while it has the date that the undo gave it,
   and until the stray's status changes again. After that it stays, even if it ends up empty.
 - A stray with an old date is refused if it and a file born with it changed just as other old-dated
-  files arrived, since the spill could be either event.
+  files arrived, since the spill could be either event. Files that a clean copy lacks don't count.
 - With a clean copy, a stray that has changed since its birth is refused if it may be a file of mine
-  that the spill overwrote. It may be, if a matching file with a carried-over date is younger, or if
-  it was born along with files of mine, and with no more of the bundle's than are gone by now.
+  that the spill overwrote. That's so if one of the bundle's files is younger, and may have come
+  with that change. Where some of them are gone, there are two weaker signs: it was born along with
+  files of mine, or with no more of the bundle's than are gone. Either is enough if its date shows a
+  write, and otherwise it takes both. Neither counts if a matching file is untouched since that birth.
 - `--keep LINK` keeps the link, and `--keep LINK/` also the folder that it leads to.
 - A file with a bundle's name that's older than the spill, but may have been written since the spill
   began, is listed as probably overwritten. One that still has the date of its birth isn't, unless

@@ -38,6 +38,17 @@ pub fn make_plan<E>(tree: Tree, spill: Spill, compare: fn(Entry) -> Likeness fai
     }
   }
 
+  // And a yes moves one that has been written or touched since.
+  claim if succeeds {
+    every found in result.findings {
+      if not found.entry.is_folder()
+          and found.likeness == :same
+          and spill.span.has(found.entry.arrived()) {
+        may_move(found.verdict, true)
+      }
+    }
+  }
+
   var lived_in = folders_above(tree.entries.filter(entry => entry.arrived() < spill.span.start))
   lived_in.extend(tree.unexplored.keys())
 
@@ -74,7 +85,8 @@ spec fn is_plainly_spilled(found: Finding, spill: Spill) -> Bool {
 spec fn endangers_owners_work(found: Finding, spill: Spill) -> Bool {
   entry = found.entry
   is_matched = found.likeness == :same
-  is_edited = spill.span.end < entry.modified() <= entry.changed()
+  has_later_date = spill.span.end < entry.modified() <= entry.changed()
+  is_edited = (has_later_date and not verdicts.is_as_spilled(entry, spill, found.likeness))
     or (shows_an_edit(entry) and not is_matched)
   may_be_old_link = verdicts.has_only_an_old_date(entry, spill)
     and not spill.span.has(entry.changed())

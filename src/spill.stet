@@ -1,5 +1,6 @@
 // Finds when the spill happened: the burst of arrivals that the stray file belongs to.
 import ./entries { Entry }
+import ./verdicts { Likeness }
 
 // The first and the last moment of something, both included.
 pub data Span { start: Moment, end: Moment }
@@ -23,7 +24,7 @@ pub data Spill {
   resumed: Moment? = none,  // when the owner was back at work, so that the spill was surely over
 }
 
-// The stray was written to after it arrived, so its times say nothing about the spill.
+// The stray was written to after it arrived, and no clean copy shows that it's still the bundle's.
 pub data EditedStray {}
 
 // The stray's status changed just as other files arrived, so the spill may be either event.
@@ -150,7 +151,13 @@ fn first_touch(entries: [Entry], births: [Moment], span: Span, since: Moment) ->
 
 // An older stray was overwritten by the spill if it changed while files with the same kind of date
 // were arriving. `nearby` is the burst of arrivals around that change.
-fn is_overwritten(stray: Entry, entries: [Entry], nearby: Span, gap: Duration) -> Bool {
+fn is_overwritten<E>(
+  stray: Entry,
+  entries: [Entry],
+  nearby: Span,
+  gap: Duration,
+  compare: fn(Entry) -> Likeness fails E,
+) -> Bool {
   has_first_date = 0s <= stray.modified() - stray.arrived() <= longest_write(stray)
   if nearby.has(stray.arrived()) or has_first_date { return false }
 
@@ -159,11 +166,13 @@ fn is_overwritten(stray: Entry, entries: [Entry], nearby: Span, gap: Duration) -
     entry.kind is :file and nearby.has(entry.arrived()) and is_dated_from(entry, nearby) == is_fresh
   })
 
-  if is_fresh { return not newcomers.is_empty() }
+  if is_fresh { return newcomers.any(entry => compare(entry) is not :absent) }
 
   // An old date shows no write, so an undo or a chmod next to a download leaves the same times.
   writing = instant(stray.changed()).widened(longest_write(stray))
-  if not newcomers.any(entry => writing.has(entry.arrived())) { return false }
+  if not newcomers.any(entry => writing.has(entry.arrived()) and compare(entry) is not :absent) {
+    return false
+  }
 
   changed_with_its_peers = entries.any(entry => {
     entry.kind is :file
@@ -184,7 +193,12 @@ spec fn was_settled(entry: Entry, gap: Duration, time: Moment) -> Bool {
   (time - entry.arrived()).micros() > writing_micros(entry) + gap.micros()
 }
 
-pub fn trace_spill(stray: Entry, entries: [Entry], gap: Duration) -> Spill {
+pub fn trace_spill<E>(
+  stray: Entry,
+  entries: [Entry],
+  gap: Duration,
+  compare: fn(Entry) -> Likeness fails E,
+) -> Spill {
   claim if succeeds {
     result.span.has(stray.arrived()) or result.span.has(stray.changed())
   }
@@ -215,7 +229,7 @@ pub fn trace_spill(stray: Entry, entries: [Entry], gap: Duration) -> Spill {
   arrivals = entries.map(entry => arrival(entry, births))
   last_change = instant(stray.changed())
   nearby = burst(last_change, arrivals, gap)
-  was_overwritten = is_overwritten(stray, entries, nearby, gap)
+  was_overwritten = is_overwritten(stray, entries, nearby, gap, compare)
   seed = if was_overwritten { last_change } else { arrival(stray, births) }
   var span = if was_overwritten { nearby } else { burst(seed, arrivals, gap) }
   resumed = first_touch(entries, births, span, seed.end)
@@ -223,14 +237,23 @@ pub fn trace_spill(stray: Entry, entries: [Entry], gap: Duration) -> Spill {
     span = burst(seed, arrivals.filter(each => each.end < time - time_per_file), gap)
   }
 
-  if stray.was_written_after(span.end) { fail EditedStray {} }
+  is_redated = stray.was_written_after(span.end)
+  if is_redated and compare(stray) is not :same { fail EditedStray {} }
 
   var disturbance: Span? = none
   if not span.has(stray.changed()) {
     disturbance = burst(last_change, entries.map(entry => instant(entry.changed())), gap)
   }
 
-  has_old_dates = not is_dated_from(stray, span)
+  // A later date hides the one that the stray came with, but those that came with it may show it.
+  has_old_dates = if is_redated {
+    entries.any(each => {
+      each.kind is :file and span.has(each.arrived()) and not is_dated_from(each, span)
+    })
+  } else {
+    not is_dated_from(stray, span)
+  }
+
   older = entries.filter(entry => entry.arrived() < span.start)
   var writes = arrivals + older.filter_map(entry => overwriting(entry, has_old_dates))
   if resumed is some(time) { writes.retain(each => each.end <= time) }

@@ -2,7 +2,11 @@ import ./samples { at, file, folder }
 
 fn span(start: Int, end: Int) -> Span { Span { start: at(start), end: at(end) } }
 
-fn trace_first(entries: [Entry]) -> Spill { trace_spill(entries[0], entries, 1s) }
+fn trace_by_times(stray: Entry, entries: [Entry], gap: Duration) -> Spill {
+  trace_spill(stray, entries, gap, _ => :no_bundle)
+}
+
+fn trace_first(entries: [Entry]) -> Spill { trace_by_times(entries[0], entries, 1s) }
 
 test "a spill reaches both ways from the stray, up to the first pause" {
   entries = [51_000, 10_000, 52_000, 50_000, 53_001, 48_999].map(born => file("f", born))
@@ -40,15 +44,15 @@ test "an edit of a large file isn't taken for a slow write, if others were born 
   var video = file("video", 50_100, modified: 58_000)
   video.stamp.size = 200_000_000
   entries = [file("a", 50_000), video, file("b", 50_200), file("notes", 58_900)]
-  expect trace_spill(entries[0], entries, each(1s, 11s)).span == span(50_000, 50_200)
-  expect trace_spill(video, entries, 1s) fails EditedStray {}
+  expect trace_by_times(entries[0], entries, each(1s, 11s)).span == span(50_000, 50_200)
+  expect trace_by_times(video, entries, 1s) fails EditedStray {}
 }
 
 test "no gap reaches past the owner's first change to a spilled file, and none is suggested" {
   // An edit, and then a chmod or an edit that kept the date
   bow = file("bow", 50_100, modified: each(55_000, 50_100), changed: 55_000)
   entries = [file("axe", 50_000), bow, file("notes", 60_000)]
-  spill = trace_spill(entries[0], entries, each(1s, 11s, 1h))
+  spill = trace_by_times(entries[0], entries, each(1s, 11s, 1h))
   expect spill.span == span(50_000, 50_100)
   expect spill.nearest_pause(entries) is none
 }
@@ -56,7 +60,7 @@ test "no gap reaches past the owner's first change to a spilled file, and none i
 test "a write that stalled isn't the owner's, since the next file comes right after it" {
   entries = [file("axe", 50_000), file("bow", 50_100, modified: 55_000), file("elf", 55_010)]
   expect trace_first(entries).nearest_pause(entries) == Pause { length: 4910ms, path: "elf" }
-  expect trace_spill(entries[0], entries, 5s).span == span(50_000, 55_010)
+  expect trace_by_times(entries[0], entries, 5s).span == span(50_000, 55_010)
 }
 
 test "writes into older files extend the reach and not the span, until the owner is back" {
@@ -108,6 +112,19 @@ test "a stray that cp -a overwrote leads to the spill too" {
 
 test "an edited stray is refused" {
   expect trace_first([file("a", 50_000, modified: 90_000), file("b", 50_100)]) fails EditedStray {}
+}
+
+test "unless it matches the clean copy, and then its peers show what kind of date it had" {
+  has_old_dates = each(false, true)
+  peer = file("b", 50_100, modified: if has_old_dates { 7 } else { 50_100 })
+  entries = [file("a", 50_000, modified: 90_000), peer, file("mine", 90_000)]
+  spill = trace_spill(entries[0], entries, 1s, entry => if entry.path == "mine" {
+    :absent
+  } else {
+    :same
+  })
+
+  expect spill.span == span(50_000, 50_100) and spill.has_old_dates == has_old_dates
 }
 
 // The model adds one event at a time, until none is within reach.

@@ -184,13 +184,21 @@ test "what he made with the rest of his project stays, even with all that the sp
   })
 }
 
-// Whether the names that the first spill added lead to it. A later one starts afresh if it makes
-// files, and the times can't tell once half of them have gone.
+// A file that he saved anew and then wrote into looks like one that a later spill added.
+fn Story.is_reworked(self, name: Name) -> Bool {
+  saved = @steps.find_last_where(step => step == :save(name)) else return false
+  @steps[saved..].any(step => {
+    step == :touch(name) or step == :backdate(name) or step == :write_into(name)
+  })
+}
+
+// Whether the times tell the files that the first spill added from ones that he had before a later
+// spill. They don't if a later one did make files, or once half of them have gone.
 fn Story.is_traceable(self) -> Bool {
   gone = Name.all.count(name => not @still_has(name))
   left = Name.all.count(name => @still_has(name) and not @is_his(name))
   is_remade = @steps.has(:spill_again) and gone > 0
-  left > gone and not is_remade
+  left > gone and not is_remade and not Name.all.any(name => @is_reworked(name))
 }
 
 fn check_matching_files_move(story: Story) {
@@ -223,4 +231,34 @@ test "so he can after each kind of later date" with scenarios {
   )
   tool = each(:cp_r, Tool.cp_a)
   check_matching_files_move(Story { tool, is_dated_ahead: true, steps, is_busy: each(false, true) })
+}
+
+test "a stray that shows a write is refused on any one sign that it may be his" with scenarios {
+  most: [Before; 5] = [:from_the_start, :from_the_start, :lacked, :from_the_start, :from_the_start]
+  story = each(
+    // It's the last of the bundle's names.
+    Story {
+      before: [:added_alone, :lacked, :lacked, :lacked, :lacked],
+      tool: :cp_r,
+      steps: delete_all([:license, :axe, :elf, :orc]),
+    },
+    // It was born along with files that the bundle lacks.
+    Story { before: most, tool: :cp_r, steps: [each(Step.delete(:axe), Step.save(:axe))] },
+    // A younger one may have come with the write, and been edited since.
+    Story {
+      before: [:lacked; 5],
+      tool: :cp_r,
+      steps: [:save(:axe), :write_into(:axe), :touch(:readme)],
+    },
+  )
+
+  lift_after(story, :readme, true, (result, moved) => {
+    expect moved == [] and result.stderr.contains("may be a file of yours")
+  })
+}
+
+test "what cp -a overwrote is listed even if the stray has lost its old date" with scenarios {
+  lift_after(Story { tool: :cp_a, steps: [:touch(:axe)] }, :axe, true, (result, _) => {
+    expect result.stdout.contains("restore yours from a backup (1 file):\n  README.md\n")
+  })
 }

@@ -48,7 +48,7 @@ pub table Refusal | message: Str {
   inside_bundle   | "is part of the clean copy; point to a file in your project"
   not_in_bundle   | "isn't in the clean copy of the bundle"
   unlike_bundle   | "differs from the clean copy; point to a stray that you haven't touched"
-  edited          | "has been edited since it arrived; point to a stray that you haven't touched"
+  edited          | "has been edited since it arrived; point to an untouched stray, or settle it with --bundle"
   unclear         | "changed just as other files arrived; point to another stray, or lower --gap"
   may_be_owners   | "may be a file of yours that the spill overwrote; point to another stray"
 }
@@ -98,7 +98,7 @@ fn survey_folder(root: Str, question: Question, bundle: Bundle?) -> Survey {
   }
 
   claim if succeeds {
-    any spill.trace_spill(_, entries, gap) returned spilled {
+    any spill.trace_spill(_, entries, gap, _) returned spilled {
       entries == result.tree.entries and gap == question.gap and spilled == result.plan.spill
     }
   }
@@ -114,10 +114,16 @@ fn survey_folder(root: Str, question: Question, bundle: Bundle?) -> Survey {
   stray = tree.entries.first_where(entry => entry.path == relative) else fail Refusal.outside_folder
   if compare(bundle, folder, root, stray) is :different { fail Refusal.unlike_bundle }
 
-  traced = spill.trace_spill(stray, tree.entries, question.gap) catch e {
-    fail match e {
-      spill.EditedStray(_) => Refusal.edited
-      spill.UnclearStray(_) => Refusal.unclear
+  traced = spill.trace_spill(
+    stray,
+    tree.entries,
+    question.gap,
+    entry => compare(bundle, folder, root, entry),
+  ) catch e {
+    match e {
+      spill.EditedStray(_) => fail Refusal.edited
+      spill.UnclearStray(_) => fail Refusal.unclear
+      io.Error(failure) => fail failure
     }
   }
 

@@ -40,6 +40,14 @@ pub spec fn has_only_an_old_date(file: Entry, spill: Spill) -> Bool {
   file.born is none and file.modified() < spill.span.start
 }
 
+// It arrived in the spill, and has the clean copy's contents. With no birth time, the only sign of
+// the first may be that its status changed along with the stray's.
+pub spec fn is_as_spilled(file: Entry, spill: Spill, likeness: Likeness) -> Bool {
+  changed_with_stray = spill.disturbance is some(span) and span.has(file.changed())
+  likeness == :same
+    and (spill.span.has(file.arrived()) or (file.born is none and changed_with_stray))
+}
+
 // Judges anything but a folder. `may_be_swept` says that all that the owner had beside it may have
 // changed status during the spill, as it does in `tar xf icons.tar && chown -R me .`.
 pub fn judge_file(
@@ -53,7 +61,10 @@ pub fn judge_file(
   claim if may_move(result, false) { likeness == :same and spill.span.has(file.changed()) }
 
   // A file that's been edited since the spill stays, and so does one that the bundle lacks.
-  claim if spill.span.end < file.modified() <= file.changed() { not may_move(result, true) }
+  claim if spill.span.end < file.modified() <= file.changed() {
+    not may_move(result, true) or is_as_spilled(file, spill, likeness)
+  }
+
   claim if likeness is :different | :absent { not may_move(result, true) }
 
   // That doesn't depend on where the spill is thought to end.
@@ -119,14 +130,14 @@ fn judge_arrival(
   may_be_swept: Bool,
 ) -> Verdict {
   if likeness is :absent { return :bystander }
-  if likeness is :different or file.was_written_after(spill.span.end) { return :edited }
+  if likeness is :different { return :edited }
 
   is_untouched = spill.span.has(file.changed())
   if likeness is :same {
     return if is_untouched { :intruder } else { :suspect }
   }
 
-  if was_rewritten(file) { return :edited }
+  if file.was_written_after(spill.span.end) or was_rewritten(file) { return :edited }
   if may_be_swept and file.born is none and not spill.span.has(file.modified()) { return :doubtful }
 
   // A change to this file alone may be an edit that kept the date, or a rename that adopted it.
@@ -139,7 +150,7 @@ fn judge_newer(file: Entry, spill: Spill, likeness: Likeness, home: Home) -> Ver
   // the owner's too, so only its date or the clean copy can tie it to the spill.
   may_be_from_spill = file.born is none
     and spill.was_disturbed_at(file.changed())
-    and not file.was_written_after(spill.span.end)
+    and (likeness is :same or not file.was_written_after(spill.span.end))
   match likeness {
     :same => if may_be_from_spill { :suspect } else { :twin }
     :different => :edited

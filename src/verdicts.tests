@@ -35,7 +35,7 @@ test "a fresh date stands out among old ones, and in a hidden folder of the owne
 }
 
 test "a bundle file that has changed since" {
-  expect verdicts(file("f", 50_500, modified: 51_001)) == "edited bystander edited edited"
+  expect verdicts(file("f", 50_500, modified: 51_001)) == "edited bystander edited suspect"
 
   // An edit that put the date back, a chmod or a rename
   expect verdicts(file("f", 50_500, modified: 7, changed: 70_000))
@@ -84,7 +84,7 @@ test "after a chmod of everything, the spill is found but has to be confirmed" {
   spilled = file("f", 50_500, modified: 7, changed: 90_050)
   expect verdicts(spilled, disturbed()) == "suspect bystander edited suspect"
   expect verdicts(file("f", 50_500, modified: 70_000, changed: 90_050), disturbed())
-    == "edited bystander edited edited"
+    == "edited bystander edited suspect"
   expect verdicts(file("f", 10_000, changed: 90_050), disturbed()).starts_with("owners owners")
 }
 
@@ -107,6 +107,12 @@ test "so it does if the chown came during the spill" {
     each(link(50_400, changed: 50_500), file("f", 50_500, modified: 7)),
     may_be_swept: true,
   ) == "suspect bystander edited intruder"
+}
+
+test "a link with a later date, as a second cp -r leaves it, needs the clean copy" {
+  expect verdicts(link(each(70_000, 90_050), changed: 90_050), disturbed())
+    == "owners owners edited suspect"
+  expect verdicts(link(70_000, changed: 70_000), disturbed()) == "owners owners edited twin"
 }
 
 test "a folder is the spill's only if the spill made it" {

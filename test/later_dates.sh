@@ -5,14 +5,22 @@ set -eu
 needs_birth_times
 
 make_icons
-for game in twice appended touched chmodded undone; do make_project $game; done
+mkdir -p linked readme/empty
+cp icons/README.md readme
+ln -s big linked/large
+cp -r icons/. linked
+for game in twice appended touched chmodded undone with_link with_folder
+do make_project $game; done
 pause
 find icons -exec touch -d "3 seconds" {} +
 tar cf icons.tar -C icons .
 for game in chmodded undone; do tar xf icons.tar -C $game --warning=no-timestamp; done
 for game in twice appended touched; do cp -r icons/. $game; done
+cp -r linked/. with_link
+cp -r readme/. with_folder
 pause
 for game in twice appended; do cp -r icons/. $game; done
+cp -r linked/. with_link
 touch touched/bow.png
 pause
 echo "my change" >> appended/bow.png
@@ -49,6 +57,13 @@ expect_listed "$asked (1 file)" bow.png
 expect_names touched "$with_bow"
 expect_exit 0 lift touched/bow.png --bundle icons < yes
 expect_names touched "$owners"
+
+# The second cp has made the link anew.
+expect_exit 0 lift with_link/axe.png --bundle linked --yes
+expect_names with_link "$owners"
+
+# The one name that he didn't have is a folder's.
+expect_exit 2 lift with_folder/README.md --bundle readme --yes
 
 # The dates in icons.tar have passed by now.
 chmod -R u+w chmodded
