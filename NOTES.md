@@ -1,7 +1,7 @@
 # Notes
 
 ## Open questions about the spec
-- **What if the times can't tell whether a changed stray was mine, though I didn't have every name?**
+- **What if the times can't tell whether a stray was mine, though I didn't have every name?**
   Once what the spill added has been deleted, files of mine that it overwrote look just like spilled
   files that were copied twice. So rule 4 and "I can point to it" clash there. The program refuses
   such a stray on the signs under "Other rules", and asks if there are none. That leaves two limits:
@@ -69,7 +69,7 @@
   that the spill overwrote. That's so if one of the bundle's files is younger, and may have come
   with that change. Where some of them are gone, there are two weaker signs: it was born along with
   files of mine, or with no more of the bundle's than are gone. Either is enough if its date shows a
-  write, and otherwise it takes both. Neither counts if a matching file is untouched since that birth.
+  write, and otherwise it takes both. Neither counts if a matching file is untouched since then.
 - `--keep LINK` keeps the link, and `--keep LINK/` also the folder that it leads to.
 - A file with a bundle's name that's older than the spill, but may have been written since the spill
   began, is listed as probably overwritten. One that still has the date of its birth isn't, unless

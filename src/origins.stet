@@ -46,10 +46,8 @@ pub fn may_be_owners(stray: Entry, plan: Plan, bundle_files: Int) -> Bool {
 
   if shows_write {
     // A later copy or undo makes links and folders anew, so they only count against a lone file.
-    is_outnumbered
-      or (has_strangers and gone > 0)
-      or (peers.size == 1
-        and plan.findings.any(found => { is_bundled(found) and found.entry.arrived() > span.end }))
+    has_newer = plan.findings.any(found => is_bundled(found) and found.entry.arrived() > span.end)
+    is_outnumbered or (has_strangers and gone > 0) or (peers.size == 1 and has_newer)
   } else {
     // No write shows, and a `chmod -R` or an undo leaves these times too, so it takes two signs.
     is_outnumbered
