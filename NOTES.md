@@ -1,25 +1,26 @@
 # Notes
 
 ## Open questions about the spec
-- **What if the times can't tell whether a stray was mine, though I didn't have every name?**
-  Once what the spill added has been deleted, files of mine that it overwrote look just like spilled
-  files that were copied twice. So rule 4 and "I can point to it" clash there. The program refuses
-  such a stray on the signs under "Other rules", and asks if there are none. That leaves two limits:
-  - If I had most of the bundle's names, made together with nothing else, and every file that the
-    spill added has been deleted or saved anew, mine move on a yes. With `cp -a`, or old dates put
-    back, no write shows, and that can also happen to a single file, or if those were edited.
-  - After two copies, deleting half of the strays by hand gets the others refused.
+- **Do the accepted limits also hold for rule 10?** I've taken it that they do. What looks just like
+  the bundle's is listed, and if it differs from the backup, a yes now also puts the backup's version
+  in its place. That can be a file that I saved anew within `--gap` of the spill, with no clean copy,
+  or one of mine that I've since given the clean copy's very contents. It's kept in the lifted folder.
 
 ## Rules that must always hold
 1. A folder that holds any of my files is never removed.
 2. No file moves on timing alone unless I've confirmed it.
 3. A bundle file that I've edited since the spill stays where it is. With a clean copy, contents
    decide what's edited, and a file whose contents differ from it never moves.
-4. A file that I had before the spill stays where it is, whichever stray I point to.
+4. A file that I had before the spill stays where it is, whichever stray I point to. The exception is
+   one that the spill wrote into, that matches the clean copy and that `--backup` restores, on a yes.
 5. No file is ever deleted or replaced, by a cleanup or by its undo.
-6. I can undo the whole cleanup exactly, even one that was cut short.
+6. I can undo the whole cleanup exactly, even one that was cut short, and without the backup.
 7. A path that I give to `--keep` never moves.
 8. A file that was written or touched after the spill never moves without my yes.
+9. A path that has a file in both my project and my backup still has one after any lift with
+   `--backup` that runs to its end.
+10. A restore never takes the place of something that I've written since the spill.
+11. The backup never changes, and no half-written copy ever has my file's name.
 
 ## Limits that the owner has accepted
 - Confirmation is enough where the times can't tell. With no clean copy, these look just like the
@@ -34,6 +35,15 @@
 - With a clean copy, the same goes only for something of mine that's identical to the bundle's. That
   moves unasked if I made it within `--gap`, or it has no birth time and its status changed then.
 - If I already had every one of the bundle's names, and point to one, it's enough that I'm asked.
+- Once what the spill added has been deleted, files of mine that it overwrote look just like spilled
+  files that were copied twice. Such a stray is refused on the signs under "Other rules", and asked
+  about if there are none. So:
+  - If I had most of the bundle's names, made together with nothing else, and every file that the
+    spill added has been deleted or saved anew, mine move on a yes. With `cp -a`, or old dates put
+    back, no write shows, and that can also happen to a single file, or if those were edited.
+  - After two copies, deleting half of the strays by hand gets the others refused.
+- If one file was extracted again later, a `chmod -R` or an undo after that gets the older strays
+  refused, until that file has been lifted. It looks just like `cp -a` over files that I had.
 - An undo doesn't put back status change, birth or access times.
 - A `chmod -R` and `cp -a` can leave the same times. After a spill that kept its dates, a `chmod -R`
   within `--gap` gets each file of mine listed as probably overwritten, unless it still has the date
@@ -42,8 +52,8 @@
 
 ## Other rules
 - Confirmation is a `y` after the list has been shown, or `--yes`, which needs no clean copy.
-- A probably overwritten file is listed and stays. What tar or unzip overwrote is only a guess, so
-  it's listed and moves.
+- With no backup, a probably overwritten file is listed and stays. What tar or unzip overwrote is
+  only a guess, so it's listed and moves.
 - A folder that's older than the spill stays, even if it ends up empty. On a disk with no birth
   times, one that held nothing older can't be told from the bundle's, and is removed until an undo.
 - A bundle file whose status alone has changed since, as by a chmod or a rename, stays. If it still
@@ -95,3 +105,18 @@
   `--in` names another. A folder with `.unspill-undo.json` in it counts as a lifted one.
 - If a name has been taken, `undo` leaves that file in the lifted folder, and can be run again. A
   file that was edited in the lifted folder goes back as it is.
+
+## Other rules, with a backup
+- A backup fits a folder by how many of its paths there have a file that's older than the spill. If
+  the best fit is a folder above, the backup has to have the next folder down toward the spill,
+  unless that's younger than one of those files.
+- A backup inside the project is left in place and isn't entered. `--into` can't be inside it.
+- Only contents, or a link's target, are compared, and not modes or dates. A folder or a pipe in the
+  backup counts as nothing, and a file of mine whose name a spilled folder has taken isn't restored.
+- What can't be read in the backup counts as differing, so the bundle's file is left undone.
+- A file that I've saved anew since the spill is "Overwritten, but staying" only if a clean copy has
+  its name. One that `cp` wrote into and that I've then edited is also listed as probably overwritten.
+- A restored copy belongs to whoever lifts. It has no extended attributes or second names, and loses
+  its set-ID bits if it's from a zip or if its owner or group differs from the backup's.
+- For `undo`, a restored file has changed if its contents, mode or date have.
+- The unfinished copies of a lift that was killed are the program's own, and `undo` removes them.
