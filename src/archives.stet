@@ -1,5 +1,5 @@
-// Lets the clean copy be an archive. It's unpacked by the same tools that made the spill, so the
-// names come out the same.
+// Lets the clean copy or the backup be an archive. It's unpacked by the same tools that made the
+// spill, so the names come out the same.
 import exec { any_argument }
 import file_details
 import io
@@ -7,11 +7,11 @@ import ./scanning
 
 pub data NotUnpacked { why: Text }
 
-// Calls `f` with the absolute path of a folder that holds the bundle's files. For an archive,
+// Calls `f` with the absolute path of a folder that holds the copy's files. For an archive,
 // that's a private temporary folder, which is removed afterward.
-pub fn with_unpacked<T: Owned, E>(bundle: Str, f: fn(Text) -> T fails E) -> T {
-  path = scanning.to_path(bundle)
-  if io.stat(path)?.kind == :folder { return f(bundle) }
+pub fn with_unpacked<T: Owned, E>(source: Str, f: fn(Text) -> T fails E) -> T {
+  path = scanning.to_path(source)
+  if io.stat(path)?.kind == :folder { return f(source) }
 
   io.with_temp_folder(scratch => {
     // unzip takes an archive's name as a pattern, so it only gets to see a plain one.

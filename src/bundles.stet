@@ -45,7 +45,8 @@ fn is_copy_of(file: Str, folder: io.Folder, original: Str) -> Bool {
   }
 }
 
-fn look_up(folder: io.Folder, path: Str) -> Metadata? {
+// Nothing is found through a link.
+pub fn look_up(folder: io.Folder, path: Str) -> Metadata? {
   file_details.metadata_in(folder, path) catch io.Error { reason: :link, .. } { none }
 }
 

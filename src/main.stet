@@ -6,6 +6,7 @@ import system
 import unix
 import zone { Zone }
 import ./archives
+import ./backups { Source }
 import ./lifting
 import ./paths
 import ./plans
@@ -60,6 +61,7 @@ type Gap = Duration where it >= 0s, "can't be negative"
 
 data Search {
   bundle: cli.File?,     // a clean copy of the bundle: a folder, a zip or a tar
+  backup: cli.File?,     // an earlier copy of your project, to restore overwritten files from
   folder: cli.File?,     // the folder that it spilled into, if that isn't found by itself
   keep: List<cli.File>,  // a file or folder to leave in place
   gap: Gap = 1s,         // the longest pause within the spill
@@ -67,7 +69,10 @@ data Search {
 }
 
 Search is cli.Cli {
-  bundle as "--bundle COPY", folder as "--in FOLDER", keep as "--keep PATH"
+  bundle as "--bundle COPY",
+  backup as "--backup COPY",
+  folder as "--in FOLDER",
+  keep as "--keep PATH"
 }
 
 data Lift {
@@ -95,18 +100,35 @@ fn absolute(file: cli.File) -> Text {
 
 fn resolved(file: cli.File?) -> Text? { scanning.resolve((try file).path()) }
 
-fn examine(stray: cli.File, search: Search, clean_folder: Text?) -> Survey {
+fn not_unpacked(archive: Str, failure: archives.NotUnpacked) -> Stopped {
+  Stopped { message: "{archive} couldn't be unpacked as a zip or a tar: {failure.why}" }
+}
+
+// An archive stays unpacked for as long as `f` runs.
+fn with_backup<E>(search: Search, f: fn(Source?) -> u8 fails E) -> u8 {
+  path = resolved(search.backup) else return f(none)
+  archives.with_unpacked(path, folder => f(Source { path, folder })) catch archives.NotUnpacked(e) {
+    fail not_unpacked(path, e)
+  }
+}
+
+fn examine(stray: cli.File, search: Search, clean_folder: Text?, backup: Source?) -> Survey {
   claim never uses files except [files.read]
 
   question = Question {
     stray: absolute(stray),
     folder: resolved(search.folder),
     bundle: clean_folder,
+    backup,
     gap: search.gap,
   }
 
-  survey.survey(question) catch survey.Refusal(refusal) {
-    fail Stopped { message: "{stray.text()} {refusal.message}" }
+  survey.survey(question) catch e {
+    match e {
+      survey.Refusal(refusal) => fail Stopped { message: "{stray.text()} {refusal.message}" }
+      backups.Refusal(refusal) => fail Stopped { message: "the backup {refusal.message}" }
+      io.Error(failure) => fail failure
+    }
   }
 }
 
@@ -120,7 +142,7 @@ fn paths_to_keep(kept: cli.File) -> List<Text> {
 }
 
 // Surveys the spill, and prints the report.
-fn investigate(stray: cli.File, search: Search) -> Survey {
+fn investigate(stray: cli.File, search: Search, backup: Source?) -> Survey {
   claim never uses files except [files.read, archives.with_unpacked]
 
   // The plan keeps all that --keep names.
@@ -134,12 +156,12 @@ fn investigate(stray: cli.File, search: Search) -> Survey {
   var found = if resolved(search.bundle) is some(bundle) {
     archives.with_unpacked(
       bundle,
-      folder => examine(stray, search, folder),
+      folder => examine(stray, search, folder, backup),
     ) catch archives.NotUnpacked(failure) {
-      fail Stopped { message: "{bundle} couldn't be unpacked as a zip or a tar: {failure.why}" }
+      fail not_unpacked(bundle, failure)
     }
   } else {
-    examine(stray, search, none)
+    examine(stray, search, none, backup)
   }
 
   for kept in search.keep {
@@ -173,7 +195,7 @@ fn conclude(summary: Str, is_complete: Bool) -> u8 {
   if is_complete { 0 } else { 1 }
 }
 
-fn lift(stray: cli.File, options: Lift) -> u8 {
+fn lift(stray: cli.File, options: Lift, backup: Source?) -> u8 {
   // Timing alone never moves a file without confirmation.
   claim before plans.Plan.select(_, is_confirmed) {
     not is_confirmed or options.yes or confirm returned true
@@ -187,7 +209,11 @@ fn lift(stray: cli.File, options: Lift) -> u8 {
   }
 
   into: Text? = if options.into is some(given) { absolute(given) } else { none }
-  found = investigate(stray, options.search)
+  if into is some(path) and backup is some(source) and paths.below(path, source.path) is not none {
+    fail Stopped { message: "--into can't be inside the backup" }
+  }
+
+  found = investigate(stray, options.search, backup)
   has_suspects = found.plan.findings.any(each => each.verdict is :suspect)
   is_confirmed = options.yes or (has_suspects and confirm())
   lifted = lifting.lift(found.root, found.plan.select(is_confirmed), into)
@@ -210,11 +236,11 @@ fn run(command: Command) -> u8 {
   claim if command is :show(_, _) { lifting.lift never called and undoing.undo never called }
 
   match command {
-    :show(stray, search) => {
-      _ = investigate(stray, search)
+    :show(stray, search) => with_backup(search, backup => {
+      _ = investigate(stray, search, backup)
       0
-    }
-    :lift(stray, options) => lift(stray, options)
+    })
+    :lift(stray, options) => with_backup(options.search, backup => lift(stray, options, backup))
     :undo(lifted, options) => undo(lifted, options)
   }
 }

@@ -45,6 +45,7 @@ pub fn describe(survey: Survey, local: Zone, lists_all: Bool) -> Text {
   start = local.format("%Y-%m-%d %H:%M:%S", span.start)
   seconds = (span.end - span.start).float_seconds().to_fixed(1)
   var text = "Spilled into {shown(survey.root)}/ on {start}, in {seconds} s.\n"
+  if survey.backup is some(backup) { text.add("The backup is of {shown(backup.base)}/.\n") }
 
   for verdict in Verdict.all {
     title = heading(verdict, survey.has_bundle) else continue

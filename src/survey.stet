@@ -1,6 +1,7 @@
 // Goes from a stray file to a plan for the folder that it spilled into. It changes nothing.
 import file_details
 import io
+import ./backups { Backup, Source }
 import ./bundles { Bundle }
 import ./detours { Detour }
 import ./entries { Entry, Tree }
@@ -14,7 +15,7 @@ import ./surroundings
 import ./verdicts { Likeness }
 
 // The paths are absolute, as `scanning.resolve` gives them.
-pub data Question { stray: Text, folder: Text?, bundle: Text?, gap: Duration }
+pub data Question { stray: Text, folder: Text?, bundle: Text?, backup: Source?, gap: Duration }
 
 // `wider` is a folder above the root that the spill may also have reached.
 pub data Survey {
@@ -24,6 +25,7 @@ pub data Survey {
   has_bundle: Bool,
   detours: List<Detour>,
   wider: Text? = none,
+  backup: Backup? = none,
 }
 
 pub spec fn Survey.keeps(self, absolute: Str) -> Bool {
@@ -46,6 +48,7 @@ pub table Refusal | message: Str {
   outside_folder  | "isn't inside the folder given by --in"
   already_lifted  | "has already been lifted"
   inside_bundle   | "is part of the clean copy; point to a file in your project"
+  inside_backup   | "is part of the backup; point to a file in your project"
   not_in_bundle   | "isn't in the clean copy of the bundle"
   unlike_bundle   | "differs from the clean copy; point to a stray that you haven't touched"
   edited          | "has been edited since it arrived; point to an untouched stray, or settle it with --bundle"
@@ -59,6 +62,22 @@ pub fn survey(question: Question) -> Survey {
     file_details.metadata(stray_path, follow: false) else fail io.error(stray_path, :missing)
   if metadata.kind is not :file { fail Refusal.not_a_file }
 
+  if question.backup is some(source) and paths.below(question.stray, source.path) is not none {
+    fail Refusal.inside_backup
+  }
+
+  var found = find_spill(question)
+  if question.backup is some(source) {
+    found.backup = backups.line_up(source, found.root, question.stray, found.plan.spill.span.start)
+
+    // An archive that was made just before the spill may look like part of it.
+    _ = found.keep(source.path)
+  }
+
+  found
+}
+
+fn find_spill(question: Question) -> Survey {
   var bundle: Bundle? = none
   if question.bundle is some(path) {
     if paths.below(question.stray, path) is not none { fail Refusal.inside_bundle }
@@ -108,7 +127,9 @@ fn survey_folder(root: Str, question: Question, bundle: Bundle?) -> Survey {
   if folder.exists(records.file_name) { fail Refusal.already_lifted }
 
   tree = scanning.scan(folder, entry => {
-    if bundle?.path == "{root}/{entry.path}" { "it's the clean copy" } else { none }
+    path = "{root}/{entry.path}"
+    if bundle?.path == path { return "it's the clean copy" }
+    if question.backup?.path == path { "it's the backup" } else { none }
   })
 
   stray = tree.entries.first_where(entry => entry.path == relative) else fail Refusal.outside_folder

@@ -1,0 +1,93 @@
+// Lines an earlier copy of the project up with the folder that was spilled into.
+import io
+import ./bundles { look_up }
+import ./paths
+import ./scanning
+
+// `path` is the backup that the owner named, and `folder` has its files. They differ for an
+// archive.
+pub data Source { path: Text, folder: Text }
+
+// `top` is the folder of the backup's that's a copy of the project's folder `base`. Both are
+// absolute.
+pub data Backup { top: Text, base: Text }
+
+pub table Refusal | message: Str {
+  unrelated       | "has none of the paths of your files that are older than the stray"
+  ambiguous       | "fits two folders equally well; use a backup that has more of your project"
+  has_stray       | "has the stray's path, so either that file is yours or the backup is too new"
+}
+
+pub fn Backup.open(self) -> io.Folder { io.Folder.open_to_read(scanning.to_path(@top)) }
+
+// Where the backup would have what's at this absolute path.
+pub fn Backup.path_of(self, absolute: Str) -> Text {
+  paths.below(absolute, @base) else panic("the backup is of the root, or of a folder above it")
+}
+
+// `began` is when the spill into `root` did.
+pub fn line_up(source: Source, root: Str, stray: Str, began: Moment) -> Backup {
+  fits = readings(source.folder, root).map(backup => (backup, older_arrivals(backup, began)))
+  (best, arrivals) = fits.max_by(((_, found)) => found.size) else panic("the root is a reading")
+  oldest = arrivals.min() else fail Refusal.unrelated
+  if fits.count(((_, found)) => found.size == arrivals.size) > 1 { fail Refusal.ambiguous }
+  if leaves_out(best, root, oldest) { fail Refusal.unrelated }
+  if best.has(stray) { fail Refusal.has_stray }
+  best
+}
+
+fn Backup.has(self, absolute: Str) -> Bool { look_up(@open(), @path_of(absolute)) is not none }
+
+// Each folder that the backup may be of.
+fn readings(folder: Str, root: Str) -> List<Backup> {
+  bases = [Text(root)] + paths.ancestors(root)
+  top = io.Folder.open_to_read(scanning.to_path(folder))
+  if top.list_names() is [name] and look_up(top, name)?.kind == :folder {
+    // The one folder is a wrapper, or else all that the root had.
+    bases.map(base => Backup { top: "{folder}/{name}", base })
+      + [Backup { top: folder, base: root }]
+  } else {
+    bases.map(base => Backup { top: folder, base })
+  }
+}
+
+// When each file arrived that's older than the spill, and whose path the backup has.
+fn older_arrivals(backup: Backup, began: Moment) -> List<Moment> {
+  saved = backup.open()
+  base = io.Folder.open_to_read(
+    scanning.to_path(backup.base)
+  ) catch io.Error { reason: :denied, .. } {
+    return []
+  }
+
+  shared_arrivals(saved, base).filter(time => time < began)
+}
+
+fn shared_arrivals(saved: io.Folder, present: io.Folder) -> List<Moment> {
+  var arrivals = List<Moment>()
+  for name in saved.list_names() {
+    {
+      (entry, _) = scanning.describe(present, name, name) else continue
+      if entry.is_folder() != (look_up(saved, name)?.kind == :folder) { continue }
+
+      if entry.is_folder() {
+        arrivals.append(shared_arrivals(saved.subfolder(name), present.subfolder(name)))
+      } else {
+        arrivals.push(entry.arrived())
+      }
+    } catch io.Error { reason: :denied, .. } {}  // What can't be read says nothing either way.
+  }
+
+  arrivals
+}
+
+// Whether the backup lacks the way down to the root, though that's been there since `oldest`. Then
+// it has only a chance name in common with a folder above the project.
+fn leaves_out(backup: Backup, root: Str, oldest: Moment) -> Bool {
+  next = (paths.below(root, backup.base) else return false).cut('/').0
+  if backup.has("{backup.base}/{next}") { return false }
+
+  base = io.Folder.open_to_read(scanning.to_path(backup.base))
+  (folder, _) = scanning.describe(base, next, next) else fail base.error(next, :missing)
+  folder.arrived() <= oldest
+}
