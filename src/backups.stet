@@ -1,8 +1,10 @@
-// Lines an earlier copy of the project up with the folder that was spilled into.
+// Lines an earlier copy of the project up with the spill, and compares the two.
 import io
-import ./bundles { look_up }
+import ./bundles { has_same_contents, look_up }
+import ./entries { Entry }
 import ./paths
 import ./scanning
+import ./verdicts { Original }
 
 // `path` is the backup that the owner named, and `folder` has its files. They differ for an
 // archive.
@@ -90,4 +92,13 @@ fn leaves_out(backup: Backup, root: Str, oldest: Moment) -> Bool {
   base = io.Folder.open_to_read(scanning.to_path(backup.base))
   (folder, _) = scanning.describe(base, next, next) else fail base.error(next, :missing)
   folder.arrived() <= oldest
+}
+
+// Compares an entry of `root` with what's at `path` in the backup's open folder.
+pub fn compare(root: io.Folder, entry: Entry, saved: io.Folder, path: Str) -> Original {
+  facts = (look_up(saved, path) catch _ { return :different(none) }) else return :lacking
+  if facts.kind is not :file | :link { return :lacking }
+
+  is_same = has_same_contents(root, entry, saved, path, facts) catch _ { false }
+  if is_same { :same } else { :different(facts.modified.moment()) }
 }

@@ -1,6 +1,9 @@
-import server/scenarios { run_command, wait }
-import ./backed_up { listed, make, make_project, refusal, set_metadata, unpack, with_project }
+import server/scenarios { read_file, remove_file, run_command, wait }
+import ./backed_up {
+  listed, make, make_project, refusal, set_metadata, unpack, with_project, write_into,
+}
 import ./snapshots { listing, snapshot }
+import ./workshop
 
 fn folder_taken_for(stray: Str, backup: Str) -> Text {
   report = run_command("show {stray} --backup {backup}").stdout
@@ -80,5 +83,63 @@ test "a backup inside the project stays whole, even one made just as the spill c
     report = run_command("lift game/bow.png --backup game/saved --yes").stdout
     expect listed(report, "Not looked into") == ["saved/ (it's the backup)"]
     expect snapshot("game/saved") == before and not listing("game").has("bow.png")
+  })
+}
+
+const same = "Staying, the same as in your backup"
+const staying = "Overwritten, but staying; yours is in the backup"
+
+test "a file that's the same as in the backup stays, and isn't called overwritten" with scenarios {
+  with_project(() => {
+    tool = each(workshop.Tool.all)
+    unpack("game", tool)
+    before = listing("game")["LICENSE"]
+    lifted = run_command("lift game/bow.png --backup old --yes {each("", "--bundle icons")}")
+    expect lifted.exit_code == 0 and listing("game")["LICENSE"].inode == before.inode
+    if tool.writes_in_place {
+      expect not lifted.stdout.contains("LICENSE")
+    } else {
+      expect listed(lifted.stdout, same) == ["LICENSE"]
+      expect lifted.stdout.count("LICENSE") == 1
+    }
+  })
+}
+
+test "what I've edited or kept stays, and what I changed myself is left alone" with scenarios {
+  with_project(() => {
+    unpack("game", :tar)
+    if each(false, true) {
+      make("game/README.md", "edited")
+    } else {
+      write_into("game/README.md", "edited")
+    }
+
+    write_into("game/rules.md", "edited")
+    remove_file("game/cards/a.txt")
+    lifted = run_command("lift game/bow.png --bundle icons --backup old --keep game/art/axe.png")
+    expect lifted.exit_code == 0 and lifted.stdout.contains("Moved 3 files")
+    expect listed(lifted.stdout, staying) == ["README.md", "art/axe.png"]
+    expect read_file("game/README.md") == "edited" and read_file("game/rules.md") == "edited"
+    expect read_file("game/art/axe.png") == "picture of axe.png"
+    expect read_file("game/cards/a.txt") is none
+  })
+}
+
+test "a kept file that's the same as in the backup is listed as kept" with scenarios {
+  with_project(() => {
+    unpack("game", :tar)
+    report = run_command("show game/bow.png --backup old --keep game/LICENSE").stdout
+    expect listed(report, "Staying, as you asked") == ["LICENSE"]
+    expect listed(report, same) == [] and listed(report, staying) == []
+  })
+}
+
+test "the only guess that's left is a leftover of a file that the backup lacks" with scenarios {
+  with_project(() => {
+    for path in ["game/README.md~", "game/bow.png~"] { make(path, "my draft") }
+    unpack("game", :tar)
+    expect listed(run_command("show game/bow.png").stdout, "Possibly overwritten").size == 5
+    expect listed(run_command("show game/bow.png --backup old").stdout, "Possibly overwritten")
+      == ["bow.png (your bow.png~ is older than the spill)"]
   })
 }

@@ -63,17 +63,26 @@ pub fn Bundle.compare(self, root: io.Folder, root_path: Str, entry: Entry) -> Li
   inside = paths.below(absolute, @base) else return :absent
   {
     original = look_up(@folder, inside) else return :absent
-    is_same = original.kind == entry.kind and match entry.kind {
-      :file => original.size == entry.stamp.size
-        and have_same_bytes(root.open(entry.path), @folder.open(inside))
-      :link => file_details.link_target_in(root, entry.path)
-        == file_details.link_target_in(@folder, inside)
-      else => true
-    }
-
-    if is_same { :same } else { :different }
+    if has_same_contents(root, entry, @folder, inside, original) { :same } else { :different }
   } catch io.Error { reason: :denied | :missing, .. } {
     :no_bundle  // What can't be read can't be confirmed, which leaves only its times.
+  }
+}
+
+// Compares an entry of `root` with what's at `path` in `other`, which `facts` describes.
+pub fn has_same_contents(
+  root: io.Folder,
+  entry: Entry,
+  other: io.Folder,
+  path: Str,
+  facts: Metadata,
+) -> Bool {
+  facts.kind == entry.kind and match entry.kind {
+    :file =>
+      facts.size == entry.stamp.size and have_same_bytes(root.open(entry.path), other.open(path))
+    :link =>
+      file_details.link_target_in(root, entry.path) == file_details.link_target_in(other, path)
+    else => true
   }
 }
 

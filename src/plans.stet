@@ -2,9 +2,17 @@
 import ./entries { Entry, Tree }
 import ./paths
 import ./spill { Spill }
-import ./verdicts { Home, Likeness, Verdict, judge_file, judge_folder, may_move, shows_an_edit }
+import ./verdicts {
+  Home, Likeness, Original, Verdict, judge_file, judge_folder, may_move, shows_an_edit,
+}
 
-pub data Finding { entry: Entry, likeness: Likeness, verdict: Verdict, home: Home }
+pub data Finding {
+  entry: Entry,
+  likeness: Likeness,
+  verdict: Verdict,
+  home: Home,
+  original: Original = :lacking,
+}
 
 // Each folder comes before its contents. `kept` has the paths that the owner has asked to keep.
 pub type Plan {
@@ -131,6 +139,28 @@ pub fn folders_above(held: [Entry]) -> Set<Text> {
   folders
 }
 
+// Looks up in the backup what the spill wrote, and settles what becomes of it.
+pub fn Plan.settle(edit self, look_up: fn(Entry) -> Original) {
+  for edit found in @findings {
+    if not was_written_by(found, @spill) { continue }
+
+    found.original = look_up(found.entry)
+    found.verdict = verdicts.settle(found.verdict, found.original)
+  }
+}
+
+// Whether the spill wrote a file at this path, though the owner may have changed it since.
+fn was_written_by(found: Finding, spill: Spill) -> Bool {
+  arrived = found.entry.arrived()
+  not found.entry.is_folder() and match found.verdict {
+    :intruder | :suspect | :kept | :unchanged | :overwritten => true
+    // Once an editor has saved it anew, only the clean copy ties its name to the spill.
+    :edited | :twin =>
+      spill.span.has(arrived) or (arrived > spill.span.end and found.likeness is :same | :different)
+    :bystander | :doubtful | :owners => false
+  }
+}
+
 // Holds back the file at `path`, or the folder with all that's in it.
 pub fn Plan.keep(edit self, path: Str) {
   claim @kept == old @kept + [Text(path)]
@@ -145,7 +175,9 @@ pub fn Plan.keep(edit self, path: Str) {
   @kept.push(path)
   for edit found in @findings {
     is_named = found.entry.path == path or paths.below(found.entry.path, path) is not none
-    if is_named and may_move(found.verdict, true) { found.verdict = :kept }
+    if is_named and (may_move(found.verdict, true) or found.verdict is :unchanged) {
+      found.verdict = :kept
+    }
   }
 }
 

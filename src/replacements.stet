@@ -58,6 +58,13 @@ pub fn find(plan: Plan) -> List<Replacement> {
   })
 }
 
+// A backup settles the rest of the guesses, but it knows nothing of the owner's later work.
+pub fn find_beyond_backup(plan: Plan) -> List<Replacement> {
+  saved = plan.findings.filter(each => each.original is not :lacking)
+  saved_paths = Set.of(saved.map(each => each.entry.path))
+  find(plan).filter(each => each.clue is :leftover(_) and not saved_paths.has(each.path))
+}
+
 fn leftover_of(path: Str, older_paths: Set<Text>) -> Text? {
   leftover_forms
     .map(((before, after)) => paths.join(paths.parent(path), "{before}{paths.name(path)}{after}"))

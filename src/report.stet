@@ -56,7 +56,17 @@ pub fn describe(survey: Survey, local: Zone, lists_all: Bool) -> Text {
     text.add(section("{title} ({files(count)})", lines, is_cut))
   }
 
-  replaced = replacements.find(survey.plan).map(each => "{each.path} ({explain(each.clue)})")
+  staying =
+    survey.plan.findings.filter(each => stays_overwritten(each)).map(each => each.entry.path)
+  text.add(section("Overwritten, but staying; yours is in the backup", staying, is_cut: false))
+
+  guesses = if survey.backup is none {
+    replacements.find(survey.plan)
+  } else {
+    replacements.find_beyond_backup(survey.plan)
+  }
+
+  replaced = guesses.map(each => "{each.path} ({explain(each.clue)})")
   text.add(
     section(
       "Possibly overwritten: if you had these, restore them from a backup",
@@ -85,6 +95,13 @@ pub fn describe(survey: Survey, local: Zone, lists_all: Bool) -> Text {
   text
 }
 
+// Whether the backup has another version, and the file stays because it's been edited or kept.
+fn stays_overwritten(found: Finding) -> Bool {
+  is_edited = found.verdict is :edited | :twin
+    or (found.verdict is :overwritten and found.likeness is :different)
+  found.original is :different(_) and (is_edited or found.verdict is :kept)
+}
+
 pub fn describe_lift(lifted: Lifted) -> Text {
   problems = section("Left undone", lifted.problems, is_cut: false)
   destination = lifted.destination else return "{problems}\nNothing was moved.\n"
@@ -108,6 +125,7 @@ table heading(verdict: Verdict, has_bundle: Bool) -> Str? {
   :doubtful    | _     => "Staying, as only a clean copy can tell whose they are"
   :twin        | _     => "Staying, the same as the bundle's but from another time"
   :kept        | _     => "Staying, as you asked"
+  :unchanged   | _     => "Staying, the same as in your backup"
   :overwritten | _     => "Probably overwritten, and staying; restore yours from a backup"
   :owners      | _     => none
 }

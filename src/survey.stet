@@ -68,13 +68,20 @@ pub fn survey(question: Question) -> Survey {
 
   var found = find_spill(question)
   if question.backup is some(source) {
-    found.backup = backups.line_up(source, found.root, question.stray, found.plan.spill.span.start)
+    found.consult(backups.line_up(source, found.root, question.stray, found.plan.spill.span.start))
 
     // An archive that was made just before the spill may look like part of it.
     _ = found.keep(source.path)
   }
 
   found
+}
+
+fn Survey.consult(edit self, backup: Backup) {
+  root = io.Folder.open_to_read(scanning.to_path(@root))
+  saved = backup.open()
+  @plan.settle(entry => backups.compare(root, entry, saved, backup.path_of("{@root}/{entry.path}")))
+  @backup = backup
 }
 
 fn find_spill(question: Question) -> Survey {

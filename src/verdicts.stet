@@ -5,6 +5,10 @@ import ./spill { Spill, is_dated_at_birth, was_rewritten, was_written_later, wri
 // How an entry compares with the one at the same path in the clean copy of the bundle.
 pub type Likeness = no_bundle | absent | different | same
 
+// What the backup has in place of something that the spill wrote. If it can't be read, it counts as
+// different, and may have no date.
+pub type Original = lacking | same | different(modified: Moment?)
+
 // The folder that an entry is in: one that the spill made, or one of the owner's. His hidden ones,
 // such as .git, are where his own programs write at any time.
 pub type Home = new_folder | owners_folder | owners_hidden_folder
@@ -17,6 +21,7 @@ pub type Verdict =
   | doubtful     // it has no birth time, and its other times fit one of the owner's just as well
   | twin         // it's the same as the bundle's, but arrived at another time
   | kept         // it would move, but the owner has asked to keep it
+  | unchanged    // it would move, but the backup shows that the owner had just the same
   | overwritten  // it's older than the spill, which probably wrote over it
   | owners
 
@@ -24,7 +29,7 @@ pub fn may_move(verdict: Verdict, is_confirmed: Bool) -> Bool {
   match verdict {
     :intruder => true
     :suspect => is_confirmed
-    :edited | :bystander | :doubtful | :twin | :kept | :overwritten | :owners => false
+    :edited | :bystander | :doubtful | :twin | :kept | :unchanged | :overwritten | :owners => false
   }
 }
 
@@ -195,4 +200,11 @@ pub fn judge_folder(
   is_remade = spill.was_disturbed_at(folder.arrived(), margin: spill.gap)
     and folder.modified() < folder.arrived()
   if is_remade { :suspect } else { :owners }
+}
+
+// Judges again a file that the spill wrote, now that it has been looked up in the backup.
+pub table settle(verdict: Verdict, original: Original) -> Verdict {
+  :intruder or :suspect | :same => :unchanged
+  :overwritten          | :same => :owners
+  _                     | _     => verdict
 }
