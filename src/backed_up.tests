@@ -6,6 +6,7 @@ import system { FileTime }
 import unix { FileInfo }
 import server/scenarios { main_host, run_command, wait }
 import ./main
+import ./snapshots
 import ./workshop { Births, Thing, Tool, Workshop }
 
 pub const my_files: List<Text> = [
@@ -80,4 +81,17 @@ pub fn refusal(command: Str) -> Text {
   result = run_command(command)
   expect result.exit_code == 2
   result.stderr
+}
+
+// The mode and contents of each file below the folder, and the target of each link.
+pub fn versions(folder: Str) -> List<Text> {
+  found = snapshots.listing(folder)
+  main_host().run_function(() => {
+    top = io.Folder.open_to_read(system.any_path(folder))
+    found.filter_map((path, facts) => match facts.kind {
+      :file => "{path} {facts.mode.to_radix(8, 4)} {top.read_text(path)}"
+      :link => "{path} -> {file_details.link_target_in(top, path).utf8_lossy()}"
+      else => none
+    })
+  })
 }

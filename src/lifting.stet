@@ -1,13 +1,16 @@
-// Carries out a cleanup: moves the selected files to a new folder, and removes the emptied folders.
+// Carries out a cleanup: moves the selected files to a new folder, puts the owner's own back from
+// his backup, and removes the emptied folders.
 import file_details
 import io
 import json
 import system { FileTime }
 import unix { FileInfo }
+import ./backups { Backup }
+import ./copies
 import ./entries { Entry, Stamp }
 import ./paths
 import ./plans { Selection }
-import ./records { FolderState, Record }
+import ./records { Copy, FolderState, Record }
 import ./scanning
 
 // `destination` is none if there turned out to be nothing to do. Each problem says what was left
@@ -15,6 +18,7 @@ import ./scanning
 pub data Lifted {
   destination: Text? = none,
   moved: Int = 0,
+  restored: Int = 0,
   removed: Int = 0,
   problems: List<Text> = [],
 }
@@ -22,14 +26,16 @@ pub data Lifted {
 const private_mode = 0o700
 const changed_meanwhile = "it changed after it was examined"
 
-pub fn lift(root_path: Str, selection: Selection, into: Text?) -> Lifted {
+pub fn lift(root_path: Str, selection: Selection, into: Text?, backup: Backup?) -> Lifted {
   // Nothing is moved or removed until the record that undoes it has been saved.
   claim before io.Folder.rename_new(_, _, _, _, _) { io.Folder.save_new returned _ }
   claim before io.Folder.remove_folder_if_empty(_, _, _) { io.Folder.save_new returned _ }
 
   // Only the selected files move, under their own names, and only the selected folders are removed.
+  // All else that's renamed is a draft, to the name of a file that's selected to be restored.
   claim before io.Folder.rename_new(_, from, to, _, _) {
-    from == to and selection.files.any(file => file.path == from)
+    selection.files.any(file => file.path == to)
+      and (from == to or (from.starts_with(records.drafts_prefix) and selection.restores.has(to)))
   }
 
   claim before io.Folder.remove_folder_if_empty(_, path, _) {
@@ -37,8 +43,8 @@ pub fn lift(root_path: Str, selection: Selection, into: Text?) -> Lifted {
   }
 
   // The record names each file that moves.
-  claim before io.Folder.rename_new(_, from, _, _, _) {
-    last make_record returned saved and saved.files.has(from)
+  claim before io.Folder.rename_new(_, _, to, _, _) {
+    last make_record returned saved and saved.files.has(to)
   }
 
   // Nobody else is let into the destination, whoever the root and the folders above it kept out.
@@ -52,6 +58,7 @@ pub fn lift(root_path: Str, selection: Selection, into: Text?) -> Lifted {
   for file in selection.files {
     if stamp_at(root, file.path) == file.stamp {
       current.files.push(file)
+      if selection.restores.has(file.path) { current.restores.add(file.path) }
     } else {
       lifted.problems.push("{file.path}: {changed_meanwhile}")
     }
@@ -74,7 +81,10 @@ pub fn lift(root_path: Str, selection: Selection, into: Text?) -> Lifted {
   // From here on, the owner needs to hear where his files went, whatever fails.
   {
     prepare_folders(root, destination, record.folders)
-    move_files(root, destination, current.files, edit lifted)
+    made = make_copies(backup, destination, record, current.restores, edit lifted)
+    ready = current.files.filter(file => made.has(file.path) or not current.restores.has(file.path))
+    move_files(root, destination, ready, made, edit lifted)
+    if record.drafts is some(number) { copies.clear_drafts(destination, number) }
     remove_folders(root, record.folders, edit lifted)
   } catch e {
     lifted.problems.push("the cleanup stopped early: {e.unquoted()}")
@@ -110,7 +120,15 @@ fn make_record(root: io.Folder, root_path: Str, selection: Selection, into: Text
     folders: affected.keys().sorted().map(path => {
       records.with_folder(root, path, folder => records.state_of(folder, path, to_remove.has(path)))
     }),
+    drafts: if selection.restores.is_empty() { none } else { unused_drafts_number(root) },
   }
+}
+
+// No file that's lifted may land among the drafts.
+fn unused_drafts_number(root: io.Folder) -> Int {
+  var number = 1
+  while root.exists(records.drafts_folder(number)) { number += 1 }
+  number
 }
 
 // Files are only ever renamed, which keeps all that there is to them, so the destination has to be
@@ -165,7 +183,43 @@ fn prepare_folders(root: io.Folder, destination: io.Folder, folders: [FolderStat
   destination.sync_all(folders.map(folder => folder.path))
 }
 
-fn move_files(root: io.Folder, destination: io.Folder, files: [Entry], edit lifted: Lifted) {
+// Drafts a copy for each path to restore, and adds them to the saved record. Returns them by path.
+fn make_copies(
+  backup: Backup?,
+  destination: io.Folder,
+  record: Record,
+  restores: Set<Text>,
+  edit lifted: Lifted,
+) -> Map<Text, Copy> {
+  var made = Map<Text, Copy>()
+  drafts = records.drafts_folder(record.drafts else return made)
+  source = backup else panic("only a backup gives files to restore")
+  destination.make_folders(drafts, mode: private_mode)
+  for index, path in restores.keys() {
+    draft = "{drafts}/{index}"
+    original = source.path_of("{record.root}/{path}")
+    made[path] = copies.make_draft(source.open(), original, destination, draft, path) catch e {
+      lifted.problems.push(
+        "{path}: yours couldn't be copied from the backup: {scanning.reason_of(e)}"
+      )
+      destination.remove(draft, durable: false)  // The others may need the room.
+      continue
+    }
+  }
+
+  destination.sync_tree(drafts)
+  destination.save_new("{drafts}/record", json.encode(Record { ..record, copies: made.values() }))
+  destination.rename("{drafts}/record", records.file_name)
+  made
+}
+
+fn move_files(
+  root: io.Folder,
+  destination: io.Folder,
+  files: [Entry],
+  made: Map<Text, Copy>,
+  edit lifted: Lifted,
+) {
   // A rename changes a file's status, and so that of its other hard links.
   var renamed_at = Map<Int, FileTime>()
   for file in files {
@@ -174,17 +228,29 @@ fn move_files(root: io.Folder, destination: io.Folder, files: [Entry], edit lift
       changed: renamed_at.get(file.stamp.inode) else file.stamp.changed,
     }
 
-    moved = move_file(root, destination, file.path, expected) catch e {
+    moved = move_file(root, file.path, destination, file.path, expected) catch e {
       why = match e {
         Stayed(stayed) => stayed.why
         io.Error(failure) => scanning.reason_of(failure)
       }
 
       lifted.problems.push("{file.path}: {why}")
+      if made.has(file.path) { _ = put_back(root, destination, file.path) }
       continue
     }
 
     renamed_at[moved.inode] = moved.changed
+    if made.get(file.path) is some(mine) {
+      // This replaces nothing, not even a file that the owner has saved just now.
+      destination.rename_new(mine.draft, file.path, durable: false, into: root) catch e {
+        lifted.problems.push("{file.path}: yours couldn't take its place: {scanning.reason_of(e)}")
+        if not put_back(root, destination, file.path) { lifted.moved += 1 }
+        continue
+      }
+
+      lifted.restored += 1
+    }
+
     lifted.moved += 1
   }
 
@@ -193,19 +259,31 @@ fn move_files(root: io.Folder, destination: io.Folder, files: [Entry], edit lift
   root.sync_all(sources)
 }
 
-data Stayed { why: Text }
+// After a failure that has been reported, tries not to leave the path with neither version.
+fn put_back(root: io.Folder, destination: io.Folder, path: Str) -> Bool {
+  destination.rename_new(path, path, durable: false, into: root) catch _ { return false }
+  true
+}
 
-// Returns the file's new stamp.
-fn move_file(root: io.Folder, destination: io.Folder, path: Str, expected: Stamp) -> Stamp {
+pub data Stayed { why: Text }
+
+// Moves the file at `path` to `aside` in the destination, and returns its new stamp.
+pub fn move_file(
+  root: io.Folder,
+  path: Str,
+  destination: io.Folder,
+  aside: Str,
+  expected: Stamp,
+) -> Stamp {
   if root.is_open_for_writing(path) == true { fail Stayed { why: "a program is writing to it" } }
   if stamp_at(root, path) != expected { fail Stayed { why: changed_meanwhile } }
 
-  root.rename_new(path, path, durable: false, into: destination)
+  root.rename_new(path, aside, durable: false, into: destination)
 
   // Linux can't check a file and rename it in one step, so an edit may have come in between.
-  moved = stamp_at(destination, path) else fail destination.error(path, :missing)
+  moved = stamp_at(destination, aside) else fail destination.error(aside, :missing)
   if Stamp { ..moved, changed: expected.changed } != expected {
-    destination.rename_new(path, path, into: root)
+    destination.rename_new(aside, path, into: root)
     fail Stayed { why: changed_meanwhile }
   }
 

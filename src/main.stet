@@ -17,18 +17,23 @@ import ./survey { Question, Survey }
 import ./undoing
 
 // These are the only ways in which the program changes the disk. Apart from the last, which works
-// in a temporary folder, none replaces a file, writes into one or removes a folder that holds
-// anything.
+// in a temporary folder, none writes into a file that it hasn't just made or removes a folder that
+// holds anything, and only `rename` replaces a file.
 claim never uses files except [
   files.read,
   io.Folder.open_to_edit,
   io.Folder.lock,
   io.Folder.sync,
   io.Folder.sync_all,
+  io.Folder.sync_tree,
   io.Folder.make_folders,
   file_details.make_folder,
   io.Folder.save_new,
+  io.Folder.create_new,
+  io.File.add,
+  unix.FileControl.any_link_in,
   io.Folder.rename_new,
+  io.Folder.rename,
   io.Folder.remove_folder_if_empty,
   io.remove_folder_if_empty,
   file_details.set_metadata,
@@ -37,9 +42,15 @@ claim never uses files except [
   archives.with_unpacked,
 ]
 
-// The only names of files that are removed: the program's own record, and a duplicate name.
+// The only file that's replaced is the program's own record.
+claim before io.Folder.rename(_, _, replaced, _, _) { replaced == records.file_name }
+
+// The only names of files that are removed: that record, the program's drafts, and a duplicate
+// name.
 claim before io.Folder.remove(_, removed, _) {
-  removed == records.file_name or last undoing.is_second_name(path: removed) returned true
+  removed == records.file_name
+    or removed.starts_with(records.drafts_prefix)
+    or last undoing.is_second_name(path: removed) returned true
 }
 
 // No other command can start a cleanup, and so skip the checks in `lift`.
@@ -203,7 +214,7 @@ fn lift(stray: cli.File, options: Lift, backup: Source?) -> u8 {
 
   // What's carried out is the plan that was shown.
   claim before plans.Plan.select(plan, _) { last investigate returned shown and shown.plan == plan }
-  claim before lifting.lift(root, selection, _) {
+  claim before lifting.lift(root, selection, _, _) {
     (last investigate returned shown and shown.root == root)
       and (last plans.Plan.select returned selected and selected == selection)
   }
@@ -216,20 +227,21 @@ fn lift(stray: cli.File, options: Lift, backup: Source?) -> u8 {
   found = investigate(stray, options.search, backup)
   has_suspects = found.plan.findings.any(each => each.verdict is :suspect)
   is_confirmed = options.yes or (has_suspects and confirm())
-  lifted = lifting.lift(found.root, found.plan.select(is_confirmed), into)
+  lifted = lifting.lift(found.root, found.plan.select(is_confirmed), into, found.backup)
   is_complete = lifted.problems.is_empty() and (is_confirmed or not has_suspects)
-  conclude(report.describe_lift(lifted), is_complete)
+  conclude(report.describe_lift(lifted, backup is not none), is_complete)
 }
 
 fn undo(lifted: cli.File, options: Undo) -> u8 {
-  undone = undoing.undo(
-    scanning.resolve(lifted.path()),
-    resolved(options.folder),
-  ) catch undoing.Refusal(refusal) {
+  folder = scanning.resolve(lifted.path())
+  undone = undoing.undo(folder, resolved(options.folder)) catch undoing.Refusal(refusal) {
     fail Stopped { message: "{lifted.text()} {refusal.message}" }
   }
 
-  conclude(report.describe_undo(undone), undone.blocked.is_empty() and undone.flaws.is_empty())
+  conclude(
+    report.describe_undo(undone, folder),
+    undone.blocked.is_empty() and undone.flaws.is_empty(),
+  )
 }
 
 fn run(command: Command) -> u8 {

@@ -14,6 +14,10 @@ pub data Finding {
   original: Original = :lacking,
 }
 
+pub fn Finding.is_restored(self, is_confirmed: Bool) -> Bool {
+  @original is :different(_) and may_move(@verdict, is_confirmed)
+}
+
 // Each folder comes before its contents. `kept` has the paths that the owner has asked to keep.
 pub type Plan {
   pub readonly spill: Spill,
@@ -30,8 +34,9 @@ pub type Plan {
     }
   }
 
-// The files to move, and the folders to remove once that has emptied them.
-pub data Selection { files: List<Entry>, folders: List<Entry> }
+// The files to move, and the folders to remove once that has emptied them. `restores` has the paths
+// of those files whose place a copy from the backup takes.
+pub data Selection { files: List<Entry>, folders: List<Entry>, restores: Set<Text> = Set() }
 
 pub fn make_plan<E>(tree: Tree, spill: Spill, compare: fn(Entry) -> Likeness fails E) -> Plan {
   // The plan is for this spill, and leaves out nothing that could hold a folder back.
@@ -220,6 +225,9 @@ pub fn Plan.select(self, is_confirmed: Bool) -> Selection {
   Selection {
     files: going.filter(entry => not entry.is_folder()),
     folders: going.filter(entry => entry.is_folder() and not occupied.has(entry.path)),
+    restores: Set.of(
+      @findings.filter(found => found.is_restored(is_confirmed)).map(found => found.entry.path)
+    ),
   }
 }
 

@@ -9,10 +9,20 @@ import system { FileTime }
 import unix { FileInfo }
 
 pub const file_name = ".unspill-undo.json"
+pub const drafts_prefix = ".unspill-drafts-"
 
 // `root` is the absolute path of the folder that was cleaned, and the other paths are relative to
 // it. `folders` has every folder that the cleanup may change, each before those inside it.
-pub data Record { root: Text, root_inode: Int, files: List<Text>, folders: List<FolderState> }
+// If there are files to restore, `drafts` numbers the folder that their copies are made in, and the
+// record is saved again with `copies`, before anything moves.
+pub data Record {
+  root: Text,
+  root_inode: Int,
+  files: List<Text>,
+  folders: List<FolderState>,
+  drafts: Int? = none,
+  copies: List<Copy> = [],
+}
 
 pub Record is Json { is_saved = true }
 
@@ -31,6 +41,12 @@ pub data FolderState {
   accessed: FileTime,
   attributes: List<Attribute>,  // the extended ones, which include access control lists
 }
+
+// A copy from the backup, which takes the place of the file that's moved from `path`. While it's on
+// its way in or out, it's at `draft` in the lifted folder. `contents` is a hash.
+pub data Copy { path: Text, draft: Text, mode: Int, modified: FileTime, contents: Text }
+
+pub fn drafts_folder(number: Int) -> Text { "{drafts_prefix}{number}" }
 
 pub data Attribute { name: Text, value: List<u8> }
 

@@ -9,13 +9,15 @@ import ./plans { Finding }
 import ./replacements { Clue }
 import ./survey { Survey }
 import ./undoing { Undone }
-import ./verdicts { Verdict }
+import ./verdicts { Original, Verdict }
 
 // A list that needs no decision from the owner is cut to this many lines, unless he asks for all.
 const brief_lines = 12
 
 // A pause up to this long may have been part of the spill, as when unzip waits for an answer.
 const suspicious_pause = 2m
+
+const time_format = "%Y-%m-%d %H:%M:%S"
 
 // A bundle's author chose its names, so they mustn't be able to control the terminal.
 pub fn shown(path: Str) -> Text { printf.replace_control_chars(path) }
@@ -42,7 +44,7 @@ pub fn files(count: Int) -> Text { count.with_noun("file", "files") }
 
 pub fn describe(survey: Survey, local: Zone, lists_all: Bool) -> Text {
   span = survey.plan.spill.span
-  start = local.format("%Y-%m-%d %H:%M:%S", span.start)
+  start = local.format(time_format, span.start)
   seconds = (span.end - span.start).float_seconds().to_fixed(1)
   var text = "Spilled into {shown(survey.root)}/ on {start}, in {seconds} s.\n"
   if survey.backup is some(backup) { text.add("The backup is of {shown(backup.base)}/.\n") }
@@ -55,6 +57,10 @@ pub fn describe(survey: Survey, local: Zone, lists_all: Bool) -> Text {
     is_cut = not lists_all and verdict is not :suspect | :overwritten
     text.add(section("{title} ({files(count)})", lines, is_cut))
   }
+
+  to_restore = survey.plan.findings.filter(each => each.is_restored(true))
+  versions = to_restore.map(each => "{each.entry.path} ({describe_original(each.original, local)})")
+  text.add(section("Overwritten, to restore from your backup", versions, is_cut: false))
 
   staying =
     survey.plan.findings.filter(each => stays_overwritten(each)).map(each => each.entry.path)
@@ -95,6 +101,11 @@ pub fn describe(survey: Survey, local: Zone, lists_all: Bool) -> Text {
   text
 }
 
+fn describe_original(original: Original, local: Zone) -> Text {
+  :different(some(date)) = original else return "the backup can't be read there"
+  "yours is from {local.format(time_format, date)}"
+}
+
 // Whether the backup has another version, and the file stays because it's been edited or kept.
 fn stays_overwritten(found: Finding) -> Bool {
   is_edited = found.verdict is :edited | :twin
@@ -102,16 +113,20 @@ fn stays_overwritten(found: Finding) -> Bool {
   found.original is :different(_) and (is_edited or found.verdict is :kept)
 }
 
-pub fn describe_lift(lifted: Lifted) -> Text {
+pub fn describe_lift(lifted: Lifted, has_backup: Bool) -> Text {
   problems = section("Left undone", lifted.problems, is_cut: false)
   destination = lifted.destination else return "{problems}\nNothing was moved.\n"
   folders = lifted.removed.with_noun("emptied folder", "emptied folders")
+  restored = if has_backup { "Restored {files(lifted.restored)} from your backup.\n" } else { "" }
   "{problems}\nMoved {files(lifted.moved)} to {shown(destination)}/ and removed {folders}.\n"
+    + restored
     + "To take it back: unspill undo {pasteable(destination)}\n"
 }
 
-pub fn describe_undo(undone: Undone) -> Text {
+pub fn describe_undo(undone: Undone, lifted: Str) -> Text {
+  set_aside = "The files that were restored from your backup are now in {shown(lifted)}/"
   "Put {files(undone.restored)} back in {shown(undone.root)}/.\n"
+    + section(set_aside, undone.copies, is_cut: false)
     + section("Not put back; clear the way and undo again", undone.blocked, is_cut: false)
     + section("Not as it was before", undone.flaws, is_cut: false)
 }

@@ -3,13 +3,22 @@ import file_details
 import io
 import json
 import unix { FileControl }
+import ./copies
+import ./lifting
 import ./paths
-import ./records { Attribute, FolderState, Record }
+import ./records { Attribute, Copy, FolderState, Record }
 import ./scanning
 
 // `blocked` files are still in the lifted folder, and the record is kept for another try. `flaws`
-// are differences from before the cleanup that another try wouldn't mend.
-pub data Undone { root: Text, restored: Int = 0, blocked: List<Text> = [], flaws: List<Text> = [] }
+// are differences from before the cleanup that another try wouldn't mend. `copies` came from the
+// backup, and are now in the lifted folder.
+pub data Undone {
+  root: Text,
+  restored: Int = 0,
+  copies: List<Text> = [],
+  blocked: List<Text> = [],
+  flaws: List<Text> = [],
+}
 
 pub table Refusal | message: Str {
   no_record       | "holds no record of a cleanup"
@@ -33,12 +42,16 @@ pub fn undo(lifted_path: Str, moved_root: Text?) -> Undone {
   if not lifted.exists(records.file_name) { fail Refusal.no_record }  // Another undo went first.
 
   reopened = reopen_folders(root, record.folders)
-  move_back(root, lifted, record, edit undone)
+  skipped = take_out_copies(root, lifted, record, edit undone)
+  move_back(root, lifted, record, skipped, edit undone)
+  name_copies(lifted, record, edit undone)
   undone.flaws.append(restore_folders(root, record.folders, reopened))
   if not undone.blocked.is_empty() { return undone }
 
   if not clear_away(lifted, lifted_path, record) {
-    undone.flaws.push("{lifted_path}/: it stays, since something else has been put in it")
+    if undone.copies.is_empty() {
+      undone.flaws.push("{lifted_path}/: it stays, since something else has been put in it")
+    }
   } else if paths.below(lifted_path, undone.root) is not none {
     // Only now does the folder above it hold just what it did before.
     undone.flaws.append(restore_folders(root, record.folders, Set()))
@@ -96,10 +109,84 @@ fn sync_folders(top: io.Folder, folders: [FolderState]) {
   top.sync_all(folders.map(each => each.path).filter(path => folder_mode(top, path) is not none))
 }
 
-fn move_back(root: io.Folder, lifted: io.Folder, record: Record, edit undone: Undone) {
-  for path in record.files {
+// Turns the restored files that haven't changed back into drafts, which frees their names. Returns
+// the paths that aren't to be moved back.
+fn take_out_copies(
+  root: io.Folder,
+  lifted: io.Folder,
+  record: Record,
+  edit undone: Undone,
+) -> Set<Text> {
+  var skipped = Set<Text>()
+  drafts = records.drafts_folder(record.drafts else return skipped)
+  lifted.make_folders(drafts)
+  for mine in record.copies {
+    if copies.find_unchanged(lifted, mine) is not none {
+      undone.copies.push(mine.path)  // An earlier undo got that far.
+      skipped.add(mine.path)
+      continue
+    }
+
+    take_out_copy(root, lifted, mine, edit undone) catch e {
+      why = match e {
+        lifting.Stayed(stayed) => stayed.why
+        io.Error(failure) => scanning.reason_of(failure)
+      }
+
+      undone.blocked.push("{mine.path}: {why}")
+      skipped.add(mine.path)
+    }
+  }
+
+  lifted.sync(drafts)
+  sync_folders(root, record.folders)
+  skipped
+}
+
+fn take_out_copy(root: io.Folder, lifted: io.Folder, mine: Copy, edit undone: Undone) {
+  if is_second_name(root, mine.path, lifted, mine.draft) {
+    root.sync(paths.parent(mine.path))
+    lifted.remove(mine.draft)
+  }
+
+  stamp = copies.find_unchanged(root, mine) else return
+  if lifted.exists(mine.path) {
+    _ = lifting.move_file(root, mine.path, lifted, mine.draft, stamp)
+  } else {
+    undone.flaws.push("{mine.path}: the bundle's version is gone, so yours stays")
+  }
+}
+
+// Gives each copy its own name in the lifted folder, once the bundle's version has left that.
+fn name_copies(lifted: io.Folder, record: Record, edit undone: Undone) {
+  if record.copies.is_empty() { return }
+
+  for mine in record.copies {
     {
-      if is_second_name(root, lifted, path) {
+      if lifted.exists(mine.draft) and not lifted.exists(mine.path) {
+        lifted.rename_new(mine.draft, mine.path, durable: false)
+        undone.copies.push(mine.path)
+      }
+    } catch e {
+      undone.blocked.push("{mine.path}: {scanning.reason_of(e)}")
+    }
+  }
+
+  sync_folders(lifted, record.folders)
+}
+
+fn move_back(
+  root: io.Folder,
+  lifted: io.Folder,
+  record: Record,
+  skipped: Set<Text>,
+  edit undone: Undone,
+) {
+  for path in record.files {
+    if skipped.has(path) { continue }
+
+    {
+      if is_second_name(root, path, lifted, path) {
         root.sync(paths.parent(path))
         lifted.remove(path)
       } else if lifted.exists(path) {
@@ -118,9 +205,9 @@ fn move_back(root: io.Folder, lifted: io.Folder, record: Record, edit undone: Un
 }
 
 // A rename that's cut short can leave both names, on NFS or on a disk with no journal.
-fn is_second_name(root: io.Folder, lifted: io.Folder, path: Str) -> Bool {
+fn is_second_name(root: io.Folder, first_path: Str, lifted: io.Folder, path: Str) -> Bool {
   aside = file_details.metadata_in(lifted, path) else return false
-  in_place = file_details.metadata_in(root, path) else return false
+  in_place = file_details.metadata_in(root, first_path) else return false
   aside.is_same_file(in_place)
 }
 
@@ -181,6 +268,7 @@ fn restore_attributes(folder: io.Folder, present: [Attribute], wanted: [Attribut
 
 // Removes what the cleanup made, and returns whether the lifted folder is gone.
 fn clear_away(lifted: io.Folder, lifted_path: Str, record: Record) -> Bool {
+  if record.drafts is some(number) { copies.clear_drafts(lifted, number) }
   for folder in reverse record.folders {
     if not folder.path.is_empty() {
       _ = lifted.remove_folder_if_empty(folder.path, durable: false)
