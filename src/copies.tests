@@ -173,3 +173,59 @@ test "a record from before there were backups can still be undone" with scenario
     expect run_command("undo game-spill").exit_code == 0 and snapshot("game") == before
   })
 }
+
+const probably = "Probably overwritten"
+
+test "a file of mine that cp wrote into is swapped only on a yes" with scenarios {
+  with_project(() => {
+    unpack("game", each(:cp_r, :cp_a))
+    before = snapshot("game")
+    is_confirmed = each(false, true)
+    lifted = run_command(lift, input: if is_confirmed { "y\n" } else { "n\n" })
+    expect listed(lifted.stdout, "To move if you confirm") == ["README.md", "art/axe.png"]
+    expect listed(lifted.stdout, to_restore).size == 2 and listed(lifted.stdout, probably) == []
+    if is_confirmed {
+      expect lifted.exit_code == 0 and lifted.stdout.contains("Moved 5 files")
+      expect versions("game") == versions("old")
+    } else {
+      expect lifted.exit_code == 1 and lifted.stdout.contains("Moved 3 files")
+      expect lifted.stdout.contains("Restored 0 files")
+      expect read_file("game/README.md") == "picture of README.md"
+    }
+
+    expect run_command("undo game-spill").exit_code == 0 and snapshot("game") == before
+  })
+}
+
+test "with no clean copy, it stays" with scenarios {
+  with_project(() => {
+    unpack("game", each(:cp_r, :cp_a))
+    lifted = run_command("lift game/bow.png --backup old --yes")
+    expect lifted.exit_code == 0 and lifted.stdout.contains("Moved 3 files")
+    expect listed(lifted.stdout, probably) == ["README.md", "art/axe.png"]
+    expect not lifted.stdout.contains("\nOverwritten")
+    expect read_file("game/README.md") == "picture of README.md"
+  })
+}
+
+test "so it does if I've edited or kept it" with scenarios {
+  with_project(() => {
+    unpack("game", each(:cp_r, :cp_a))
+    write_into("game/README.md", "edited")
+    lifted = run_command("{lift} --keep game/art --yes")
+    expect lifted.exit_code == 0 and lifted.stdout.contains("Restored 0 files")
+    expect listed(lifted.stdout, probably) == ["README.md"]
+    expect listed(lifted.stdout, "Overwritten, but staying") == ["README.md", "art/axe.png"]
+    expect read_file("game/README.md") == "edited"
+    expect read_file("game/art/axe.png") == "picture of axe.png"
+  })
+}
+
+test "a file that had the bundle's contents before the spill isn't swapped" with scenarios {
+  with_project(() => {
+    make("game/README.md", "picture of README.md")
+    unpack("game", :cp_r, ["bow.png"])
+    expect run_command("{lift} --yes").stdout.contains("Restored 0 files")
+    expect read_file("game/README.md") == "picture of README.md"
+  })
+}

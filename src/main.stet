@@ -15,6 +15,7 @@ import ./report
 import ./scanning
 import ./survey { Question, Survey }
 import ./undoing
+import ./verdicts
 
 // These are the only ways in which the program changes the disk. Apart from the last, which works
 // in a temporary folder, none writes into a file that it hasn't just made or removes a folder that
@@ -225,7 +226,7 @@ fn lift(stray: cli.File, options: Lift, backup: Source?) -> u8 {
   }
 
   found = investigate(stray, options.search, backup)
-  has_suspects = found.plan.findings.any(each => each.verdict is :suspect)
+  has_suspects = found.plan.findings.any(each => verdicts.needs_a_yes(each.verdict))
   is_confirmed = options.yes or (has_suspects and confirm())
   lifted = lifting.lift(found.root, found.plan.select(is_confirmed), into, found.backup)
   is_complete = lifted.problems.is_empty() and (is_confirmed or not has_suspects)

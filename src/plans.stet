@@ -107,8 +107,13 @@ spec fn endangers_owners_work(found: Finding, spill: Spill) -> Bool {
   has_to_stay = entry.arrived() < spill.span.start
     or found.likeness is :different | :absent
     or (not entry.is_folder() and (is_edited or may_be_old_link))
-  needs_a_yes = not is_matched or (not entry.is_folder() and not spill.span.has(entry.changed()))
-  (has_to_stay and may_move(found.verdict, true))
+  may_be_swapped = not entry.is_folder()
+    and entry.arrived() < spill.span.start
+    and is_matched
+    and found.original is :different(_)
+  needs_a_yes =
+    has_to_stay or not is_matched or (not entry.is_folder() and not spill.span.has(entry.changed()))
+  (has_to_stay and not may_be_swapped and may_move(found.verdict, true))
     or (needs_a_yes and may_move(found.verdict, false))
 }
 
@@ -150,7 +155,7 @@ pub fn Plan.settle(edit self, look_up: fn(Entry) -> Original) {
     if not was_written_by(found, @spill) { continue }
 
     found.original = look_up(found.entry)
-    found.verdict = verdicts.settle(found.verdict, found.original)
+    found.verdict = verdicts.settle(found.verdict, found.likeness, found.original)
   }
 }
 
@@ -158,7 +163,7 @@ pub fn Plan.settle(edit self, look_up: fn(Entry) -> Original) {
 fn was_written_by(found: Finding, spill: Spill) -> Bool {
   arrived = found.entry.arrived()
   not found.entry.is_folder() and match found.verdict {
-    :intruder | :suspect | :kept | :unchanged | :overwritten => true
+    :intruder | :suspect | :swappable | :kept | :unchanged | :overwritten => true
     // Once an editor has saved it anew, only the clean copy ties its name to the spill.
     :edited | :twin =>
       spill.span.has(arrived) or (arrived > spill.span.end and found.likeness is :same | :different)

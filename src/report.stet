@@ -54,7 +54,7 @@ pub fn describe(survey: Survey, local: Zone, lists_all: Bool) -> Text {
     lines = lines_for(survey, verdict, lists_all)
     count =
       survey.plan.findings.count(each => each.verdict == verdict and not each.entry.is_folder())
-    is_cut = not lists_all and verdict is not :suspect | :overwritten
+    is_cut = not lists_all and verdict is not :suspect | :swappable | :overwritten
     text.add(section("{title} ({files(count)})", lines, is_cut))
   }
 
@@ -135,6 +135,7 @@ table heading(verdict: Verdict, has_bundle: Bool) -> Str? {
   :intruder    | _     => "To move, confirmed by the clean copy"
   :suspect     | false => "To move if you confirm, going by their times alone"
   :suspect     | true  => "To move if you confirm, being unreadable or touched since the spill"
+  :swappable   | _     => "To move if you confirm, being yours but with the bundle's contents"
   :edited      | _     => "Staying, changed or added since the spill"
   :bystander   | _     => "Staying, from the same moment but unlike the bundle"
   :doubtful    | _     => "Staying, as only a clean copy can tell whose they are"

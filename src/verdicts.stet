@@ -16,6 +16,7 @@ pub type Home = new_folder | owners_folder | owners_hidden_folder
 pub type Verdict =
   | intruder     // it arrived in the spill, and the clean copy confirms it
   | suspect      // only its times tie it to the spill
+  | swappable    // it's the owner's, with the bundle's contents, and the backup has his
   | edited       // it's from the bundle, or in one of its folders, but has changed since
   | bystander    // it arrived during the spill, but doesn't look like part of it
   | doubtful     // it has no birth time, and its other times fit one of the owner's just as well
@@ -28,9 +29,13 @@ pub type Verdict =
 pub fn may_move(verdict: Verdict, is_confirmed: Bool) -> Bool {
   match verdict {
     :intruder => true
-    :suspect => is_confirmed
+    :suspect | :swappable => is_confirmed
     :edited | :bystander | :doubtful | :twin | :kept | :unchanged | :overwritten | :owners => false
   }
+}
+
+pub fn needs_a_yes(verdict: Verdict) -> Bool {
+  may_move(verdict, true) and not may_move(verdict, false)
 }
 
 // The file's own times show a write too long after its birth to be the one that made it.
@@ -203,8 +208,9 @@ pub fn judge_folder(
 }
 
 // Judges again a file that the spill wrote, now that it has been looked up in the backup.
-pub table settle(verdict: Verdict, original: Original) -> Verdict {
-  :intruder or :suspect | :same => :unchanged
-  :overwritten          | :same => :owners
-  _                     | _     => verdict
+pub table settle(verdict: Verdict, likeness: Likeness, original: Original) -> Verdict {
+  :intruder or :suspect | _     | :same         => :unchanged
+  :overwritten          | _     | :same         => :owners
+  :overwritten          | :same | :different(_) => :swappable
+  _                     | _     | _             => verdict
 }
