@@ -3,8 +3,9 @@ import file_details
 import io
 import sim
 import system { FileTime }
-import unix { FileInfo }
+import unix { FileInfo, Metadata }
 import server/scenarios { main_host, run_command, wait }
+import ./backed_up { versions }
 import ./main
 import ./paths
 import ./snapshots { listing, snapshot }
@@ -65,6 +66,10 @@ fn at_spots(things: [Thing?]) -> List<(Text, Thing)> {
   Spot.all.filter_map(spot => (Text(spot.path), try things[Int(spot)]))
 }
 
+fn History.owned_things(self) -> List<(Text, Thing)> {
+  [(Text("rules.txt"), Thing.file)] + at_spots(@owned)
+}
+
 fn History.is_swept(self) -> Bool {
   @swept_at_once is not none or @steps.any(((_, step)) => step is :sweep(_))
 }
@@ -82,9 +87,7 @@ fn set_up(history: History) -> Workshop {
     var shop = Workshop { game: io.Folder.open_or_create("game") }
     note_birth(file_details.metadata_of(shop.game).inode, FileTime.of(Clock.now()))
     shop.mark("", :owners)
-    for (path, thing) in [(Text("rules.txt"), Thing.file)] + at_spots(history.owned) {
-      shop.make(path, thing, "mine", :owners)
-    }
+    for (path, thing) in history.owned_things() { shop.make(path, thing, "mine", :owners) }
 
     shop
   })
@@ -169,14 +172,18 @@ fn fate(history: History, path: Str, kind: system.FileKind, truth: Truth) -> Fat
   }
 }
 
+fn lift_command(history: History, present: Map<Text, Metadata>) -> Text {
+  var command = "lift game/{history.stray.path} --into aside --all --gap {history.gap.time}"
+  if history.has_clean_copy { command += " --bundle clean" }
+  if history.kept is some(spot) and present.has(spot.path) { command += " --keep game/{spot.path}" }
+  command
+}
+
 // Lifts the spill, judges what that did, and undoes it.
 fn lift_and_undo(history: History, shop: Workshop) {
   before = listing("game")
   exact = snapshot("game")
-  var command = "lift game/{history.stray.path} --into aside --all --gap {history.gap.time}"
-  if history.has_clean_copy { command += " --bundle clean" }
-  if history.kept is some(spot) and before.has(spot.path) { command += " --keep game/{spot.path}" }
-
+  command = lift_command(history, before)
   if not history.has_clean_copy {
     expect run_command(command, input: "n\n").exit_code == 1
     expect snapshot("game") == exact
@@ -220,7 +227,54 @@ fn lift_and_undo(history: History, shop: Workshop) {
   }
 }
 
-fn play(history: History) {
+// Lifts the spill with a backup of what the owner had, judges what that did, and undoes it.
+fn restore_and_undo(history: History, shop: Workshop) {
+  main_host().run_function(() => {
+    var backup = Workshop { game: io.Folder.open_or_create("old") }
+    for (path, thing) in history.owned_things() { backup.make(path, thing, "mine", :owners) }
+  })
+
+  (before, saved) = (listing("game"), listing("old"))
+  exact = (snapshot("game"), snapshot("old"))
+  lifted = run_command("{lift_command(history, before)} --backup old --yes")
+  expect lifted.exit_code == 0
+  after = listing("game")
+  (present, wanted) = (versions("game"), versions("old"))
+  var mistakes =
+    after.keys().filter(path => not before.has(path)).map(path => "{path} has appeared")
+  for path, facts in before {
+    if facts.kind is :folder { continue }
+
+    truth = shop.ledger[facts.inode]
+    is_in_place = after.get(path)?.inode == facts.inode
+    is_saved = saved.get(path)?.kind is some(:file | :link)
+    is_restored = wanted.any(line => line.starts_with("{path} ") and present.has(line))
+    if is_saved and not is_in_place and not is_restored { mistakes.push("{path} wasn't restored") }
+    if not is_saved and not is_in_place and after.has(path) { mistakes.push("{path} was replaced") }
+
+    // An overwritten file that he has renamed or given a mode since counts as his in the ledger.
+    may_be_swapped = is_saved
+      and history.has_clean_copy
+      and history.kept?.path != path
+      and exact.0.any(
+        line => line.starts_with("{path} ") and line.ends_with("picture of {paths.name(path)}")
+      )
+    expected: Fate = match truth {
+      :overwritten if may_be_swapped => :goes
+      :owners if may_be_swapped and facts.kind is :file => :either
+      else => fate(history, path, facts.kind, truth)
+    }
+
+    if expected is :stays and not is_in_place { mistakes.push("{path} was {truth}, and has gone") }
+    if expected is :goes and is_in_place { mistakes.push("{path} was left behind") }
+  }
+
+  expect mistakes == []
+  expect run_command("undo aside").exit_code == 0
+  expect (snapshot("game"), snapshot("old")) == exact
+}
+
+fn play(history: History, finish: fn(History, Workshop) = lift_and_undo) {
   sim.set_max_delay(0ms)  // The history says how long each pause is.
   scenarios.run(() => with FileInfo = Births {} { main.main() }, autostart: false, () => {
     var shop = set_up(history), is_close = true
@@ -235,13 +289,18 @@ fn play(history: History) {
     }
 
     wait(1h)
-    lift_and_undo(history, shop)
+    finish(history, shop)
   })
 }
 
 test "a cleanup moves what was spilled, and nothing of the owner's" (history: History)
     with scenarios {
   play(history)
+}
+
+test "with a backup, it restores what was overwritten, and nothing else" (history: History)
+    with scenarios {
+  play(history, restore_and_undo)
 }
 
 test "an edit stays, whichever tool spilled and whatever comes after it" with scenarios {
