@@ -59,3 +59,33 @@ make_icons() {
   for name in README.md axe.png bow.png big/axe.png big/bow.png
   do echo "picture of $name" > "icons/$name"; done
 }
+
+# For tests of --backup: a project whose README.md and art/axe.png the pack in icons/ replaces, and
+# whose LICENSE it has too. old/ and old.tgz are backups of it, and the other names are copies.
+make_backed_up_projects() {
+  mkdir -p game/art game/cards icons/art icons/big
+  for name in rules.md README.md art/axe.png art/map.png cards/a.txt
+  do echo "my $name" > "game/$name"; done
+  for name in README.md art/axe.png bow.png credits.txt big/orc.png
+  do echo "picture of $name" > "icons/$name"; done
+  echo "the same terms" | tee game/LICENSE > icons/LICENSE
+  ln -s ../rules.md game/art/logo.png
+  chmod 600 game/README.md
+  chmod 664 game/art/axe.png
+  touch -d 2020-02-02 game/README.md
+  find icons -exec touch -d 2019-05-05 {} +
+  tar cf icons.tar -C icons .
+  for name in old "$@"; do cp -a game "$name"; done
+  tar czf old.tgz game
+}
+
+expect_counts() {
+  grep -q "^Moved $1 file" out && grep -q "^Restored $2 file" out ||
+    die "expected $1 moved and $2 restored"
+}
+
+expect_as_backed_up() {
+  diff -r --no-dereference old "$1" || die "$1 differs from the backup"
+  [ "$(stat -c '%a %Y' "$1/README.md" "$1/art/axe.png")" = \
+    "$(stat -c '%a %Y' old/README.md old/art/axe.png)" ] || die "$1 has other modes or dates"
+}
