@@ -51,8 +51,9 @@ for code in $(seq 1 46) $(seq 48 255); do
   pieces+=("$piece")
 done
 
+# A fresh date may be a clock tick after the file's birth, which after an undo counts as an edit.
 mkdir lifted
-echo picture > lifted/axe.png
+cp -p icons/axe.png lifted
 here=$(pwd -P)
 for piece in "${pieces[@]}"; do
   for name in "${piece}1" $'\t'"${piece}1x"; do
