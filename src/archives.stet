@@ -31,7 +31,7 @@ fn unpack(archive: Path, folder: Path) {
   command: Command = if is_zip {
     "unzip -qq -o -d {any_argument(folder)} {any_argument(archive)}"
   } else {
-    "tar -x --no-same-owner -C {any_argument(folder)} -f {any_argument(archive)}"
+    "tar -x --no-same-owner --same-permissions -C {any_argument(folder)} -f {any_argument(archive)}"
   }
 
   result = exec.run(command) catch e { fail NotUnpacked { why: "{e}" } }
