@@ -2,6 +2,7 @@
 import cli
 import file_details
 import io
+import sockets
 import system
 import unix
 import zone { Zone }
@@ -190,10 +191,20 @@ fn investigate(stray: cli.File, search: Search, backup: Source?) -> Survey {
   found
 }
 
+// Ctrl-C at the question mustn't leave a whole unpacked backup in the temporary folder.
+fn read_answer(backup: Source?) -> List<u8>? {
+  if backup?.folder == backup?.path { return io.read_stdin_line(system.no_limit) }
+
+  (answer, signal) =
+    sockets.until_signal([:int, :term, :hup], 5s, () => io.read_stdin_line(system.no_limit))
+  if signal is not none { fail Stopped { message: "interrupted" } }
+  answer
+}
+
 // Anything but a yes is a no, and so is the end of the input.
-fn confirm() -> Bool {
+fn confirm(backup: Source?) -> Bool {
   io.write_stdout("\nMove the files that need your confirmation? [y/N] ")
-  answer = io.read_stdin_line(system.no_limit) else return false
+  answer = read_answer(backup) else return false
   answer.trim().equals_no_case_ascii("y") or answer.trim().equals_no_case_ascii("yes")
 }
 
@@ -227,7 +238,7 @@ fn lift(stray: cli.File, options: Lift, backup: Source?) -> u8 {
 
   found = investigate(stray, options.search, backup)
   has_suspects = found.plan.findings.any(each => verdicts.needs_a_yes(each.verdict))
-  is_confirmed = options.yes or (has_suspects and confirm())
+  is_confirmed = options.yes or (has_suspects and confirm(backup))
   lifted = lifting.lift(found.root, found.plan.select(is_confirmed), into, found.backup)
   is_complete = lifted.problems.is_empty() and (is_confirmed or not has_suspects)
   conclude(report.describe_lift(lifted, backup is not none), is_complete)

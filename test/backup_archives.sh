@@ -14,6 +14,19 @@ export TMPDIR="$PWD/scratch"
 pause
 tar xf icons.tar -C game
 
+# A signal at the question ends the lift, and isn't taken for an answer.
+snapshot game > before
+mkfifo answers
+"$PROGRAM" lift game/bow.png --backup game/saved.tgz <> answers > out 2> err &
+for try in $(seq 300); do if grep -qsF "[y/N]" out; then break; else sleep 0.1; fi; done
+sleep 0.5
+kill $!
+code=0
+wait $! || code=$?
+[ $code = 143 ] || die "the lift didn't end by the signal"
+expect_names scratch ""
+snapshot game | diff before -
+
 # Root's tar ignores the umask by default, and this makes it act like anyone else's.
 umask 077
 export TAR_OPTIONS=--no-same-permissions
