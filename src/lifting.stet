@@ -32,19 +32,25 @@ pub fn lift(root_path: Str, selection: Selection, into: Text?, backup: Backup?) 
   claim before io.Folder.remove_folder_if_empty(_, _, _) { io.Folder.save_new returned _ }
 
   // Only the selected files move, under their own names, and only the selected folders are removed.
-  // All else that's renamed is a draft, to the name of a file that's selected to be restored.
+  // Beyond those there are just the drafts, which only take the names that are selected for them.
   claim before io.Folder.rename_new(_, from, to, _, _) {
     selection.files.any(file => file.path == to)
       and (from == to or (from.starts_with(records.drafts_prefix) and selection.restores.has(to)))
   }
 
   claim before io.Folder.remove_folder_if_empty(_, path, _) {
-    selection.folders.any(folder => folder.path == path)
+    selection.folders.any(folder => folder.path == path) or path.starts_with(records.drafts_prefix)
   }
 
   // The record names each file that moves.
   claim before io.Folder.rename_new(_, _, to, _, _) {
     last make_record returned saved and saved.files.has(to)
+  }
+
+  // A file that's to be restored stays until its copy is whole and the record has been saved again.
+  claim before move_file(_, path, _, _, _) {
+    not selection.restores.has(path)
+      or (copies.make_draft(path: path) returned _ and io.Folder.rename returned _)
   }
 
   // Nobody else is let into the destination, whoever the root and the folders above it kept out.
@@ -56,6 +62,8 @@ pub fn lift(root_path: Str, selection: Selection, into: Text?, backup: Backup?) 
   // The owner may have taken a while to confirm, and another run may have gone first.
   var lifted = Lifted {}, current = Selection { files: [], folders: [] }
   for file in selection.files {
+    invariant selection.restores.has_all(current.restores)
+
     if stamp_at(root, file.path) == file.stamp {
       current.files.push(file)
       if selection.restores.has(file.path) { current.restores.add(file.path) }
@@ -82,7 +90,8 @@ pub fn lift(root_path: Str, selection: Selection, into: Text?, backup: Backup?) 
   {
     prepare_folders(root, destination, record.folders)
     made = make_copies(backup, destination, record, current.restores, edit lifted)
-    ready = current.files.filter(file => made.has(file.path) or not current.restores.has(file.path))
+    ready =
+      current.files.filter(file => made.has(file.path) or not selection.restores.has(file.path))
     move_files(root, destination, ready, made, edit lifted)
     if record.drafts is some(number) { copies.clear_drafts(destination, number) }
     remove_folders(root, record.folders, edit lifted)
@@ -191,11 +200,23 @@ fn make_copies(
   restores: Set<Text>,
   edit lifted: Lifted,
 ) -> Map<Text, Copy> {
+  claim if succeeds {
+    every path, mine in result {
+      restores.has(path) and mine.draft.starts_with(records.drafts_prefix)
+    }
+  }
+
   var made = Map<Text, Copy>()
   drafts = records.drafts_folder(record.drafts else return made)
   source = backup else panic("only a backup gives files to restore")
   destination.make_folders(drafts, mode: private_mode)
   for index, path in restores.keys() {
+    invariant every done, mine in made {
+      restores.has(done)
+        and mine.draft.starts_with(records.drafts_prefix)
+        and copies.make_draft(path: done) returned _
+    }
+
     draft = "{drafts}/{index}"
     original = source.path_of("{record.root}/{path}")
     made[path] = copies.make_draft(source.open(), original, destination, draft, path) catch e {

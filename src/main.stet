@@ -226,8 +226,8 @@ fn lift(stray: cli.File, options: Lift, backup: Source?) -> u8 {
 
   // What's carried out is the plan that was shown.
   claim before plans.Plan.select(plan, _) { last investigate returned shown and shown.plan == plan }
-  claim before lifting.lift(root, selection, _, _) {
-    (last investigate returned shown and shown.root == root)
+  claim before lifting.lift(root, selection, _, saved) {
+    (last investigate returned shown and shown.root == root and shown.backup == saved)
       and (last plans.Plan.select returned selected and selected == selection)
   }
 

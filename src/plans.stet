@@ -27,6 +27,16 @@ pub type Plan {
   // Wherever a plan is made or changed, it endangers none of the owner's work.
   claim every found in @findings { not endangers_owners_work(found, @spill) }
 
+  // Only what's older than the spill can have been written into by it.
+  claim every found in @findings {
+    if found.verdict is :overwritten { found.entry.arrived() < @spill.span.start }
+  }
+
+  // It doesn't move what the backup shows to be just what he had.
+  claim every found in @findings {
+    if found.original is :same { not may_move(found.verdict, true) }
+  }
+
   // Nor does it move what he has asked to keep.
   claim every found in @findings {
     every path in @kept {
@@ -107,7 +117,8 @@ spec fn endangers_owners_work(found: Finding, spill: Spill) -> Bool {
   has_to_stay = entry.arrived() < spill.span.start
     or found.likeness is :different | :absent
     or (not entry.is_folder() and (is_edited or may_be_old_link))
-  may_be_swapped = not entry.is_folder()
+  may_be_swapped = found.verdict is :swappable
+    and not entry.is_folder()
     and entry.arrived() < spill.span.start
     and is_matched
     and found.original is :different(_)
@@ -151,6 +162,18 @@ pub fn folders_above(held: [Entry]) -> Set<Text> {
 
 // Looks up in the backup what the spill wrote, and settles what becomes of it.
 pub fn Plan.settle(edit self, look_up: fn(Entry) -> Original) {
+  require @kept.is_empty()  // This may clear a file to move, so `keep` has to come after it.
+
+  // A verdict only changes if the backup has just the same, or the spill wrote into the file.
+  claim @spill == old @spill and @kept == old @kept and @findings.size == old @findings.size
+  claim every index in 0..@findings.size {
+    (before, after) = ((old @findings)[index], @findings[index])
+    after.entry == before.entry
+      and (after.verdict == before.verdict
+        or after.original is :same
+        or before.verdict is :overwritten)
+  }
+
   for edit found in @findings {
     if not was_written_by(found, @spill) { continue }
 
@@ -163,11 +186,12 @@ pub fn Plan.settle(edit self, look_up: fn(Entry) -> Original) {
 fn was_written_by(found: Finding, spill: Spill) -> Bool {
   arrived = found.entry.arrived()
   not found.entry.is_folder() and match found.verdict {
-    :intruder | :suspect | :swappable | :kept | :unchanged | :overwritten => true
+    :intruder | :suspect | :kept | :overwritten => true
     // Once an editor has saved it anew, only the clean copy ties its name to the spill.
     :edited | :twin =>
       spill.span.has(arrived) or (arrived > spill.span.end and found.likeness is :same | :different)
     :bystander | :doubtful | :owners => false
+    :swappable | :unchanged => false  // These have been settled already.
   }
 }
 
@@ -201,6 +225,21 @@ pub fn Plan.select(self, is_confirmed: Bool) -> Selection {
     if may_move(found.verdict, is_confirmed) and not found.entry.is_folder() {
       result.files.has(found.entry)
     }
+  }
+
+  // Each of them that differs from the backup's is restored, and nothing else is.
+  claim every found in @findings {
+    if may_move(found.verdict, is_confirmed) and found.original is :different(_) {
+      result.restores.has(found.entry.path)
+    }
+  }
+
+  claim every path in result.restores.keys() {
+    @findings.any(
+      found => found.entry.path == path
+        and may_move(found.verdict, is_confirmed)
+        and found.original is :different(_)
+    )
   }
 
   // A folder is never moved whole, so it can't carry one of the owner's files away.
