@@ -8,7 +8,7 @@ import ./paths
 
 const lift = "lift game/bow.png --bundle icons --backup old"
 const to_restore = "Overwritten, to restore from your backup"
-const set_aside = "The files that were restored from your backup are now in /here/game-spill/"
+const set_aside = "Your versions from the backup are now in /here/game-spill/"
 const my_versions: List<Text> = ["README.md 0600 my README.md", "art/axe.png 0644 my art/axe.png"]
 
 fn after_tar(scene: fn()) {
