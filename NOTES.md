@@ -2,17 +2,18 @@
 
 ## Open questions about the spec
 - **Do the accepted limits also hold for rule 10?** I've taken it that they do. What looks just like
-  the bundle's is listed, and if it differs from the backup, a yes now also puts the backup's version
-  in its place. That can be a file that I saved anew within `--gap` of the spill, with no clean copy,
-  or one of mine that I've since given the clean copy's very contents. It's kept in the lifted folder.
+  the bundle's is listed, and if it differs from the backup, a yes now also puts the backup's
+  version in its place. That can be a file that I saved anew within `--gap` of the spill, with no
+  clean copy, or one of mine that I gave the clean copy's very contents myself. It's kept in the
+  lifted folder.
 
 ## Rules that must always hold
 1. A folder that holds any of my files is never removed.
 2. No file moves on timing alone unless I've confirmed it.
 3. A bundle file that I've edited since the spill stays where it is. With a clean copy, contents
    decide what's edited, and a file whose contents differ from it never moves.
-4. A file that I had before the spill stays where it is, whichever stray I point to. The exception is
-   one that the spill wrote into, that matches the clean copy and that `--backup` restores, on a yes.
+4. A file that I had before the spill stays where it is, whichever stray I point to. The exception
+   is one that the spill wrote into and that matches the clean copy, which `--backup` swaps on a yes.
 5. No file is ever deleted or replaced, by a cleanup or by its undo.
 6. I can undo the whole cleanup exactly, even one that was cut short, and without the backup.
 7. A path that I give to `--keep` never moves.
