@@ -1,11 +1,9 @@
 # Notes
 
 ## Open questions about the spec
-- **Do the accepted limits also hold for rule 10?** I've taken it that they do. What looks just like
-  the bundle's is listed, and if it differs from the backup, a yes now also puts the backup's
-  version in its place. That can be a file that I saved anew within `--gap` of the spill, with no
-  clean copy, or one of mine that I gave the clean copy's very contents myself. It's kept in the
-  lifted folder.
+- **What if the folder that `--into` names already has one of the bundle's names?** The ticket
+  doesn't say, and rule 5 forbids replacing it. I've taken it that the bundle's file stays in the
+  project and is listed as left undone, even if the two are the same, and that the others move.
 
 ## Rules that must always hold
 1. A folder that holds any of my files is never removed.
@@ -22,6 +20,8 @@
    `--backup` that runs to its end.
 10. A restore never takes the place of something that I've written since the spill.
 11. The backup never changes, and no half-written copy ever has my file's name.
+12. Each file that a lift says it moved is in the folder that I named, under its own path.
+13. A lift that's refused, or that moves and removes nothing, leaves that folder as it was.
 
 ## Limits that the owner has accepted
 - Confirmation is enough where the times can't tell. With no clean copy, these look just like the
@@ -35,6 +35,8 @@
     `chmod -R` is all of them.
 - With a clean copy, the same goes only for something of mine that's identical to the bundle's. That
   moves unasked if I made it within `--gap`, or it has no birth time and its status changed then.
+- Both hold for restores too, in spite of rule 10. If such a file differs from the backup, the
+  backup's version takes its place, and mine is kept in the lifted folder.
 - If I already had every one of the bundle's names, and point to one, it's enough that I'm asked.
 - Once what the spill added has been deleted, files of mine that it overwrote look just like spilled
   files that were copied twice. Such a stray is refused on the signs under "Other rules", and asked
@@ -99,7 +101,8 @@
 - With no clean copy, a link is listed as one that the spill may have gone through only if it leads
   out of FOLDER, to something whose status last changed within `--gap` of the spill.
 - The default destination is FOLDER-spill, numbered if that's taken, or FOLDER/spill if the folder
-  above is read-only or on another disk. Only the user who lifted can open it.
+  above is read-only or on another disk. Only the user who lifted can open it, or any other
+  destination that `lift` makes.
 - Files come back as the same inodes. Removed folders are made anew, with their mode, owner,
   extended attributes and modification date. A folder that the owner has used since keeps its date.
 - `undo` goes to the very folder that was cleaned, even from a copy of the lifted folder, unless
@@ -111,7 +114,7 @@
 - A backup fits a folder by how many of its paths there have a file that's older than the spill. If
   the best fit is a folder above, the backup has to have the next folder down toward the spill,
   unless that's younger than one of those files.
-- A backup inside the project is left in place and isn't entered. `--into` can't be inside it.
+- A backup inside the project is left in place and isn't entered.
 - Only contents, or a link's target, are compared, and not modes or dates. A folder or a pipe in the
   backup counts as nothing, and a file of mine whose name a spilled folder has taken isn't restored.
 - What can't be read in the backup counts as differing, so the bundle's file is left undone.
@@ -121,3 +124,20 @@
   its set-ID bits if it's from a zip or if its owner or group differs from the backup's.
 - For `undo`, a restored file has changed if its contents, mode or date have.
 - The unfinished copies of a lift that was killed are the program's own, and `undo` removes them.
+
+## Other rules, with `--into`
+- Before the question, it's refused if it isn't a folder, is on another disk, is the folder that was
+  spilled into, is the backup or inside it, can't be written to, or already counts as a lifted one.
+  A link that leads nowhere isn't a folder. The report and the undo command give the real path.
+- The folder gains only the record, what's lifted, and the folders that hold that. An empty folder
+  of the bundle's counts as lifted. Folders that were there keep their modes and owners.
+- A file is left undone if its name is taken there when the lift begins, even by a stray that's
+  about to move. So it is if the way to it is a file, a link, another disk, the backup, an earlier
+  cleanup or a folder that I can't write to. The same goes for an empty folder of the bundle's.
+- In a folder that I already had, only the user who lifted can read the record. The lifted files and
+  my restored copies are as open as that folder and their own modes make them.
+- `undo` removes only the folders that the lift made, and not one that I've put something in. Mine
+  get their dates back, unless I've used them since or they're another user's.
+- `undo` leaves alone a file of mine there that has the name of one that was left undone. After a
+  lift that was killed, it can't tell whose that is, and takes it for the bundle's.
+- A kill just as the record is saved or removed can leave that folder with a new date.
