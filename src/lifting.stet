@@ -4,9 +4,9 @@ import file_details
 import io
 import json
 import system { FileTime }
-import unix { FileInfo }
 import ./backups { Backup }
 import ./copies
+import ./destinations { Target }
 import ./entries { Entry, Stamp }
 import ./paths
 import ./plans { Selection }
@@ -26,7 +26,7 @@ pub data Lifted {
 const private_mode = 0o700
 const changed_meanwhile = "it changed after it was examined"
 
-pub fn lift(root_path: Str, selection: Selection, into: Text?, backup: Backup?) -> Lifted {
+pub fn lift(root_path: Str, selection: Selection, into: Target?, backup: Backup?) -> Lifted {
   // Nothing is moved or removed until the record that undoes it has been saved.
   claim before io.Folder.rename_new(_, _, _, _, _) { io.Folder.save_new returned _ }
   claim before io.Folder.remove_folder_if_empty(_, _, _) { io.Folder.save_new returned _ }
@@ -76,6 +76,7 @@ pub fn lift(root_path: Str, selection: Selection, into: Text?, backup: Backup?) 
     selection.folders.filter(folder => { stamp_at(root, folder.path)?.inode == folder.stamp.inode })
   if current.is_empty() { return lifted }
 
+  if into is some(target) { target.check(root_path) }
   record = make_record(root, root_path, current, into)
   destination_path = make_destination(root_path, into)
   destination = io.Folder.open_to_edit(scanning.to_path(destination_path))
@@ -107,7 +108,7 @@ fn stamp_at(folder: io.Folder, path: Str) -> Stamp? {
   scanning.stamp_of(try file_details.metadata_in(folder, path))
 }
 
-fn make_record(root: io.Folder, root_path: Str, selection: Selection, into: Text?) -> Record {
+fn make_record(root: io.Folder, root_path: Str, selection: Selection, into: Target?) -> Record {
   claim if succeeds {
     every state in result.folders {
       if state.is_to_remove { selection.folders.any(folder => folder.path == state.path) }
@@ -118,7 +119,7 @@ fn make_record(root: io.Folder, root_path: Str, selection: Selection, into: Text
   var affected = plans.folders_above(selection.files + selection.folders).union(to_remove)
 
   // Making the destination changes the date of the folder that it's in.
-  if into is some(path) and paths.below(path, root_path) is some(inside) {
+  if into is some(target) and paths.below(target.path, root_path) is some(inside) {
     affected.extend(paths.ancestors(inside))
   }
 
@@ -142,32 +143,19 @@ fn unused_drafts_number(root: io.Folder) -> Int {
 
 // Files are only ever renamed, which keeps all that there is to them, so the destination has to be
 // on the root's disk. By default it's beside the root, or inside if that can't be done.
-fn make_destination(root: Str, into: Text?) -> Text {
-  if into is some(path) {
-    if not is_on_same_disk(paths.parent(path), root) {
-      fail io.error(scanning.to_path(path), :cross_device)
-    }
-
-    file_details.make_folder(scanning.to_path(path), private_mode)
-    return path
+fn make_destination(root: Str, into: Target?) -> Text {
+  if into is some(target) {
+    file_details.make_folder(scanning.to_path(target.path), private_mode)
+    return target.path
   }
 
-  if root.is_empty() or not is_on_same_disk(paths.parent(root), root) {
+  if root.is_empty() or not destinations.is_on_same_disk(paths.parent(root), root) {
     return make_numbered("{root}/spill")
   }
 
   make_numbered("{root}-spill") catch io.Error { reason: :denied | :read_only, .. } {
     make_numbered("{root}/spill")
   }
-}
-
-// Compares mounts where it can, since a rename can't cross even two mounts of one disk.
-fn is_on_same_disk(first: Str, second: Str) -> Bool { disk_of(first) == disk_of(second) }
-
-fn disk_of(path: Str) -> (Int, Int?) {
-  folder = io.Folder.open_to_read(scanning.to_path(path))
-  mount = if FileInfo.id_of(folder.handle) is :ok(identity) { identity.mount } else { none }
-  (file_details.metadata_of(folder).device, mount)
 }
 
 fn make_numbered(first_choice: Str) -> Text {

@@ -8,6 +8,7 @@ import unix
 import zone { Zone }
 import ./archives
 import ./backups { Source }
+import ./destinations { Target }
 import ./lifting
 import ./paths
 import ./plans
@@ -218,6 +219,17 @@ fn conclude(summary: Str, is_complete: Bool) -> u8 {
   if is_complete { 0 } else { 1 }
 }
 
+// A link to a folder stands for that folder.
+fn target_of(given: cli.File, backup: Source?) -> Target {
+  is_folder = io.stat(given.path())?.kind == :folder
+  path = if is_folder { scanning.resolve(given.path()) } else { absolute(given) }
+  if backup is some(source) and paths.is_within(path, source.path) {
+    fail Stopped { message: "--into can't be inside the backup" }
+  }
+
+  Target { path }
+}
+
 fn lift(stray: cli.File, options: Lift, backup: Source?) -> u8 {
   // Timing alone never moves a file without confirmation.
   claim before plans.Plan.select(_, is_confirmed) {
@@ -231,12 +243,10 @@ fn lift(stray: cli.File, options: Lift, backup: Source?) -> u8 {
       and (last plans.Plan.select returned selected and selected == selection)
   }
 
-  into: Text? = if options.into is some(given) { absolute(given) } else { none }
-  if into is some(path) and backup is some(source) and paths.below(path, source.path) is not none {
-    fail Stopped { message: "--into can't be inside the backup" }
-  }
-
+  into: Target? = if options.into is some(given) { target_of(given, backup) } else { none }
   found = investigate(stray, options.search, backup)
+  if into is some(target) { target.check(found.root) }
+
   has_suspects = found.plan.findings.any(each => verdicts.needs_a_yes(each.verdict))
   is_confirmed = options.yes or (has_suspects and confirm(backup))
   lifted = lifting.lift(found.root, found.plan.select(is_confirmed), into, found.backup)
@@ -274,6 +284,7 @@ fn main() -> u8 {
   run(command) catch e {
     message = match e {
       Stopped(stopped) => stopped.message
+      destinations.Refusal(refusal) => "--into: {refusal.path} {refusal.why}"
       io.Error(failure) => failure.unquoted()
     }
 

@@ -41,11 +41,14 @@ pub fn join(folder: Str, rest: Str) -> Text {
 // `path`, made relative to `folder` if it lies inside.
 pub fn below(path: Str, folder: Str) -> Str? { (try path.strip_prefix(folder)).strip_prefix("/") }
 
+pub fn is_within(path: Str, top: Str) -> Bool { path == top or below(path, top) is not none }
+
 pub fn is_hidden(path: Str) -> Bool { path.starts_with(".") or path.contains("/.") }
 
 expect name("a/b/c") == "c" and name("a") == "a"
 expect ancestors("a/b/c") == ["a/b", "a", ""]
 expect ancestors("/a/b") == ["/a", ""]
 expect is_hidden(".git/refs") and is_hidden("a/.b") and not is_hidden("a.b/c.d")
+expect is_within("/a", "/a") and is_within("/a/b", "/a") and not is_within("/ab", "/a")
 expect join("", "a") == "a" and join("/a", "b") == "/a/b"
 expect below("/a/b/c", "/a") == "b/c" and below("/ab/c", "/a") is none and below("/a", "") == "a"
