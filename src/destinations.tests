@@ -1,7 +1,8 @@
 // Lifts into the folder that --into names.
-import server/scenarios { run_command }
+import server/scenarios { CommandResult, power_loss, read_file, run_command, wait }
 import ./backed_up { make, set_metadata, unpack, with_project }
-import ./snapshots { snapshot }
+import ./records
+import ./snapshots { listing, snapshot }
 
 const icons: List<Text> = ["art/axe.png", "big/orc.png", "bow.png", "credits.txt"]
 
@@ -30,6 +31,8 @@ test "a destination that won't do is refused before the question" with scenarios
     make("to_file", "store/notes.txt", :link)
     make("to_tmp", "/tmp", :link)
     make("to_old", "old/art", :link)
+    make("lifted/{records.file_name}", "another cleanup's")
+    set_metadata("store/drafts", mode: 0o555)
     before = snapshot(".")
     for (arguments, why) in [
       ("store/notes.txt", "isn't a folder"),
@@ -40,6 +43,10 @@ test "a destination that won't do is refused before the question" with scenarios
       ("/tmp", "another disk"),
       ("/tmp/new", "another disk"),
       ("to_tmp", "another disk"),
+      ("game", "was spilled into"),
+      ("game/art/..", "was spilled into"),
+      ("lifted", "earlier cleanup"),
+      ("store/drafts", "can't be written to"),
       ("old --backup old", "inside the backup"),
       ("to_old --backup old", "inside the backup"),
     ] {
@@ -49,5 +56,122 @@ test "a destination that won't do is refused before the question" with scenarios
     }
 
     expect snapshot(".") == before
+  })
+}
+
+const lift_into = "lift game/bow.png --yes --into"
+
+// The paths that the folder has now, and didn't have `before`.
+fn gained(folder: Str, before: [Text]) -> List<Text> {
+  listing(folder).keys().filter(path => not before.has(path))
+}
+
+fn expect_exact_undo(folder: Str, before: List<Text>) {
+  wait(1h)
+  expect run_command("undo {folder}")
+    == CommandResult { stdout: "Put 4 files back in /here/game/.\n" }
+  power_loss()
+  expect snapshot(".")[1..] == before[1..]  // The first is the folder that holds them all.
+}
+
+test "an empty folder in the project gains only what's lifted, and stays after the undo"
+    with scenarios {
+  after_spill(() => {
+    before = snapshot(".")
+    lifted = run_command("lift game/bow.png --bundle icons --into game/assets/icons")
+    expect lifted.exit_code == 0 and not lifted.stdout.contains("[y/N]")
+    expect lifted.stdout.contains("Moved 4 files to /here/game/assets/icons/")
+    expect lifted.stdout.ends_with("unspill undo /here/game/assets/icons\n")
+    found = listing("game/assets/icons")
+    expect found.keys().sorted() == (["", records.file_name, "art", "big"] + icons).sorted()
+    expect found[""].mode == 0o755 and not listing("game").has("big")
+    expect run_command("show game/assets/icons/bow.png").stderr.contains("already been lifted")
+    expect_exact_undo("game/assets/icons", before)
+  })
+}
+
+test "the folders that I already have are used, and keep their modes" with scenarios {
+  after_spill(() => {
+    (before, had) = (snapshot("."), listing("store").keys())
+    lifted = run_command("{lift_into} {each("store", "store/", "store/art/..", "shelf", "shelf/")}")
+    expect lifted.exit_code == 0 and lifted.stdout.ends_with("unspill undo /here/store\n")
+    expect gained("store", had).sorted() == ([records.file_name, "big"] + icons).sorted()
+    found = listing("store")
+    expect found[""].mode == 0o775 and found["art"].mode == 0o750
+    expect found[records.file_name].mode == 0o600
+    expect_exact_undo(each("store", "shelf"), before)
+  })
+}
+
+test "an empty folder of mine that held lifted files stays too" with scenarios {
+  after_spill(() => {
+    make("store/big", "", :folder)
+    before = snapshot(".")
+    expect run_command("{lift_into} store").exit_code == 0
+    expect_exact_undo("store", before)
+  })
+}
+
+test "the folder may be above the project, or one that the spill made or reached" with scenarios {
+  after_spill(() => {
+    before = snapshot(".")
+    folder = each(".", "game/big", "game/art")
+    expect run_command("{lift_into} {folder}").exit_code == 0
+    for path in icons {
+      expect read_file("{folder}/{path}") == "picture of {paths.name(path)}"
+    }
+
+    expect_exact_undo(folder, before)
+  })
+}
+
+test "after a no, the folder is as it was" with scenarios {
+  after_spill(() => {
+    before = snapshot(".")
+    expect run_command("lift game/bow.png --into store", input: "n\n").exit_code == 1
+    expect snapshot(".") == before
+  })
+}
+
+test "a folder that the lift makes is private, holds no spare folder, and goes with the undo"
+    with scenarios {
+  after_spill(() => {
+    before = snapshot(".")
+    folder = each("fresh", "game/assets/fresh")
+    expect run_command("{lift_into} {folder}").exit_code == 0
+    expect listing(folder)[""].mode == 0o700 and not listing(folder).has("assets")
+    expect_exact_undo(folder, before)
+  })
+}
+
+test "what I put in the folder after the lift stays, with no complaint" with scenarios {
+  after_spill(() => {
+    had = listing("store").keys()
+    expect run_command("{lift_into} store").exit_code == 0
+    for path in ["store/big/mine.png", "store/todo.txt"] { make(path, "mine") }
+    expect run_command("undo store")
+      == CommandResult { stdout: "Put 4 files back in /here/game/.\n" }
+    expect gained("store", had) == ["big", "big/mine.png", "todo.txt"]
+  })
+}
+
+test "an undo leaves my restored copies there, and takes nothing of mine for a draft"
+    with scenarios {
+  before_spill(() => {
+    make("store/{records.drafts_folder(1)}/0", "mine")
+    unpack("game", :tar, ["README.md", "big/orc.png", "bow.png"])
+    folder = each("game/assets/icons", "store")
+    had = listing(folder).keys()
+    lifted = run_command("lift game/bow.png --bundle icons --backup old --into {folder}")
+    expect lifted.exit_code == 0 and read_file("game/README.md") == "my README.md"
+    expect read_file("{folder}/README.md") == "picture of README.md"
+    expect listing(folder)[records.file_name].mode == 0o600
+
+    undone = run_command("undo {folder}")
+    expect undone.exit_code == 0 and undone.stdout.ends_with("in /here/{folder}/:\n  README.md\n")
+    expect read_file("game/README.md") == "picture of README.md"
+    expect gained(folder, had) == ["README.md"]
+      and read_file("{folder}/README.md") == "my README.md"
+    expect read_file("store/{records.drafts_folder(1)}/0") == "mine"
   })
 }

@@ -1,4 +1,4 @@
-// Carries out a cleanup: moves the selected files to a new folder, puts the owner's own back from
+// Carries out a cleanup: moves the selected files to another folder, puts the owner's own back from
 // his backup, and removes the emptied folders.
 import file_details
 import io
@@ -6,7 +6,7 @@ import json
 import system { FileTime }
 import ./backups { Backup }
 import ./copies
-import ./destinations { Target }
+import ./destinations { Room, Target }
 import ./entries { Entry, Stamp }
 import ./paths
 import ./plans { Selection }
@@ -53,11 +53,12 @@ pub fn lift(root_path: Str, selection: Selection, into: Target?, backup: Backup?
       or (copies.make_draft(path: path) returned _ and io.Folder.rename returned _)
   }
 
-  // Nobody else is let into the destination, whoever the root and the folders above it kept out.
+  // Nobody else is let into a new destination, whoever the root and the folders above it kept out.
   claim before file_details.make_folder(_, mode, _) { (mode & 0o077) == 0 }
 
   root = io.Folder.open_to_edit(scanning.to_path(root_path))
   _lock = root.lock()
+  room = if into is some(target) { target.find_room(root_path, selection) } else { Room {} }
 
   // The owner may have taken a while to confirm, and another run may have gone first.
   var lifted = Lifted {}, current = Selection { files: [], folders: [] }
@@ -76,12 +77,14 @@ pub fn lift(root_path: Str, selection: Selection, into: Target?, backup: Backup?
     selection.folders.filter(folder => { stamp_at(root, folder.path)?.inode == folder.stamp.inode })
   if current.is_empty() { return lifted }
 
-  if into is some(target) { target.check(root_path) }
-  record = make_record(root, root_path, current, into)
-  destination_path = make_destination(root_path, into)
+  record = make_record(root, root_path, current, into, room)
+  destination_path = find_destination(record, into)
   destination = io.Folder.open_to_edit(scanning.to_path(destination_path))
-  destination.save_new(records.file_name, json.encode(record)) catch e {
-    _ = io.remove_folder_if_empty(scanning.to_path(destination_path))
+  destination.save_new(records.file_name, json.encode(record), mode: record.mode()) catch e {
+    if not record.is_in_owners_folder() {
+      _ = io.remove_folder_if_empty(scanning.to_path(destination_path))
+    }
+
     fail e
   }
 
@@ -89,7 +92,7 @@ pub fn lift(root_path: Str, selection: Selection, into: Target?, backup: Backup?
 
   // From here on, the owner needs to hear where his files went, whatever fails.
   {
-    prepare_folders(root, destination, record.folders)
+    prepare_folders(root, destination, record)
     made = make_copies(backup, destination, record, current.restores, edit lifted)
     ready =
       current.files.filter(file => made.has(file.path) or not selection.restores.has(file.path))
@@ -108,7 +111,13 @@ fn stamp_at(folder: io.Folder, path: Str) -> Stamp? {
   scanning.stamp_of(try file_details.metadata_in(folder, path))
 }
 
-fn make_record(root: io.Folder, root_path: Str, selection: Selection, into: Target?) -> Record {
+fn make_record(
+  root: io.Folder,
+  root_path: Str,
+  selection: Selection,
+  into: Target?,
+  room: Room,
+) -> Record {
   claim if succeeds {
     every state in result.folders {
       if state.is_to_remove { selection.folders.any(folder => folder.path == state.path) }
@@ -116,10 +125,13 @@ fn make_record(root: io.Folder, root_path: Str, selection: Selection, into: Targ
   }
 
   to_remove = Set.of(selection.folders.map(folder => folder.path))
-  var affected = plans.folders_above(selection.files + selection.folders).union(to_remove)
+  var affected = selection.folders_used()
+  made = affected.keys().sorted().filter(path => not path.is_empty() and not room.had.has(path))
 
   // Making the destination changes the date of the folder that it's in.
-  if into is some(target) and paths.below(target.path, root_path) is some(inside) {
+  if into is some(target)
+      and room.had.is_empty()
+      and paths.below(target.path, root_path) is some(inside) {
     affected.extend(paths.ancestors(inside))
   }
 
@@ -130,25 +142,41 @@ fn make_record(root: io.Folder, root_path: Str, selection: Selection, into: Targ
     folders: affected.keys().sorted().map(path => {
       records.with_folder(root, path, folder => records.state_of(folder, path, to_remove.has(path)))
     }),
-    drafts: if selection.restores.is_empty() { none } else { unused_drafts_number(root) },
+    drafts: if selection.restores.is_empty() {
+      none
+    } else {
+      unused_drafts_number(root_path, into)
+    },
+    had: room.had.values(),
+    made,
   }
 }
 
-// No file that's lifted may land among the drafts.
-fn unused_drafts_number(root: io.Folder) -> Int {
+// No file that's lifted may land among the drafts, and none of the owner's may be taken for one.
+fn unused_drafts_number(root: Str, into: Target?) -> Int {
+  tops = [Text(root), into?.path else root]
   var number = 1
-  while root.exists(records.drafts_folder(number)) { number += 1 }
+  while tops.any(top => is_taken("{top}/{records.drafts_folder(number)}")) { number += 1 }
   number
 }
 
+fn is_taken(path: Str) -> Bool {
+  file_details.metadata(scanning.to_path(path), follow: false) is not none
+}
+
 // Files are only ever renamed, which keeps all that there is to them, so the destination has to be
-// on the root's disk. By default it's beside the root, or inside if that can't be done.
-fn make_destination(root: Str, into: Target?) -> Text {
-  if into is some(target) {
+// on the root's disk. This makes it, unless the owner already has it.
+fn find_destination(record: Record, into: Target?) -> Text {
+  target = into else return make_default_destination(record.root)
+  if not record.is_in_owners_folder() {
     file_details.make_folder(scanning.to_path(target.path), private_mode)
-    return target.path
   }
 
+  target.path
+}
+
+// By default it's beside the root, or inside if that can't be done.
+fn make_default_destination(root: Str) -> Text {
   if root.is_empty() or not destinations.is_on_same_disk(paths.parent(root), root) {
     return make_numbered("{root}/spill")
   }
@@ -169,15 +197,19 @@ fn make_numbered(first_choice: Str) -> Text {
   path
 }
 
-fn prepare_folders(root: io.Folder, destination: io.Folder, folders: [FolderState]) {
-  for folder in folders[1..] {
-    destination.make_folders(folder.path, mode: folder.working_mode(), durable: false)
+fn prepare_folders(root: io.Folder, destination: io.Folder, record: Record) {
+  to_make = Set.of(record.made_folders())
+  for folder in record.folders {
+    if to_make.has(folder.path) {
+      destination.make_folders(folder.path, mode: folder.working_mode(), durable: false)
+    }
+
     if folder.is_to_remove and folder.is_read_only() {
       file_details.set_metadata(root, folder.path, mode: folder.mode | records.owner_may_write)
     }
   }
 
-  destination.sync_all(folders.map(folder => folder.path))
+  destination.sync_all(record.folders.map(folder => folder.path))
 }
 
 // Drafts a copy for each path to restore, and adds them to the saved record. Returns them by path.
@@ -217,9 +249,13 @@ fn make_copies(
   }
 
   destination.sync_tree(drafts)
-  destination.save_new("{drafts}/record", json.encode(Record { ..record, copies: made.values() }))
-  destination.rename("{drafts}/record", records.file_name)
+  replace_record(destination, drafts, Record { ..record, copies: made.values() })
   made
+}
+
+fn replace_record(destination: io.Folder, drafts: Str, record: Record) {
+  destination.save_new("{drafts}/record", json.encode(record), mode: record.mode())
+  destination.rename("{drafts}/record", records.file_name)
 }
 
 fn move_files(

@@ -91,11 +91,11 @@ Search is cli.Cli {
 
 data Lift {
   search: Search,
-  into: cli.File?,  // the new folder to move them to; by default, FOLDER-spill
+  into: cli.File?,  // the folder to move them to, new or not; by default, FOLDER-spill
   yes: Bool,        // confirm the files that only their times tie to the spill
 }
 
-Lift is cli.Cli { into as "--into NEW_FOLDER" }
+Lift is cli.Cli { into as "--into FOLDER" }
 
 data Undo {
   folder: cli.File?,  // the folder that was cleaned, if it has moved since
@@ -245,7 +245,7 @@ fn lift(stray: cli.File, options: Lift, backup: Source?) -> u8 {
 
   into: Target? = if options.into is some(given) { target_of(given, backup) } else { none }
   found = investigate(stray, options.search, backup)
-  if into is some(target) { target.check(found.root) }
+  if into is some(target) { _ = target.check(found.root) }
 
   has_suspects = found.plan.findings.any(each => verdicts.needs_a_yes(each.verdict))
   is_confirmed = options.yes or (has_suspects and confirm(backup))

@@ -131,10 +131,9 @@ test "without a yes, nothing moves" with scenarios {
   })
 }
 
-test "the destination is always a new folder on the same disk" with scenarios {
+test "the destination is on the same disk, and by default a new folder" with scenarios {
   after_spill(() => {
     write("game-spill/mine.txt", "mine")
-    expect refusal("lift game/axe.png --yes --into game-spill/").contains("exists")
     expect refusal("lift game/axe.png --yes --into /tmp/out").contains("/tmp/out")
     expect run_command("lift game/axe.png --yes").exit_code == 0
     expect names_in("game-spill") == "mine.txt"

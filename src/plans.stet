@@ -276,3 +276,8 @@ pub fn Plan.select(self, is_confirmed: Bool) -> Selection {
 }
 
 pub fn Selection.is_empty(self) -> Bool { @files.is_empty() and @folders.is_empty() }
+
+// The selected folders, and all those that hold something that's selected.
+pub fn Selection.folders_used(self) -> Set<Text> {
+  folders_above(@files + @folders).union(Set.of(@folders.map(folder => folder.path)))
+}

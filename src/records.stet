@@ -15,6 +15,8 @@ pub const drafts_prefix = ".unspill-drafts-"
 // it. `folders` has every folder that the cleanup may change, each before those inside it.
 // If there are files to restore, `drafts` numbers the folder that their copies are made in, and the
 // record is saved again with `copies`, before anything moves.
+// `had` and `made` are the folders in the lifted folder that the cleanup uses: those that were
+// already there, starting with the lifted folder itself, and those that it makes.
 pub data Record {
   root: Text,
   root_inode: Int,
@@ -22,9 +24,23 @@ pub data Record {
   folders: List<FolderState>,
   drafts: Int? = none,
   copies: List<Copy> = [],
+  had: List<DatedFolder> = [],
+  made: List<Text>? = none,
 }
 
 pub Record is Json { is_saved = true }
+
+pub fn Record.is_in_owners_folder(self) -> Bool { not @had.is_empty() }
+
+// In a folder that others can open, the record would tell them what's in the project.
+pub fn Record.mode(self) -> Int? {
+  if @is_in_owners_folder() { 0o600 } else { none }
+}
+
+// A record from before `made` has a new folder for each of its `folders`.
+pub fn Record.made_folders(self) -> List<Text> {
+  @made else @folders.map(folder => folder.path).filter(path => not path.is_empty())
+}
 
 type Mode = Int where 0 <= it <= 0o7777
 type Id = Int where 0 <= it < 0xffff_ffff
@@ -41,6 +57,9 @@ pub data FolderState {
   accessed: FileTime,
   attributes: List<Attribute>,  // the extended ones, which include access control lists
 }
+
+// One of the owner's folders as it was before files were lifted into it, which changes its date.
+pub data DatedFolder { path: Text, contents: Text, modified: FileTime, accessed: FileTime }
 
 // A copy from the backup, which takes the place of the file that's moved from `path`. While it's on
 // its way in or out, it's at `draft` in the lifted folder. `contents` is a hash.
@@ -73,6 +92,16 @@ pub fn state_of(folder: io.Folder, path: Str, is_to_remove: Bool) -> FolderState
     modified: metadata.modified,
     accessed: metadata.accessed,
     attributes: attributes_of(folder),
+  }
+}
+
+pub fn date_of(folder: io.Folder, path: Str) -> DatedFolder {
+  metadata = file_details.metadata_of(folder)
+  DatedFolder {
+    path,
+    contents: fingerprint(folder),
+    modified: metadata.modified,
+    accessed: metadata.accessed,
   }
 }
 

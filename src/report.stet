@@ -120,7 +120,7 @@ pub fn describe_lift(lifted: Lifted, has_backup: Bool) -> Text {
   restored = if has_backup { "Restored {files(lifted.restored)} from your backup.\n" } else { "" }
   "{problems}\nMoved {files(lifted.moved)} to {shown(destination)}/ and removed {folders}.\n"
     + restored
-    + "To take it back: unspill undo {pasteable(destination)}\n"
+    + "To take it back: unspill undo {pasteable(if destination.is_empty() { "/" } else { destination })}\n"
 }
 
 pub fn describe_undo(undone: Undone, lifted: Str) -> Text {

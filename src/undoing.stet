@@ -4,6 +4,7 @@ import io
 import json
 import unix { FileControl }
 import ./copies
+import ./destinations
 import ./lifting
 import ./paths
 import ./records { Attribute, Copy, FolderState, Record }
@@ -106,7 +107,11 @@ fn reopen_folders(root: io.Folder, folders: [FolderState]) -> Set<Text> {
 }
 
 fn sync_folders(top: io.Folder, folders: [FolderState]) {
-  top.sync_all(folders.map(each => each.path).filter(path => folder_mode(top, path) is not none))
+  sync_paths(top, folders.map(each => each.path))
+}
+
+fn sync_paths(top: io.Folder, folders: [Text]) {
+  top.sync_all(folders.filter(path => folder_mode(top, path) is not none))
 }
 
 // Turns the restored files that haven't changed back into drafts, which frees their names. Returns
@@ -266,15 +271,25 @@ fn restore_attributes(folder: io.Folder, present: [Attribute], wanted: [Attribut
   }
 }
 
-// Removes what the cleanup made, and returns whether the lifted folder is gone.
+// Removes what the cleanup made, and returns false if that's the lifted folder, and it has to stay.
 fn clear_away(lifted: io.Folder, lifted_path: Str, record: Record) -> Bool {
   if record.drafts is some(number) { copies.clear_drafts(lifted, number) }
-  for folder in reverse record.folders {
-    if not folder.path.is_empty() {
-      _ = lifted.remove_folder_if_empty(folder.path, durable: false)
+  for path in reverse record.made_folders() {
+    if folder_mode(lifted, path) is not none {
+      _ = lifted.remove_folder_if_empty(path, durable: false)
     }
   }
 
+  if not record.is_in_owners_folder() {
+    lifted.remove(records.file_name)
+    return io.remove_folder_if_empty(scanning.to_path(lifted_path))
+  }
+
+  // All but the lifted folder's own date can be put back while there's a record to try again with.
+  destinations.restore_dates(lifted, record.had)
+  sync_paths(lifted, record.had.map(folder => folder.path) + record.made_folders())
   lifted.remove(records.file_name)
-  io.remove_folder_if_empty(scanning.to_path(lifted_path))
+  destinations.restore_dates(lifted, record.had[..1])
+  lifted.sync()
+  true
 }
