@@ -7,8 +7,9 @@ import ./plans { Selection }
 import ./records { DatedFolder }
 import ./scanning
 
-// The folder that the owner has named, as an absolute path with no links in it.
-pub data Target { path: Text }
+// The folder that the owner has named, and his backup, which may be inside it. The paths are
+// absolute, with no links in them.
+pub data Target { path: Text, backup: Text? }
 
 pub data Refusal { path: Text, why: Text }
 
@@ -38,8 +39,9 @@ fn is_lifted(folder: Str) -> Bool {
 }
 
 // What the destination holds where the lifted files are to go. `had` has the folders that are there
-// already, each before those inside it. A new destination has nothing.
-pub data Room { had: Map<Text, DatedFolder> = Map() }
+// already, each before those inside it, and `obstacles` says why a path can't be lifted. A new
+// destination has neither.
+pub data Room { had: Map<Text, DatedFolder> = Map(), obstacles: Map<Text, Text> = Map() }
 
 pub fn Target.find_room(self, root: Str, selection: Selection) -> Room {
   var room = Room {}
@@ -47,13 +49,54 @@ pub fn Target.find_room(self, root: Str, selection: Selection) -> Room {
 
   top = io.Folder.open_to_read(scanning.to_path(@path))
   room.had[""] = records.date_of(top, "")
-  for path in selection.folders_used().keys().sorted() {
-    if path.is_empty() or not room.had.has(paths.parent(path)) or not top.exists(path) { continue }
 
-    room.had[path] = records.date_of(top.subfolder(path), path)
+  // The folders in which nothing can be put, and why.
+  var closed = Map<Text, Text>()
+  for path in selection.folders_used().keys().sorted() {
+    if path.is_empty() { continue }
+
+    parent = paths.parent(path)
+    {
+      if not room.had.has(parent) or not top.exists(path) {
+        if closed.get(parent) is some(why) { closed[path] = why }
+      } else if @reason_to_stay_out(top, path) is some(why) {
+        closed[path] = "{path} in the destination {why}"
+      } else {
+        room.had[path] = records.date_of(top.subfolder(path), path)
+        if not can_write_in("{@path}/{path}") {
+          closed[path] = "{path} in the destination can't be written to"
+        }
+      }
+    } catch io.Error { reason: :denied, .. } {
+      closed[path] = "{path} in the destination can't be read"
+    }
+  }
+
+  for folder in selection.folders {
+    if closed.get(folder.path) is some(why) and not room.had.has(folder.path) {
+      room.obstacles[folder.path] = why
+    }
+  }
+
+  for file in selection.files {
+    parent = paths.parent(file.path)
+    if closed.get(parent) is some(why) {
+      room.obstacles[file.path] = why
+    } else if room.had.has(parent) and top.exists(file.path) {
+      room.obstacles[file.path] = "the destination already has that name"
+    }
   }
 
   room
+}
+
+// Why nothing may be lifted to or below what's at `path` in the destination, `top`.
+fn Target.reason_to_stay_out(self, top: io.Folder, path: Str) -> Str? {
+  absolute = "{@path}/{path}"
+  if file_details.metadata_in(top, path)?.kind != :folder { return "isn't a folder" }
+  if absolute == @backup { return "is the backup" }
+  if not is_on_same_disk(absolute, @path) { return "is on another disk" }
+  if is_lifted(absolute) { "holds an earlier cleanup" } else { none }
 }
 
 // Gives the owner's folders their dates back, unless he has used them since or isn't allowed to.

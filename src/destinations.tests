@@ -1,6 +1,8 @@
 // Lifts into the folder that --into names.
-import server/scenarios { CommandResult, power_loss, read_file, run_command, wait }
-import ./backed_up { make, set_metadata, unpack, with_project }
+import server/scenarios {
+  CommandResult, main_host, power_loss, read_file, remove_file, run_command, wait,
+}
+import ./backed_up { listed, make, set_metadata, unpack, with_project }
 import ./records
 import ./snapshots { listing, snapshot }
 
@@ -173,5 +175,108 @@ test "an undo leaves my restored copies there, and takes nothing of mine for a d
     expect gained(folder, had) == ["README.md"]
       and read_file("{folder}/README.md") == "my README.md"
     expect read_file("store/{records.drafts_folder(1)}/0") == "mine"
+  })
+}
+
+type Obstacle = file | folder | link | second_name
+
+test "a name that's taken there is left undone, and the undo leaves what has it" with scenarios {
+  before_spill(() => {
+    unpack("game", :tar, icons)
+    match each(Obstacle.all) {
+      :file => make("store/art/axe.png", "picture of axe.png")
+      :folder => make("store/art/axe.png", "", :folder)
+      :link => make("store/art/axe.png", "nowhere", :link)
+      :second_name => main_host().run_function(() => {
+        file_details.make_hard_link("game/art/axe.png", "store/art/axe.png")
+      })
+    }
+
+    before = listing("store")
+    lifted = run_command("{lift_into} store --bundle icons")
+    expect lifted.exit_code == 1 and lifted.stdout.contains("Moved 3 files")
+    expect listed(lifted.stdout, "Left undone")
+      == ["art/axe.png: the destination already has that name"]
+    expect read_file("game/art/axe.png") == "picture of axe.png"
+
+    if each(false, true) { remove_file("game/art/axe.png") }
+    expect run_command("undo store").exit_code == 0
+    expect listing("store").map((path, facts) => (path, facts.inode))
+      == before.map((path, facts) => (path, facts.inode))
+  })
+}
+
+type Barrier = file | link | other_disk | lifted | read_only | unreadable
+
+test "nothing is lifted through what isn't a usable folder" with scenarios {
+  after_spill(() => {
+    barrier = each(Barrier.all)
+    match barrier {
+      :file => make("store/big", "mine")
+      :link => make("store/big", "drafts", :link)
+      :lifted => make("store/big/{records.file_name}", "another cleanup's")
+      :other_disk | :read_only | :unreadable => make("store/big", "", :folder)
+    }
+
+    if barrier is :other_disk { main_host().edit_disk(disk => disk.mount("store/big")) }
+    if barrier is :read_only { set_metadata("store/big", mode: 0o555) }
+    before = snapshot(".")
+    if barrier is :unreadable { set_metadata("store/big", mode: 0) }
+    lifted = run_command("{lift_into} store")
+    expect lifted.exit_code == 1 and lifted.stdout.contains("Moved 3 files")
+    expect listed(lifted.stdout, "Left undone") is [line]
+      and line.starts_with("big/orc.png: big in the destination ")
+    expect read_file("game/big/orc.png") == "picture of orc.png"
+    expect run_command("undo store").exit_code == 0
+    if barrier is :unreadable { set_metadata("store/big", mode: 0o755) }
+    expect snapshot(".") == before
+  })
+}
+
+test "an empty folder of the bundle's is lifted too, unless a file has its name" with scenarios {
+  before_spill(() => {
+    wait(1h)
+    for path in ["game/empty", "game/notes.txt"] { make(path, "", :folder) }
+    make("game/bow.png", "picture of bow.png")
+    had = listing("store").keys()
+    lifted = run_command("{lift_into} store")
+    expect lifted.exit_code == 1
+      and listed(lifted.stdout, "Left undone")
+        == ["notes.txt/: notes.txt in the destination isn't a folder"]
+    expect gained("store", had) == [records.file_name, "bow.png", "empty"]
+    expect listing("game").has("notes.txt") and not listing("game").has("empty")
+  })
+}
+
+test "nothing lands in a backup that's inside the folder" with scenarios {
+  before_spill(() => {
+    unpack("game", :tar, ["bow.png", "old/new.png", "old/art/more/new.png"])
+    before = snapshot("old")
+    lifted = run_command("{lift_into} . --backup old")
+    expect lifted.exit_code == 1 and listed(lifted.stdout, "Left undone").size == 2
+    expect snapshot("old") == before and read_file("bow.png") == "picture of bow.png"
+  })
+}
+
+test "a file whose name is taken there isn't restored" with scenarios {
+  before_spill(() => {
+    make("store/README.md", "mine")
+    unpack("game", :tar, ["README.md", "art/axe.png", "bow.png"])
+    before = snapshot("game")
+    lifted = run_command("{lift_into} store --backup old")
+    expect lifted.exit_code == 1 and lifted.stdout.contains("Restored 1 file ")
+    expect read_file("game/README.md") == "picture of README.md"
+    expect run_command("undo store").exit_code == 0 and snapshot("game") == before
+    expect read_file("store/README.md") == "mine"
+  })
+}
+
+test "if every name is taken, the folder isn't touched" with scenarios {
+  after_spill(() => {
+    unpack("store", :tar, icons)
+    before = (snapshot("."), listing("store")[""].changed)
+    lifted = run_command("{lift_into} store")
+    expect lifted.exit_code == 1 and lifted.stdout.ends_with("Nothing was moved.\n")
+    expect (snapshot("."), listing("store")[""].changed) == before
   })
 }

@@ -65,16 +65,17 @@ pub fn lift(root_path: Str, selection: Selection, into: Target?, backup: Backup?
   for file in selection.files {
     invariant selection.restores.has_all(current.restores)
 
-    if stamp_at(root, file.path) == file.stamp {
+    if stamp_at(root, file.path) != file.stamp {
+      lifted.problems.push("{file.path}: {changed_meanwhile}")
+    } else if room.obstacles.get(file.path) is some(why) {
+      lifted.problems.push("{file.path}: {why}")
+    } else {
       current.files.push(file)
       if selection.restores.has(file.path) { current.restores.add(file.path) }
-    } else {
-      lifted.problems.push("{file.path}: {changed_meanwhile}")
     }
   }
 
-  current.folders =
-    selection.folders.filter(folder => { stamp_at(root, folder.path)?.inode == folder.stamp.inode })
+  current.folders = removable_folders(root, selection, current.files, room, edit lifted)
   if current.is_empty() { return lifted }
 
   record = make_record(root, root_path, current, into, room)
@@ -105,6 +106,34 @@ pub fn lift(root_path: Str, selection: Selection, into: Target?, backup: Backup?
   }
 
   lifted
+}
+
+// Those of the selected folders that are still worth a try, now that only `files` are to move.
+fn removable_folders(
+  root: io.Folder,
+  selection: Selection,
+  files: [Entry],
+  room: Room,
+  edit lifted: Lifted,
+) -> List<Entry> {
+  selected = selection.files + selection.folders
+  holders = plans.folders_above(selected)
+  for folder in selection.folders {
+    if room.obstacles.get(folder.path) is some(why) and not holders.has(folder.path) {
+      lifted.problems.push("{folder.path}/: {why}")
+    }
+  }
+
+  // A folder that can't be emptied may still have to be opened up, for what does move out of it.
+  held_back = plans.folders_above(selected.filter(entry => room.obstacles.has(entry.path)))
+  unhindered = selection.folders.filter(folder => {
+    not room.obstacles.has(folder.path) and not held_back.has(folder.path)
+  })
+
+  used = Selection { files, folders: unhindered }.folders_used()
+  selection.folders.filter(folder => {
+    used.has(folder.path) and stamp_at(root, folder.path)?.inode == folder.stamp.inode
+  })
 }
 
 fn stamp_at(folder: io.Folder, path: Str) -> Stamp? {

@@ -227,7 +227,7 @@ fn target_of(given: cli.File, backup: Source?) -> Target {
     fail Stopped { message: "--into can't be inside the backup" }
   }
 
-  Target { path }
+  Target { path, backup: backup?.path }
 }
 
 fn lift(stray: cli.File, options: Lift, backup: Source?) -> u8 {
