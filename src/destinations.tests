@@ -280,3 +280,47 @@ test "if every name is taken, the folder isn't touched" with scenarios {
     expect (snapshot("."), listing("store")[""].changed) == before
   })
 }
+
+test "a file that can't be moved leaves no folder there, and its name is mine to use"
+    with scenarios {
+  after_spill(() => {
+    make("store/drafts/first.txt", "mine")
+    folder = each("store/drafts", "fresh")
+    set_metadata("game/art", mode: 0o555)
+    lifted = run_command("{lift_into} {folder}")
+    expect lifted.exit_code == 1 and lifted.stdout.contains("Moved 3 files")
+    expect gained(folder, ["", "first.txt"])
+      == [records.file_name, "big", "big/orc.png", "bow.png", "credits.txt"]
+
+    mine = each("art", "art/axe.png")
+    make("{folder}/{mine}", "mine", if mine == "art" { :folder } else { :file })
+    undone = run_command("undo {folder}")
+    expect undone.stdout.starts_with("Put 3 files back") and not undone.stdout.contains("Not put")
+    expect undone.exit_code == (if folder == "fresh" { 1 } else { 0 })
+    expect listing(folder).has(mine) and not listing(folder).has(records.file_name)
+  })
+}
+
+test "a lift that moves and removes nothing leaves the folder as it was" with scenarios {
+  before_spill(() => {
+    unpack("game", :tar, ["art/bow.png", "cards/a.txt", "cards/big/orc.png"])
+    for path in ["art", "cards"] { set_metadata("game/{path}", mode: 0o555) }
+    before = snapshot(".")
+    folder = each("store", "game/assets/icons", "game/assets/fresh")
+    options = "--in game --keep game/cards/big {each("", "--backup old")}"
+    lifted = run_command("lift game/art/bow.png --yes --into {folder} {options}")
+    expect lifted.exit_code == 1 and lifted.stdout.ends_with("Nothing was moved.\n")
+    expect listed(lifted.stdout, "Left undone").size == 2
+    power_loss()
+    expect snapshot(".") == before
+  })
+}
+
+test "so does one that can't save its record" with scenarios {
+  after_spill(() => {
+    before = snapshot(".")
+    main_host().edit_disk(disk => { disk.free_bytes = 0 })
+    expect run_command("{lift_into} {each("store", "game/assets/icons")}").exit_code == 2
+    expect snapshot(".") == before
+  })
+}

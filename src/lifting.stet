@@ -12,6 +12,7 @@ import ./paths
 import ./plans { Selection }
 import ./records { Copy, FolderState, Record }
 import ./scanning
+import ./undoing
 
 // `destination` is none if there turned out to be nothing to do. Each problem says what was left
 // undone, and why.
@@ -81,17 +82,11 @@ pub fn lift(root_path: Str, selection: Selection, into: Target?, backup: Backup?
   record = make_record(root, root_path, current, into, room)
   destination_path = find_destination(record, into)
   destination = io.Folder.open_to_edit(scanning.to_path(destination_path))
-  destination.save_new(records.file_name, json.encode(record), mode: record.mode()) catch e {
-    if not record.is_in_owners_folder() {
-      _ = io.remove_folder_if_empty(scanning.to_path(destination_path))
-    }
-
-    fail e
-  }
-
+  save_record(destination, destination_path, record)
   lifted.destination = destination_path
 
   // From here on, the owner needs to hear where his files went, whatever fails.
+  var made = Map<Text, Copy>()
   {
     prepare_folders(root, destination, record)
     made = make_copies(backup, destination, record, current.restores, edit lifted)
@@ -105,7 +100,29 @@ pub fn lift(root_path: Str, selection: Selection, into: Target?, backup: Backup?
     close_folders(root, record.folders, edit lifted)
   }
 
+  is_short = lifted.moved < current.files.size or lifted.removed < current.folders.size
+  if into is some(target) and is_short {
+    saved = Record { ..record, copies: made.values() }
+    tidy(root, destination, target.path, saved, current.files, edit lifted) catch e {
+      lifted.problems.push("the destination couldn't be tidied: {e.unquoted()}")
+    }
+  }
+
   lifted
+}
+
+// If it fails, the destination is left as it was.
+fn save_record(destination: io.Folder, path: Str, record: Record) {
+  encoded = json.encode(record)
+  destination.save_new(records.file_name, encoded, mode: record.mode()) catch e {
+    // A save can fail after it has named the file, or because another cleanup has just begun there.
+    found = destination.read(records.file_name) catch io.Error { reason: :missing, .. } { [] }
+    if found == encoded.bytes { destination.remove(records.file_name) }
+
+    destinations.restore_dates(destination, record.had)
+    if not record.is_in_owners_folder() { _ = io.remove_folder_if_empty(scanning.to_path(path)) }
+    fail e
+  }
 }
 
 // Those of the selected folders that are still worth a try, now that only `files` are to move.
@@ -171,7 +188,7 @@ fn make_record(
     folders: affected.keys().sorted().map(path => {
       records.with_folder(root, path, folder => records.state_of(folder, path, to_remove.has(path)))
     }),
-    drafts: if selection.restores.is_empty() {
+    drafts: if selection.restores.is_empty() and into is none {
       none
     } else {
       unused_drafts_number(root_path, into)
@@ -256,7 +273,9 @@ fn make_copies(
   }
 
   var made = Map<Text, Copy>()
-  drafts = records.drafts_folder(record.drafts else return made)
+  if restores.is_empty() { return made }
+
+  drafts = records.drafts_folder(record.drafts else panic("a restore has a folder of drafts"))
   source = backup else panic("only a backup gives files to restore")
   destination.make_folders(drafts, mode: private_mode)
   for index, path in restores.keys() {
@@ -395,4 +414,51 @@ fn close_folders(root: io.Folder, folders: [FolderState], edit lifted: Lifted) {
       }
     }
   }
+}
+
+// After a cleanup that fell short, clears the destination and the record of what wasn't lifted, so
+// that an undo takes nothing of the owner's for that. If it did nothing, it's taken back whole.
+fn tidy(
+  root: io.Folder,
+  destination: io.Folder,
+  destination_path: Str,
+  record: Record,
+  files: [Entry],
+  edit lifted: Lifted,
+) {
+  // The record mustn't lose a file that a power cut could bring back to the destination.
+  undoing.sync_folders(root, record.folders)
+  undoing.sync_folders(destination, record.folders)
+  moved = Set.of(files.filter(file => has_moved(root, destination, file)).map(file => file.path))
+  removed = record.folders.filter(folder => folder.is_to_remove and not root.exists(folder.path))
+  if moved.is_empty() and removed.is_empty() {
+    lifted.problems.append(undoing.withdraw(root, destination, destination_path, record))
+    lifted.destination = none
+    return
+  }
+
+  var needed = Set.of(removed.map(folder => folder.path))
+  for path in moved.keys() + needed.keys() { needed.extend(paths.ancestors(path)) }
+
+  number = record.drafts else panic("a cleanup with --into has a folder of drafts")
+  copies.clear_drafts(destination, number)
+  undoing.remove_made_folders(destination, record, needed)
+  undoing.sync_folders(destination, record.folders)
+
+  drafts = records.drafts_folder(number)
+  destination.make_folders(drafts, mode: private_mode)
+  replace_record(destination, drafts, Record {
+    ..record,
+    files: moved.keys(),
+    copies: record.copies.filter(mine => moved.has(mine.path)),
+    made: record.made_folders().filter(path => needed.has(path)),
+  })
+
+  copies.clear_drafts(destination, number)
+}
+
+// A move that reported a failure may still have happened, so this goes by the disk.
+fn has_moved(root: io.Folder, destination: io.Folder, file: Entry) -> Bool {
+  aside = stamp_at(destination, file.path) else return false
+  aside.inode == file.stamp.inode or stamp_at(root, file.path)?.inode != file.stamp.inode
 }

@@ -14,7 +14,8 @@ pub const drafts_prefix = ".unspill-drafts-"
 // `root` is the absolute path of the folder that was cleaned, and the other paths are relative to
 // it. `folders` has every folder that the cleanup may change, each before those inside it.
 // If there are files to restore, `drafts` numbers the folder that their copies are made in, and the
-// record is saved again with `copies`, before anything moves.
+// record is saved again with `copies`, before anything moves. With --into, it's saved again by way
+// of that folder if the cleanup falls short, and then has only the files that did move.
 // `had` and `made` are the folders in the lifted folder that the cleanup uses: those that were
 // already there, starting with the lifted folder itself, and those that it makes.
 pub data Record {

@@ -61,6 +61,18 @@ pub fn undo(lifted_path: Str, moved_root: Text?) -> Undone {
   undone
 }
 
+// Takes back a cleanup that has moved and removed nothing. Returns what couldn't be put back.
+pub fn withdraw(
+  root: io.Folder,
+  lifted: io.Folder,
+  lifted_path: Str,
+  record: Record,
+) -> List<Text> {
+  _ = restore_folders(root, record.folders, Set())
+  _ = clear_away(lifted, lifted_path, record)
+  restore_folders(root, record.folders, Set())  // The lifted folder may have been in one of them.
+}
+
 fn read_record(lifted: io.Folder) -> Record {
   saved = lifted.read(records.file_name) catch io.Error { reason: :missing, .. } {
     fail Refusal.no_record
@@ -106,7 +118,7 @@ fn reopen_folders(root: io.Folder, folders: [FolderState]) -> Set<Text> {
   reopened
 }
 
-fn sync_folders(top: io.Folder, folders: [FolderState]) {
+pub fn sync_folders(top: io.Folder, folders: [FolderState]) {
   sync_paths(top, folders.map(each => each.path))
 }
 
@@ -123,6 +135,8 @@ fn take_out_copies(
   edit undone: Undone,
 ) -> Set<Text> {
   var skipped = Set<Text>()
+  if record.copies.is_empty() { return skipped }
+
   drafts = records.drafts_folder(record.drafts else return skipped)
   lifted.make_folders(drafts)
   for mine in record.copies {
@@ -274,12 +288,7 @@ fn restore_attributes(folder: io.Folder, present: [Attribute], wanted: [Attribut
 // Removes what the cleanup made, and returns false if that's the lifted folder, and it has to stay.
 fn clear_away(lifted: io.Folder, lifted_path: Str, record: Record) -> Bool {
   if record.drafts is some(number) { copies.clear_drafts(lifted, number) }
-  for path in reverse record.made_folders() {
-    if folder_mode(lifted, path) is not none {
-      _ = lifted.remove_folder_if_empty(path, durable: false)
-    }
-  }
-
+  remove_made_folders(lifted, record, Set())
   if not record.is_in_owners_folder() {
     lifted.remove(records.file_name)
     return io.remove_folder_if_empty(scanning.to_path(lifted_path))
@@ -292,4 +301,13 @@ fn clear_away(lifted: io.Folder, lifted_path: Str, record: Record) -> Bool {
   destinations.restore_dates(lifted, record.had[..1])
   lifted.sync()
   true
+}
+
+// Removes the empty folders that the cleanup made in the lifted folder, unless they're `needed`.
+pub fn remove_made_folders(lifted: io.Folder, record: Record, needed: Set<Text>) {
+  for path in reverse record.made_folders() {
+    if not needed.has(path) and folder_mode(lifted, path) is not none {
+      _ = lifted.remove_folder_if_empty(path, durable: false)
+    }
+  }
 }
