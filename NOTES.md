@@ -140,4 +140,5 @@
   get their dates back, unless I've used them since or they're another user's.
 - `undo` leaves alone a file of mine there that has the name of one that was left undone. After a
   lift that was killed, it can't tell whose that is, and takes it for the bundle's.
-- A kill just as the record is saved or removed can leave that folder with a new date.
+- A kill just as the record is saved or removed can leave that folder with a new date. In the first
+  case it can also leave a hidden temporary file, which the next lift into that folder removes.

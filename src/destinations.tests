@@ -1,4 +1,5 @@
 // Lifts into the folder that --into names.
+import sim
 import server/scenarios {
   CommandResult, main_host, power_loss, read_file, remove_file, run_command, wait,
 }
@@ -322,5 +323,124 @@ test "so does one that can't save its record" with scenarios {
     main_host().edit_disk(disk => { disk.free_bytes = 0 })
     expect run_command("{lift_into} {each("store", "game/assets/icons")}").exit_code == 2
     expect snapshot(".") == before
+  })
+}
+
+// Runs the scene after a spill that has replaced one of the owner's files.
+fn after_overwrite(scene: fn()) {
+  before_spill(() => {
+    unpack("game", :tar, ["art/axe.png", "big/deep/orc.png", "bow.png"])
+    scene()
+  })
+}
+
+const restore_into_store = "{lift_into} store --backup old"
+
+fn undo_if_recorded() {
+  if read_file("store/{records.file_name}") is not none {
+    expect run_command("undo store").exit_code == 0
+  }
+}
+
+// All that's in the store, but for the dates that a restored copy or a kill may have changed.
+fn stock() -> List<Text> {
+  listing("store").filter_map((path, facts) => {
+    is_copy = path == "art/axe.png" and read_file("store/{path}") == "my art/axe.png"
+    if is_copy { none } else { "{path} {facts.inode} {facts.mode}" }
+  })
+}
+
+test "whatever stops a lift or its undo, an undo leaves me all that I had there" with scenarios {
+  set_time_limit(120s)
+  after_overwrite(() => {
+    before = (snapshot("game"), stock())
+    stops_undo = each(false, true)
+    if stops_undo { expect run_command(restore_into_store).exit_code == 0 }
+    simulate(() => {
+      _ = run_command(if stops_undo { "undo store" } else { restore_into_store })
+    })
+
+    // A kill as the record is saved can leave a temporary file, which the next lift removes.
+    if not stops_undo and read_file("store/{records.file_name}") is none {
+      expect run_command(restore_into_store).exit_code == 0
+    }
+
+    undo_if_recorded()
+    expect (snapshot("game"), stock()) == before
+  })
+}
+
+// More changes to the disk than these lifts make.
+const change_limit = 100
+
+test "whichever change the disk refuses, the folder has just what the lift says" with scenarios {
+  set_time_limit(120s)
+  after_overwrite(() => {
+    before = (snapshot("game"), snapshot("store"), stock(), listing("store").keys())
+    refused = each(0..change_limit)
+    first = main_host().edit_disk(disk => {
+      disk.failing_changes = [refused]
+      disk.changes_tried
+    })
+
+    lifted = run_command(restore_into_store)
+    last = main_host().edit_disk(disk => {
+      disk.failing_changes = []
+      disk.changes_tried
+    })
+
+    expect last - first < change_limit
+    arrived = gained("store", before.3).filter(path => path.ends_with(".png"))
+    if arrived.is_empty() {
+      expect snapshot("store") == before.1 and not lifted.stdout.contains("Moved")
+    } else {
+      expect lifted.stdout.contains("Moved {arrived.size} file")
+    }
+
+    undo_if_recorded()
+    expect (snapshot("game"), stock()) == (before.0, before.2)
+  })
+}
+
+// More file operations than these lifts make.
+const operation_limit = 700
+
+// Runs the command, and calls `meanwhile` just before one of its file operations, or else after.
+fn interrupt(command: Str, meanwhile: concurrent fn()) {
+  operation = each(1..=operation_limit)
+  (_, outcome) =
+    sim.pause_at_file_operation(operation, 2s, () => run_command(command), _ => meanwhile())
+  if outcome is none { meanwhile() }
+  if operation == operation_limit { expect outcome is none }
+}
+
+test "a file that I save there during the lift, under a bundle's name, stays" with scenarios {
+  set_time_limit(120s)
+  after_overwrite(() => {
+    before = snapshot("game")
+    interrupt(restore_into_store, () => main_host().run_function(() => {
+      io.save_new("store/art/axe.png", "my work") catch io.Error { reason: :exists, .. } {
+        io.save_new("store/art/work.png", "my work")
+      }
+    }))
+
+    undo_if_recorded()
+    expect snapshot("game") == before
+    expect ["axe", "work"].any(name => read_file("store/art/{name}.png") == "my work")
+  })
+}
+
+test "of two lifts into one folder at once, one is refused" with scenarios {
+  set_time_limit(120s)
+  after_overwrite(() => {
+    unpack("other", :tar, ["big/imp.png", "bow.png"])
+    before = (snapshot("game"), snapshot("other"), stock())
+    interrupt("{lift_into} store", () => {
+      _ = run_command("lift other/bow.png --in other --yes --into store")
+    })
+
+    expect listing("game").has("big") != listing("other").has("big")
+    undo_if_recorded()
+    expect (snapshot("game"), snapshot("other"), stock()) == before
   })
 }

@@ -86,7 +86,7 @@ pub fn lift(root_path: Str, selection: Selection, into: Target?, backup: Backup?
   lifted.destination = destination_path
 
   // From here on, the owner needs to hear where his files went, whatever fails.
-  var made = Map<Text, Copy>()
+  var made = Map<Text, Copy>(), ready = List<Entry>()
   {
     prepare_folders(root, destination, record)
     made = make_copies(backup, destination, record, current.restores, edit lifted)
@@ -102,8 +102,15 @@ pub fn lift(root_path: Str, selection: Selection, into: Target?, backup: Backup?
 
   is_short = lifted.moved < current.files.size or lifted.removed < current.folders.size
   if into is some(target) and is_short {
-    saved = Record { ..record, copies: made.values() }
-    tidy(root, destination, target.path, saved, current.files, edit lifted) catch e {
+    {
+      // The record mustn't lose a file that a power cut could bring back to the destination.
+      if not ready.is_empty() {
+        undoing.sync_folders(root, record.folders)
+        undoing.sync_folders(destination, record.folders)
+      }
+
+      tidy(root, target.path, Record { ..record, copies: made.values() }, ready, edit lifted)
+    } catch e {
       lifted.problems.push("the destination couldn't be tidied: {e.unquoted()}")
     }
   }
@@ -117,7 +124,7 @@ fn save_record(destination: io.Folder, path: Str, record: Record) {
   destination.save_new(records.file_name, encoded, mode: record.mode()) catch e {
     // A save can fail after it has named the file, or because another cleanup has just begun there.
     found = destination.read(records.file_name) catch io.Error { reason: :missing, .. } { [] }
-    if found == encoded.bytes { destination.remove(records.file_name) }
+    if found == encoded.bytes { destination.remove(records.file_name, durable: false) }
 
     destinations.restore_dates(destination, record.had)
     if not record.is_in_owners_folder() { _ = io.remove_folder_if_empty(scanning.to_path(path)) }
@@ -420,16 +427,14 @@ fn close_folders(root: io.Folder, folders: [FolderState], edit lifted: Lifted) {
 // that an undo takes nothing of the owner's for that. If it did nothing, it's taken back whole.
 fn tidy(
   root: io.Folder,
-  destination: io.Folder,
   destination_path: Str,
   record: Record,
-  files: [Entry],
+  tried: [Entry],
   edit lifted: Lifted,
 ) {
-  // The record mustn't lose a file that a power cut could bring back to the destination.
-  undoing.sync_folders(root, record.folders)
-  undoing.sync_folders(destination, record.folders)
-  moved = Set.of(files.filter(file => has_moved(root, destination, file)).map(file => file.path))
+  // It's opened anew, since no sync succeeds through a handle once one has failed.
+  destination = io.Folder.open_to_edit(scanning.to_path(destination_path))
+  moved = Set.of(tried.filter(file => has_moved(root, destination, file)).map(file => file.path))
   removed = record.folders.filter(folder => folder.is_to_remove and not root.exists(folder.path))
   if moved.is_empty() and removed.is_empty() {
     lifted.problems.append(undoing.withdraw(root, destination, destination_path, record))

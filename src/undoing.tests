@@ -34,8 +34,8 @@ table Place | path: Text {
 }
 
 // Makes this maker's part of the tree, with the folders that it needs.
-fn build(drawn: Drawn, maker: Maker) {
-  game = io.Folder.open_or_create("game")
+fn build(drawn: Drawn, maker: Maker, top: Str = "game") {
+  game = io.Folder.open_or_create(system.any_path(top))
   game.save(maker.name, "first")
   for index, path in folder_paths {
     if drawn.folders[index].maker == maker and not path.is_empty() { game.make_folders(path) }
@@ -45,11 +45,11 @@ fn build(drawn: Drawn, maker: Maker) {
     some(file) = drawn.files[index] else continue
     if file.maker != maker { continue }
 
-    io.make_folders(system.any_path(paths.parent("game/{path}")))
+    io.make_folders(system.any_path(paths.parent("{top}/{path}")))
     match file.kind {
       :file => game.save(path, "contents of {path}")
-      :link => file_details.make_symlink("nowhere", system.any_path("game/{path}"))
-      :pipe => file_details.make_pipe(system.any_path("game/{path}"), 0o600)
+      :link => file_details.make_symlink("nowhere", system.any_path("{top}/{path}"))
+      :pipe => file_details.make_pipe(system.any_path("{top}/{path}"), 0o600)
       :second_name => file_details.make_hard_link_in(game, maker.name, path)
     }
   }
@@ -118,6 +118,51 @@ test "so it does if the lift or the undo is cut short" (drawn: Drawn, stops_undo
     }
 
     expect snapshot("game") == before
+  })
+}
+
+table Shelf | path: Text {
+  beside    | "store"
+  above     | "."
+  inside    | "game/a"
+  deep      | "game/a/b"
+}
+
+// The folder beside the project has the owner's part of a second tree, with the same names.
+test "a lift into a folder that exists adds only what it says, and an undo takes just that out" (
+  drawn: Drawn,
+  stock: Drawn,
+  shelf: Shelf,
+) with scenarios {
+  after_drawn_spill(drawn, () => {
+    main_host().run_function(() => build(stock, :owner, "store"))
+    (exact, before, had) = (snapshot("."), listing("game"), listing(shelf.path))
+    lifted = run_command("lift game/bundle --in game --yes --into {shelf.path}")
+    if (had[""].mode & records.owner_may_write) == 0 {
+      expect lifted.exit_code == 2 and snapshot(".") == exact
+      return
+    }
+
+    (after, found) = (listing("game"), listing(shelf.path))
+    gone = before.keys().filter(path => not after.has(path))
+    moved = gone.filter(path => before[path].kind is not :folder)
+    expect lifted.stdout.contains("Moved {moved.size} file")
+    for path in moved {
+      expect found.get(path)?.inode == before[path].inode and not had.has(path)
+    }
+
+    for path, facts in found {
+      if had.get(path) is some(earlier) {
+        expect (facts.inode, facts.mode, facts.group)
+          == (earlier.inode, earlier.mode, earlier.group)
+      } else {
+        expect path == records.file_name or gone.any(each => paths.is_within(each, path))
+      }
+    }
+
+    wait(1h)
+    expect run_command("undo {shelf.path}").exit_code == 0
+    expect snapshot(".") == exact
   })
 }
 
