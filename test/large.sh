@@ -16,3 +16,12 @@ grep -q "Moved 5,000 files" out || die "not all were moved"
 [ "$(ls game | wc -l) $(ls game | grep -c card)" = "5000 5000" ]
 expect_exit 0 undo game-spill
 snapshot game | diff before -
+
+# So it does into a folder that has a tenth of their names.
+mkdir store
+cp bundle/icon0[0-4]* store
+snapshot store >> before
+expect_exit 1 lift game/icon2500.svg --bundle bundle --gap 1m --yes --into store
+grep -q "Moved 4,500 files" out || die "not all the others were moved"
+expect_exit 0 undo store
+{ snapshot game; snapshot store; } | diff before -
