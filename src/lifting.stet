@@ -39,8 +39,23 @@ pub fn lift(root_path: Str, selection: Selection, into: Target?, backup: Backup?
       and (from == to or (from.starts_with(records.drafts_prefix) and selection.restores.has(to)))
   }
 
-  claim before io.Folder.remove_folder_if_empty(_, path, _) {
-    selection.folders.any(folder => folder.path == path) or path.starts_with(records.drafts_prefix)
+  // The folder that --into names may also lose those that were made in it.
+  claim before io.Folder.remove_folder_if_empty(top, path, _) {
+    selection.folders.any(folder => folder.path == path)
+      or path.starts_with(records.drafts_prefix)
+      or ((into is some(target) and was_opened_at(top, target.path))
+        and (last make_record returned saved and saved.made_folders().has(path)))
+  }
+
+  // It's only removed itself if the owner didn't have it.
+  claim before io.remove_folder_if_empty(_, _) {
+    last make_record returned saved and saved.had.is_empty()
+  }
+
+  // A file that was found to have no room there is left out of the record, and so doesn't move.
+  claim before make_record(_, _, planned, _, room) {
+    (into is none or (last Target.find_room returned found and found == room))
+      and planned.files.all(file => not room.obstacles.has(file.path))
   }
 
   // The record names each file that moves.
@@ -118,6 +133,14 @@ pub fn lift(root_path: Str, selection: Selection, into: Target?, backup: Backup?
   lifted
 }
 
+spec fn was_opened_at(folder: io.Folder, absolute: Str) -> Bool {
+  any scanning.to_path(named) returned path {
+    named == absolute and any io.Folder.open_to_edit(at) returned opened {
+      identical(at, path) and opened.name == folder.name
+    }
+  }
+}
+
 // If it fails, the destination is left as it was.
 fn save_record(destination: io.Folder, path: Str, record: Record) {
   encoded = json.encode(record)
@@ -140,6 +163,10 @@ fn removable_folders(
   room: Room,
   edit lifted: Lifted,
 ) -> List<Entry> {
+  claim if succeeds {
+    every folder in result { selection.folders.has(folder) }
+  }
+
   selected = selection.files + selection.folders
   holders = plans.folders_above(selected)
   for folder in selection.folders {
@@ -176,6 +203,12 @@ fn make_record(
       if state.is_to_remove { selection.folders.any(folder => folder.path == state.path) }
     }
   }
+
+  claim if succeeds { result.files == selection.files.map(file => file.path) }
+
+  // No folder that was found in the destination is recorded as the cleanup's own.
+  claim if succeeds { result.had == room.had.values() }
+  claim if succeeds { result.made_folders().all(path => not room.had.has(path)) }
 
   to_remove = Set.of(selection.folders.map(folder => folder.path))
   var affected = selection.folders_used()

@@ -236,6 +236,9 @@ fn lift(stray: cli.File, options: Lift, backup: Source?) -> u8 {
     not is_confirmed or options.yes or confirm returned true
   }
 
+  // The owner isn't asked until the folder that he named has been checked.
+  claim before confirm(_) { options.into is none or Target.check returned _ }
+
   // What's carried out is the plan that was shown.
   claim before plans.Plan.select(plan, _) { last investigate returned shown and shown.plan == plan }
   claim before lifting.lift(root, selection, _, saved) {

@@ -40,6 +40,8 @@ pub fn Record.mode(self) -> Int? {
 
 // A record from before `made` has a new folder for each of its `folders`.
 pub fn Record.made_folders(self) -> List<Text> {
+  claim if @made is some(listed) { result == listed }
+
   @made else @folders.map(folder => folder.path).filter(path => not path.is_empty())
 }
 

@@ -29,6 +29,17 @@ pub table Refusal | message: Str {
 }
 
 pub fn undo(lifted_path: Str, moved_root: Text?) -> Undone {
+  // It removes no folder but the drafts' and those that the record says the cleanup made.
+  claim before io.Folder.remove_folder_if_empty(_, path, _) {
+    path.starts_with(records.drafts_prefix)
+      or (last read_record returned saved and saved.made_folders().has(path))
+  }
+
+  // That includes the lifted folder itself.
+  claim before io.remove_folder_if_empty(_, _) {
+    last read_record returned saved and saved.had.is_empty()
+  }
+
   lifted = io.Folder.open_to_edit(scanning.to_path(lifted_path))
   record = read_record(lifted)
   if moved_root is none and not is_root_in_place(record) { fail Refusal.root_is_gone }
