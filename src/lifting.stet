@@ -146,7 +146,7 @@ fn save_record(destination: io.Folder, path: Str, record: Record) {
   encoded = json.encode(record)
   destination.save_new(records.file_name, encoded, mode: record.mode()) catch e {
     // A save can fail after it has named the file, or because another cleanup has just begun there.
-    found = destination.read(records.file_name) catch io.Error { reason: :missing, .. } { [] }
+    found = destination.read(records.file_name) catch _ { [] }
     if found == encoded.bytes { destination.remove(records.file_name, durable: false) }
 
     destinations.restore_dates(destination, record.had)
