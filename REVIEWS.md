@@ -73,3 +73,109 @@ README.md or NOTES.md allows each of these. I tried them, and they could hurt.
 - **With no clean copy, `--yes` can move your own work.** Pointing to my rules.md by mistake lifted
   the files that I had made with it. A drawing that I had copied over a spilled file by `cp -p` was
   also lifted, after a `chmod -R`. Both were listed first, and nothing was deleted.
+
+## 2027-01-09, of f013d86
+The code is the same as in the review above, whose three bugs are still open. That one mostly tried
+`--into` and the undo, so I tried how the spill is traced, and archives. I ran the built program on
+ext4 as root, so permissions still haven't been tried. Apart from the bugs below, these went well:
+
+- Archives with read-only folders or links that lead out of them, a zip backup's dates in a time
+  zone other than UTC, `--gap` from 0s to 100000d, and a spill made by `mv`.
+- 3,000 folders and a path 150 deep, with only 256 open files allowed.
+- 50,000 files copied into a project of 210,000: 2 s to show, 6 s with a clean copy and 2,000
+  `--keep`s, 9 s to lift with 10,000 restores, and 1 s to undo.
+
+Below, the bundle's files are dated 2019, and a few seconds pass between steps, unless I say otherwise.
+
+### Bugs, worst first
+**1. Another user's set-ID file comes back from a tar backup as set-ID root.** game/tool belongs to
+user 1234, with mode 4755, and game/ also has rules.md. I run `tar czf old.tgz game`, and unpack
+icons.tar, which has bow.png and another `tool`, into game/. Then, as root:
+
+    unspill lift game/bow.png --bundle icons.tar --backup old.tgz
+
+- Right: mode 755, as a `cp -a` backup of the same folder gives. By NOTES.md, a restored copy loses
+  its set-ID bits "if its owner or group differs from the backup's".
+- Seen: game/tool is `-rwsr-xr-x root root`, with exit 0 and no warning. So that user's program now
+  runs as root for whoever starts it. The set-group bit is kept in the same way.
+
+**2. One large file stretches the spill back over my earlier work.** I make rules.md, cards/a.txt,
+cards/b.txt and, right after those, a rulebook.pdf of 300 MB. Twenty seconds later:
+
+    cp -r icons/. game && chmod -R g+w game
+    unspill lift game/bow.png --yes
+
+- Right: only axe.png and bow.png move, as happens when rulebook.pdf has 1 MB. By rule 4, what I had
+  before the spill stays. The accepted limits only cover what I made within `--gap` of the spill.
+- Seen: the spill is said to have taken 21.4 s. All my files are listed and lifted, cards/ is
+  removed, game/ is empty, and the exit code is 0. The undo does put them back.
+
+It also happens with no chmod and no yes. I make a small board.tif, and 20 seconds later `cp -r`
+writes the bundle's board.tif of 300 MB into it. `lift game/bow.png --bundle icons` should list it as
+probably overwritten, and leave it. It's lifted unasked, and nothing says that mine was overwritten.
+
+**3. If the unpacker skipped a file of mine, pointing to it lifts my files unasked.** I had copied
+axe.png and bow.png from the pack into game/ on purpose. Later I unzip all five icons there by
+mistake, and answer `N` when unzip asks whether to replace mine. (`tar --skip-old-files` does the same.)
+
+    unspill lift game/bow.png --bundle icons.zip
+
+- Right: my two stay, or I'm refused, or at least asked. README.md says to point to any file that
+  matches the clean copy, and rule 4 holds "whichever stray I point to". After `cp -r` in place of
+  unzip, the same stray gives the right list.
+- Seen: no question, my two files are moved, and the exit code is 0. The three real strays stay, as
+  "the same as the bundle's but from another time".
+
+**4. With no clean copy, part of a spill is missed without a hint.** game/ has my rules.md,
+.gitignore and art/map.png, and old/ is a backup. I unpack art/axe.png and another .gitignore there:
+
+    unspill lift game/art/axe.png --yes --backup old
+
+- Right: .gitignore is lifted and mine restored, as `show` lists with `--in game`, or at least I get
+  the hint to use `--in`. By NOTES.md, the search climbs if the spill "left a file right beside" the
+  stray's folder, and weaker signs get that hint.
+- Seen: "Spilled into …/game/art/", "The backup is of …/game/", "Restored 0 files" and exit 0. My
+  .gitignore is still overwritten, and isn't mentioned.
+
+A tar of art/axe.png and png/32/axe.png gets no hint either. The new game/png/ stays, unmentioned.
+
+**5. A bundle can choose where `undo` puts its files.** icons.tar has bow.png, a file at some path P,
+and this .unspill-undo.json. On ext4, the top folder's inode is always 2.
+
+    {"root":"","root_inode":2,"files":["P"],"folders":[]}
+
+After the spill, `lift game/bow.png` says that it "has already been lifted", so I try `undo game`.
+
+- Right: it's refused, since nothing was ever lifted. By NOTES.md, `undo` goes to "the very folder
+  that was cleaned". A stranger's archive mustn't put files outside my project.
+- Seen: no question, "Put 1 file back in /." and exit 1. The bundle's file is now at /P, which can be
+  any unused name in a folder that I can write to.
+
+**6. The backup isn't consulted for a file that tar was cut off in.** game/ has my rules.md and
+board.png, and old/ is a backup. The bundle has axe.png and a board.png of 3 MB, and its download was
+cut short: `head -c 1M icons.tar | tar x -C game`.
+
+    unspill lift game/axe.png --yes --backup old
+
+- Right: board.png is restored, or is listed as overwritten, as it is with `--bundle`. README.md
+  promises one of those where the spill wrote a file and the backup has another version.
+- Seen: it's only "Staying, from the same moment but unlike the bundle", with "Restored 0 files" and
+  exit 0. Nothing says that mine is gone.
+
+**7. Hard links at the end of a large tar are taken for my later changes.** The tar has 40,000 files
+in png/, and then white/, with hard links to the first 2,000. It takes 1.2 s to unpack, and I touch
+nothing. Then I run `unspill lift game/png/39999.png --yes`.
+
+- Right: all 42,000 move, and both folders go, since nothing has changed since the spill.
+- Seen: 3,822 are "Staying, changed or added since the spill", both folders stay, and the exit code
+  is 0. With `--bundle`, they're asked about as touched since.
+
+### For the owner to decide
+- **A tar that I unpacked with `--strip-components=1` can't be the clean copy.** The stray "isn't in
+  the clean copy of the bundle", though it is. A backup may be wrapped in a top folder. Should this?
+- **Ctrl-C while a backup is being unpacked leaves it in `$TMPDIR`.** I found 328 MB there.
+- **A bundle that's dated ahead, as from another time zone, can't be lifted again without a clean
+  copy,** if the undo came after that date. The untouched stray "has been edited since it arrived".
+- **Deleting strays by hand can misalign the clean copy.** The bundle had the same LICENSE at its top
+  and in big/. I deleted the top's strays and pointed to big/LICENSE. Only that was listed to move, and
+  big/orc.png was called "unlike the bundle".
