@@ -89,3 +89,23 @@ expect_as_backed_up() {
   [ "$(stat -c '%a %Y' "$1/README.md" "$1/art/axe.png")" = \
     "$(stat -c '%a %Y' old/README.md old/art/axe.png)" ] || die "$1 has other modes or dates"
 }
+
+# Makes the folder CASE, with my game/ and the bundle icons/, which has axe.png, bow.png and any
+# other files that are named.
+make_case() {
+  mkdir -p "$1/game" "$1/icons"
+  chmod +t "$1"
+  echo "my rules" > "$1/game/rules.md"
+  (
+    cd "$1/icons"
+    shift
+    for name in axe.png bow.png "$@"
+    do mkdir -p "$(dirname "$name")" && echo "picture of $name" > "$name"; done
+  )
+}
+
+# Gives that bundle's files an old date, and packs it as icons.tar.
+pack_icons() {
+  find "$1/icons" -exec touch -h -d 2019-05-05 {} +
+  tar cf "$1/icons.tar" -C "$1/icons" .
+}
