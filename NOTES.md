@@ -1,9 +1,9 @@
 # Notes
 
 ## Open questions about the spec
-- **What if the folder that `--into` names already has one of the bundle's names?** The ticket
-  doesn't say, and rule 5 forbids replacing it. I've taken it that the bundle's file stays in the
-  project and is listed as left undone, even if the two are the same, and that the others move.
+- **Should `undo` always need `--in` on a disk with no birth times?** There a folder is known only by
+  its inode, so rule 14 fails if a stranger guesses those of two folders on that disk, and the path
+  of one. I've let `undo` go on working unaided there, since the ticket leaves the rest as it is.
 
 ## Rules that must always hold
 1. A folder that holds any of my files is never removed.
@@ -22,6 +22,8 @@
 11. The backup never changes, and no half-written copy ever has my file's name.
 12. Each file that a lift says it moved is in the folder that I named, under its own path.
 13. A lift that's refused, or that moves and removes nothing, leaves that folder as it was.
+14. Nothing that a bundle holds, links included, can make `undo` put anything outside the folder that
+    I cleaned, or the one that I give to `--in`. Restored copies are set aside in the lifted folder.
 
 ## Limits that the owner has accepted
 - Confirmation is enough where the times can't tell. With no clean copy, these look just like the
@@ -105,8 +107,10 @@
   destination that `lift` makes.
 - Files come back as the same inodes. Removed folders are made anew, with their mode, owner,
   extended attributes and modification date. A folder that the owner has used since keeps its date.
-- `undo` goes to the very folder that was cleaned, even from a copy of the lifted folder, unless
-  `--in` names another. A folder with `.unspill-undo.json` in it counts as a lifted one.
+- Without `--in`, `undo` needs the very folder that the lift filled, under any name, and the very
+  one that was cleaned, where it was. Each is known by its inode and birth time, and both have to be
+  on one disk. Records from before birth times were saved always need `--in`.
+- A folder with anything named `.unspill-undo.json` in it counts as a lifted one.
 - If a name has been taken, `undo` leaves that file in the lifted folder, and can be run again. A
   file that was edited in the lifted folder goes back as it is.
 
@@ -131,9 +135,10 @@
   A link that leads nowhere isn't a folder. The report and the undo command give the real path.
 - The folder gains only the record, what's lifted, and the folders that hold that. An empty folder
   of the bundle's counts as lifted. Folders that were there keep their modes and owners.
-- A file is left undone if its name is taken there when the lift begins, even by a stray that's
-  about to move. So it is if the way to it is a file, a link, another disk, the backup, an earlier
-  cleanup or a folder that I can't write to. The same goes for an empty folder of the bundle's.
+- A file is left undone if its name is taken there when the lift begins, even by the same contents
+  or by a stray that's about to move. So it is if the way to it is a file, a link, another disk, the
+  backup, an earlier cleanup or a folder that I can't write to. The same goes for an empty folder of
+  the bundle's.
 - In a folder that I already had, only the user who lifted can read the record. The lifted files and
   my restored copies are as open as that folder and their own modes make them.
 - `undo` removes only the folders that the lift made, and not one that I've put something in. Mine

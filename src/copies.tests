@@ -1,7 +1,7 @@
 // Restores overwritten files from a backup, and undoes that.
 import server/scenarios { main_host, read_file, remove_file, run_command, wait }
 import ./backed_up {
-  in_2020, listed, make, set_metadata, unpack, versions, with_project, write_into,
+  in_2020, listed, make, refusal, set_metadata, unpack, versions, with_project, write_into,
 }
 import ./snapshots { listing, snapshot }
 import ./paths
@@ -163,14 +163,15 @@ test "a bundle's file isn't taken for a draft" with scenarios {
   })
 }
 
-test "a record from before there were backups can still be undone" with scenarios {
+test "a record from before there were backups can still be undone, with --in" with scenarios {
   after_tar(() => {
     before = snapshot("game")
     expect run_command("lift game/bow.png --bundle icons").exit_code == 0
     path = "game-spill/{records.file_name}"
     (old_fields, some(_)) = (read_file(path) else "").cut_text(`,"copies":`) else panic("no copies")
     write_into(path, old_fields + "}")
-    expect run_command("undo game-spill").exit_code == 0 and snapshot("game") == before
+    expect refusal("undo game-spill").contains("--in")
+    expect run_command("undo game-spill --in game").exit_code == 0 and snapshot("game") == before
   })
 }
 

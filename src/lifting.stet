@@ -94,9 +94,10 @@ pub fn lift(root_path: Str, selection: Selection, into: Target?, backup: Backup?
   current.folders = removable_folders(root, selection, current.files, room, edit lifted)
   if current.is_empty() { return lifted }
 
-  record = make_record(root, root_path, current, into, room)
+  var record = make_record(root, root_path, current, into, room)
   destination_path = find_destination(record, into)
   destination = io.Folder.open_to_edit(scanning.to_path(destination_path))
+  record.lifted = records.identity_of(destination)
   save_record(destination, destination_path, record)
   lifted.destination = destination_path
 
@@ -221,9 +222,11 @@ fn make_record(
     affected.extend(paths.ancestors(inside))
   }
 
+  identity = records.identity_of(root)
   Record {
     root: root_path,
-    root_inode: file_details.metadata_of(root).inode,
+    root_inode: identity.inode,
+    root_born: identity.born,
     files: selection.files.map(file => file.path),
     folders: affected.keys().sorted().map(path => {
       records.with_folder(root, path, folder => records.state_of(folder, path, to_remove.has(path)))

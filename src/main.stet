@@ -140,6 +140,10 @@ fn examine(stray: cli.File, search: Search, clean_folder: Text?, backup: Source?
   survey.survey(question) catch e {
     match e {
       survey.Refusal(refusal) => fail Stopped { message: "{stray.text()} {refusal.message}" }
+      survey.AlreadyLifted(lifted) => fail Stopped {
+        message: "{stray.text()} has already been lifted, according to {lifted.record}; "
+          + "deleting that file gives up the undo, and lets you lift",
+      }
       backups.Refusal(refusal) => fail Stopped { message: "the backup {refusal.message}" }
       io.Error(failure) => fail failure
     }

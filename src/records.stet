@@ -18,6 +18,7 @@ pub const drafts_prefix = ".unspill-drafts-"
 // of that folder if the cleanup falls short, and then has only the files that did move.
 // `had` and `made` are the folders in the lifted folder that the cleanup uses: those that were
 // already there, starting with the lifted folder itself, and those that it makes.
+// `lifted` is the folder that the record was saved in. Records from early versions don't say.
 pub data Record {
   root: Text,
   root_inode: Int,
@@ -27,9 +28,27 @@ pub data Record {
   copies: List<Copy> = [],
   had: List<DatedFolder> = [],
   made: List<Text>? = none,
+  root_born: FileTime? = none,
+  lifted: Identity? = none,
 }
 
 pub Record is Json { is_saved = true }
+
+// Tells a folder from the others on its disk, whatever it's renamed to. No copy or archive can
+// carry either part, and the birth time is too fine for a stranger to guess.
+pub data Identity { inode: Int, born: FileTime? }
+
+pub fn identity_of(folder: io.Folder) -> Identity {
+  born = match FileInfo.id_of(folder.handle) {
+    :ok(facts) => facts.created.map(nanos => FileTime.from_nanos(nanos))
+    :unsupported => none
+    :failed(reason) => fail folder.error("", reason)
+  }
+
+  Identity { inode: file_details.metadata_of(folder).inode, born }
+}
+
+pub fn Record.root_identity(self) -> Identity { Identity { inode: @root_inode, born: @root_born } }
 
 pub fn Record.is_in_owners_folder(self) -> Bool { not @had.is_empty() }
 

@@ -1,7 +1,7 @@
 // Undoes from records that a stranger has forged, and checks that nothing gets out.
 import json
 import server/scenarios { read_file, run_command, wait }
-import ./backed_up { make, unpack, with_project }
+import ./backed_up { make, refusal, unpack, with_project }
 import ./paths
 import ./snapshots { listing, snapshot }
 
@@ -92,5 +92,16 @@ test "with --in, only that folder and the lifted one change" (forgery: Forgery) 
     before = outside(["given", forgery.place.path])
     _ = run_command("undo {forgery.place.path} --in given")
     expect outside(["given", forgery.place.path]) == before
+  })
+}
+
+test "a stray that's refused because of a record is told which, whatever that is" with scenarios {
+  with_project(() => {
+    unpack("game", :tar)
+    folder = each("game", "game/big")
+    make("{folder}/{file_name}", "nowhere", each(:file, :link, :folder))
+    why = refusal("{each("show", "lift")} game/big/orc.png {each("--bundle icons", "--in game")}")
+    expect why.contains("/here/{folder}/{file_name}; deleting that file gives up the undo")
+    expect refusal("undo {folder}").contains("--in")
   })
 }

@@ -46,7 +46,6 @@ pub fn Survey.keep(edit self, absolute: Str) -> Bool {
 pub table Refusal | message: Str {
   not_a_file      | "isn't a regular file; point to one of the bundle's files"
   outside_folder  | "isn't inside the folder given by --in"
-  already_lifted  | "has already been lifted"
   inside_bundle   | "is part of the clean copy; point to a file in your project"
   inside_backup   | "is part of the backup; point to a file in your project"
   not_in_bundle   | "isn't in the clean copy of the bundle"
@@ -55,6 +54,9 @@ pub table Refusal | message: Str {
   unclear         | "changed just as other files arrived; point to another stray, or lower --gap"
   may_be_owners   | "may be a file of yours that the spill overwrote; point to another stray"
 }
+
+// The stray is in a folder that counts as a lifted one, because of the file at this absolute path.
+pub data AlreadyLifted { record: Text }
 
 pub fn survey(question: Question) -> Survey {
   stray_path = scanning.to_path(question.stray)
@@ -131,7 +133,10 @@ fn survey_folder(root: Str, question: Question, bundle: Bundle?) -> Survey {
 
   relative = paths.below(question.stray, root) else fail Refusal.outside_folder
   folder = io.Folder.open_to_read(scanning.to_path(root))
-  if folder.exists(records.file_name) { fail Refusal.already_lifted }
+  for above in paths.ancestors(relative) {
+    record = paths.join(above, records.file_name)
+    if folder.exists(record) { fail AlreadyLifted { record: "{root}/{record}" } }
+  }
 
   tree = scanning.scan(folder, entry => {
     path = "{root}/{entry.path}"

@@ -23,12 +23,18 @@ pub data Undone {
 
 pub table Refusal | message: Str {
   no_record       | "holds no record of a cleanup"
-  damaged_record  | "holds a record that can't be read"
+  damaged_record  | "holds a record that can't be read, so it can't be undone, even with --in"
+  foreign_record  | "may not be the folder that your lift filled; if you trust it, say with --in where its files go"
   is_root         | "is the lifted folder, so --in has to name another"
   root_is_gone    | "was lifted from a folder that has been moved or replaced; name it with --in"
 }
 
 pub fn undo(lifted_path: Str, moved_root: Text?) -> Undone {
+  // Without --in, it moves nothing until it has found the very folders that the record is of.
+  claim before io.Folder.rename_new(_, _, _, _, _) {
+    moved_root is not none or open_cleaned_folder returned _
+  }
+
   // It removes no folder but the drafts' and those that the record says the cleanup made.
   claim before io.Folder.remove_folder_if_empty(_, path, _) {
     path.starts_with(records.drafts_prefix)
@@ -42,10 +48,13 @@ pub fn undo(lifted_path: Str, moved_root: Text?) -> Undone {
 
   lifted = io.Folder.open_to_edit(scanning.to_path(lifted_path))
   record = read_record(lifted)
-  if moved_root is none and not is_root_in_place(record) { fail Refusal.root_is_gone }
-
   var undone = Undone { root: moved_root else record.root }
-  root = io.Folder.open_to_edit(scanning.to_path(undone.root))
+  root = if moved_root is some(given) {
+    io.Folder.open_to_edit(scanning.to_path(given))
+  } else {
+    open_cleaned_folder(record, lifted)
+  }
+
   if file_details.metadata_of(root).is_same_file(file_details.metadata_of(lifted)) {
     fail Refusal.is_root
   }
@@ -85,16 +94,30 @@ pub fn withdraw(
 }
 
 fn read_record(lifted: io.Folder) -> Record {
-  saved = lifted.read(records.file_name) catch io.Error { reason: :missing, .. } {
-    fail Refusal.no_record
-  }
+  facts = file_details.metadata_in(lifted, records.file_name) else fail Refusal.no_record
+  if facts.kind is not :file { fail Refusal.damaged_record }
 
+  saved = lifted.read(records.file_name)
   json.decode_saved<Record>(saved) catch _ { fail Refusal.damaged_record }
 }
 
-// The inode also keeps a record that came in someone's archive from choosing where its files go.
-fn is_root_in_place(record: Record) -> Bool {
-  file_details.metadata(scanning.to_path(record.root), follow: true)?.inode == record.root_inode
+// A record may have come in a stranger's bundle, or with a copy of the project. So it only gets to
+// say where files go if it's of these very folders.
+fn open_cleaned_folder(record: Record, lifted: io.Folder) -> io.Folder {
+  if record.lifted != records.identity_of(lifted) { fail Refusal.foreign_record }
+
+  path = scanning.to_path(record.root)
+  if io.stat(path)?.kind != :folder { fail Refusal.root_is_gone }
+
+  root = io.Folder.open_to_edit(path)
+  if records.identity_of(root) != record.root_identity() { fail Refusal.root_is_gone }
+
+  // A snapshot of a whole disk has the same inodes and birth times.
+  if file_details.metadata_of(root).device != file_details.metadata_of(lifted).device {
+    fail Refusal.foreign_record
+  }
+
+  root
 }
 
 // Returns none unless there's a folder at `path`, with no link on the way to it.

@@ -16,8 +16,11 @@ pub fn note_birth(inode: Int, time: FileTime) {
 
 pub Births is FileInfo {
   fn id_of(self, f: system.OpenFile) -> FileInfo.id_of {
-    :ok(facts) = FileInfo.stat_of(f) else return :unsupported
-    marker = file_details.metadata("/births/{facts.inode}", follow: false) catch _ { none }
+    :ok(facts) = FileInfo.stat_of(f) else return :failed(:other)
+    marker = file_details.metadata("/births/{facts.inode}", follow: false) catch e {
+      return :failed(e.reason)
+    }
+
     :ok(FileIdentity { mount: facts.device, created: marker?.modified.to_nanos() })
   }
 
