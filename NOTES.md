@@ -24,6 +24,7 @@
 13. A lift that's refused, or that moves and removes nothing, leaves that folder as it was.
 14. Nothing that a bundle holds, links included, can make `undo` put anything outside the folder that
     I cleaned, or the one that I give to `--in`. Restored copies are set aside in the lifted folder.
+15. A restored file is never set-ID for a user or group other than the one that it had in the backup.
 
 ## Limits that the owner has accepted
 - Confirmation is enough where the times can't tell. With no clean copy, these look just like the
@@ -125,7 +126,8 @@
 - A file that I've saved anew since the spill is "Overwritten, but staying" only if a clean copy has
   its name. One that `cp` wrote into and that I've then edited is also listed as probably overwritten.
 - A restored copy belongs to whoever lifts. It has no extended attributes or second names, and loses
-  its set-ID bits if it's from a zip or if its owner or group differs from the backup's.
+  its set-ID bits if it's from a zip or if its owner or group differs from the backup's. Those go by
+  their numbers, in a tar too.
 - For `undo`, a restored file has changed if its contents, mode or date have.
 - The unfinished copies of a lift that was killed are the program's own, and `undo` removes them.
 

@@ -3,6 +3,8 @@
 import exec { any_argument }
 import file_details
 import io
+import ./copies { set_id_bits }
+import ./listings { Owner }
 import ./scanning
 
 pub data NotUnpacked { why: Text }
@@ -35,18 +37,40 @@ fn unpack(archive: Path, folder: Path) {
   }
 
   result = exec.run(command) catch e { fail NotUnpacked { why: "{e}" } }
-  open_up(io.Folder.open_to_edit(folder))
+  top = io.Folder.open_to_edit(folder)
+  unpacked = open_up(top)
 
   // unzip exits with 1 after a mere warning, such as one about backslashes in names.
   if not (result.status == :exited(0) or (is_zip and result.status == :exited(1))) {
     fail NotUnpacked { why: result.error.utf8_lossy().trim().cut('\n').0 }
   }
+
+  // The files now belong to whoever runs this, and a set-ID bit mustn't come to stand for him.
+  set_id_files = unpacked.filter_map(entry => {
+    facts = try file_details.metadata_in(top, entry.name)
+    if facts.kind is :file and (facts.mode & set_id_bits) != 0 { (entry.name, facts) } else { none }
+  })
+
+  owners = if is_zip or set_id_files.is_empty() { Map() } else { owners_in_tar(archive) }
+  for (path, facts) in set_id_files {
+    if owners.get(path) != Owner { user: facts.user, group: facts.group } {
+      file_details.set_metadata(top, path, mode: facts.mode & ~set_id_bits)
+    }
+  }
+}
+
+// A tar that can't list them in this way vouches for none.
+fn owners_in_tar(archive: Path) -> Map<Text, Owner> {
+  command: Command = "tar -tv --numeric-owner --quoting-style=c -f {any_argument(archive)}"
+  result = exec.run(command) catch e { fail NotUnpacked { why: "{e}" } }
+  listings.owners_in(result.output_if_ok() else return Map())
 }
 
 // The temporary folder couldn't be removed if the archive had left a read-only folder in it.
-fn open_up(top: io.Folder) {
+// Returns all that's below `top`.
+fn open_up(top: io.Folder) -> List<io.Entry> {
   file_details.set_metadata(top, mode: 0o700)
-  _ = top.walk(enter: path => {
+  top.walk(enter: path => {
     file_details.set_metadata(top, path, mode: 0o700)
     true
   })

@@ -10,7 +10,7 @@ import ./entries { Stamp }
 import ./records { Copy }
 import ./scanning
 
-const set_id_bits = 0o6000
+pub const set_id_bits = 0o6000
 
 // Copies the file or link at `original` in the backup to `draft`, to stand in for `path`.
 pub fn make_draft(
