@@ -1,6 +1,7 @@
-import server/scenarios { read_file, remove_file, run_command, wait }
+import file_details
+import server/scenarios { main_host, read_file, remove_file, run_command, wait }
 import ./backed_up {
-  listed, make, make_project, refusal, set_metadata, unpack, with_project, write_into,
+  listed, make, make_project, my_files, refusal, set_metadata, unpack, with_project, write_into,
 }
 import ./snapshots { listing, snapshot }
 import ./workshop
@@ -141,5 +142,115 @@ test "the only guess that's left is a leftover of a file that the backup lacks" 
     expect listed(run_command("show game/bow.png").stdout, "Possibly overwritten").size == 5
     expect listed(run_command("show game/bow.png --backup old").stdout, "Possibly overwritten")
       == ["bow.png (your bow.png~ is older than the spill)"]
+  })
+}
+
+const common_names: [Text; 4] = ["README.md", "rules.md", "art/map.png", "art/expansion"]
+
+// Which of game/, game/expansion/ and the bundle have a name. I may delete mine after the backup.
+data Holders { game: Bool, expansion: Bool, bundle: Bool, is_deleted: Bool }
+
+type Subject = game_before_expansion | game | expansion
+
+data Nesting { names: [Holders; 4], subject: Subject, is_wrapped: Bool }
+
+// Each file's contents say which folder it's from. Returns the paths that the backup has.
+fn make_nested(nesting: Nesting) -> List<Text> {
+  var mine = List<Text>()
+  for folder in ["game", "game/expansion"] {
+    wait(1h)
+    make(folder, "", :folder)
+    for index, name in common_names {
+      holders = nesting.names[index]
+      if not (if folder == "game" { holders.game } else { holders.expansion }) { continue }
+
+      make("{folder}/{name}", "my {folder}/{name}")
+      mine.push("{folder}/{name}")
+    }
+  }
+
+  top = if nesting.is_wrapped { "saved/copy" } else { "saved" }
+  make(top, "", :folder)
+  if nesting.subject is :game { make("{top}/expansion", "", :folder) }
+  saved = mine.filter(path => match nesting.subject {
+    :game => true
+    :game_before_expansion => not paths.is_within(path, "game/expansion")
+    :expansion => paths.is_within(path, "game/expansion")
+  })
+
+  base = if nesting.subject is :expansion { "game/expansion" } else { "game" }
+  for path in saved { make("{top}{path.trim_prefix(base)}", "my {path}") }
+  saved
+}
+
+test "whichever folder a backup is of, it's refused or gives me back my own files" (
+  nesting: Nesting,
+) with scenarios {
+  with_project(() => {
+    main_host().run_function(() => io.remove_tree("game"))
+    saved = make_nested(nesting)
+    var bundle: List<Text> = ["bow.png"]
+    for index, name in common_names {
+      holders = nesting.names[index]
+      if holders.expansion and holders.is_deleted { remove_file("game/expansion/{name}") }
+      if holders.bundle { bundle.push(name) }
+    }
+
+    unpack("game/expansion", :tar, bundle)
+    before = snapshot("game")
+    lifted = run_command(
+      "lift game/expansion/bow.png --in game/expansion --backup saved --yes --into aside"
+    )
+    if lifted.exit_code == 2 {
+      expect snapshot("game") == before
+      expect nesting.subject is not :game or not nesting.names.any(each => each.game)
+      return
+    }
+
+    for path in bundle.map(name => "game/expansion/{name}") {
+      expected: Text? = if saved.has(path) { "my {path}" } else { none }
+      expect read_file(path) == expected
+    }
+  })
+}
+
+// What the backup has for a file of mine.
+type Saved = nothing | separate_copy | second_name | bundles_version
+
+test "a backup takes no file off the list of overwrites, but by a separate copy that's the same" (
+  kinds: [Saved; 3],
+  tool: workshop.Tool,
+  has_clean_copy: Bool,
+  keeps_art: Bool,
+) with scenarios {
+  with_project(() => {
+    names = my_files[..3]
+    for index, name in names {
+      if kinds[index] is not :separate_copy { remove_file("old/{name}") }
+      if kinds[index] is :bundles_version { make("old/{name}", "picture of {paths.name(name)}") }
+      if kinds[index] is :second_name {
+        main_host().run_function(() => {
+          file_details.make_hard_link_in(
+            io.Folder.open_to_edit("/here"),
+            "game/{name}",
+            "old/{name}",
+          )
+        })
+      }
+    }
+
+    unpack("game", tool)
+    var command = "show game/bow.png"
+    if has_clean_copy { command += " --bundle icons" }
+    if keeps_art { command += " --keep game/art" }
+    report = run_command("{command} --backup old").stdout
+    warned = ["Probably overwritten", staying, "Overwritten, to restore"]
+      .flat_map(heading => listed(report, heading))
+      .map(line => Text(line.cut(' ').0))
+    for name in listed(run_command(command).stdout, "Probably overwritten") {
+      is_separate = listing("old").get(name)?.inode != listing("game")[name].inode
+      is_unchanged = is_separate and read_file("old/{name}") == read_file("game/{name}")
+      expect warned.has(name) != is_unchanged
+    }
   })
 }
