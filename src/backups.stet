@@ -17,6 +17,7 @@ pub data Backup { top: Text, base: Text }
 pub table Refusal | message: Str {
   unrelated       | "has none of the paths of your files that are older than the stray"
   ambiguous       | "fits two folders equally well; use a backup that has more of your project"
+  unclear         | "is unclear: it fits a folder above best, but may be of a nearer one; use a backup that has both, or none"
   has_stray       | "has the stray's path, so either that file is yours or the backup is too new"
 }
 
@@ -29,10 +30,17 @@ pub fn Backup.path_of(self, absolute: Str) -> Text {
 
 // `began` is when the spill into `root` did.
 pub fn line_up(source: Source, root: Str, stray: Str, began: Moment) -> Backup {
-  fits = readings(source.folder, root).map(backup => (backup, older_arrivals(backup, began)))
+  shared = readings(source.folder, root).map(backup => (backup, backup.arrivals()))
+  fits = shared.map(((backup, found)) => (backup, found.filter(time => time < began)))
   (best, arrivals) = fits.max_by(((_, found)) => found.size) else panic("the root is a reading")
   oldest = arrivals.min() else fail Refusal.unrelated
   if fits.count(((_, found)) => found.size == arrivals.size) > 1 { fail Refusal.ambiguous }
+
+  // The spill may have overwritten the very files that would have shown a nearer folder to fit.
+  if shared.any(((other, found)) => not found.is_empty() and best.lacks_folder(other.base)) {
+    fail Refusal.unclear
+  }
+
   if leaves_out(best, root, oldest) { fail Refusal.unrelated }
   if best.has(stray) { fail Refusal.has_stray }
   best
@@ -40,29 +48,35 @@ pub fn line_up(source: Source, root: Str, stray: Str, began: Moment) -> Backup {
 
 fn Backup.has(self, absolute: Str) -> Bool { look_up(@open(), @path_of(absolute)) is not none }
 
+// Whether this folder is inside the one that the backup is taken for, and isn't in the backup.
+fn Backup.lacks_folder(self, absolute: Str) -> Bool {
+  paths.below(absolute, @base) is some(path) and look_up(@open(), path)?.kind != :folder
+}
+
 // Each folder that the backup may be of.
 fn readings(folder: Str, root: Str) -> List<Backup> {
   bases = [Text(root)] + paths.ancestors(root)
   top = io.Folder.open_to_read(scanning.to_path(folder))
   if top.list_names() is [name] and look_up(top, name)?.kind == :folder {
-    // The one folder is a wrapper, or else all that the root had.
+    // The one folder is a wrapper, or else all that the root had. If that's possible, it may as
+    // well be all that a folder above had. On the way down to the root, it's as good as a wrapper.
+    is_in_root = look_up(io.Folder.open_to_read(scanning.to_path(root)), name) is not none
+    holders = bases.filter(base => is_in_root and not paths.is_within(root, "{base}/{name}"))
     bases.map(base => Backup { top: "{folder}/{name}", base })
-      + [Backup { top: folder, base: root }]
+      + holders.map(base => Backup { top: folder, base })
   } else {
     bases.map(base => Backup { top: folder, base })
   }
 }
 
-// When each file arrived that's older than the spill, and whose path the backup has.
-fn older_arrivals(backup: Backup, began: Moment) -> List<Moment> {
-  saved = backup.open()
-  base = io.Folder.open_to_read(
-    scanning.to_path(backup.base)
-  ) catch io.Error { reason: :denied, .. } {
+// When each file arrived whose path the backup has.
+fn Backup.arrivals(self) -> List<Moment> {
+  saved = @open()
+  base = io.Folder.open_to_read(scanning.to_path(@base)) catch io.Error { reason: :denied, .. } {
     return []
   }
 
-  shared_arrivals(saved, base).filter(time => time < began)
+  shared_arrivals(saved, base)
 }
 
 fn shared_arrivals(saved: io.Folder, present: io.Folder) -> List<Moment> {

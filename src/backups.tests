@@ -49,6 +49,17 @@ test "the folder with most of the backup's files is taken, and a tie is refused"
   })
 }
 
+test "a backup of one folder isn't taken for an expansion that has that folder too" with scenarios {
+  with_project(() => {
+    for path in ["saved/art/map.png", "saved/art/axe.png", "game/expansion/art/map.png"] {
+      make(path, "mine")
+    }
+
+    unpack("game/expansion", :tar, ["art/axe.png", "elf.png"])
+    expect refusal("show game/expansion/elf.png --backup saved").contains("is unclear")
+  })
+}
+
 test "a backup that doesn't fit, or has the stray, is refused" with scenarios {
   with_project(() => {
     for path in ["other.txt", "unrelated/other.txt", "closed/rules.md"] { make(path, "other") }
