@@ -25,6 +25,8 @@
 14. Nothing that a bundle holds, links included, can make `undo` put anything outside the folder that
     I cleaned, or the one that I give to `--in`. Restored copies are set aside in the lifted folder.
 15. A restored file is never set-ID for a user or group other than the one that it had in the backup.
+16. A file that's listed as probably overwritten without `--backup` is still listed with it, or
+    restored, unless the backup has a separate copy with the same contents.
 
 ## Limits that the owner has accepted
 - Confirmation is enough where the times can't tell. With no clean copy, these look just like the
@@ -122,6 +124,8 @@
 - A backup inside the project is left in place and isn't entered.
 - Only contents, or a link's target, are compared, and not modes or dates. A folder or a pipe in the
   backup counts as nothing, and a file of mine whose name a spilled folder has taken isn't restored.
+- A file that looks spilled, but is the very same file as the backup's, stays, and is listed as
+  possibly overwritten. That's how `cp` over a `cp -al` backup looks on a disk with no birth times.
 - What can't be read in the backup counts as differing, so the bundle's file is left undone.
 - A file that I've saved anew since the spill is "Overwritten, but staying" only if a clean copy has
   its name. One that `cp` wrote into and that I've then edited is also listed as probably overwritten.

@@ -113,6 +113,10 @@ pub fn compare(root: io.Folder, entry: Entry, saved: io.Folder, path: Str) -> Or
   facts = (look_up(saved, path) catch _ { return :different(none) }) else return :lacking
   if facts.kind is not :file | :link { return :lacking }
 
-  is_same = has_same_contents(root, entry, saved, path, facts) catch _ { false }
-  if is_same { :same } else { :different(facts.modified.moment()) }
+  {
+    if look_up(root, entry.path) is some(mine) and mine.is_same_file(facts) { return :second_name }
+    if has_same_contents(root, entry, saved, path, facts) { return :same }
+  } catch _ {}
+
+  :different(facts.modified.moment())
 }

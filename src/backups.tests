@@ -3,6 +3,7 @@ import server/scenarios { main_host, read_file, remove_file, run_command, wait }
 import ./backed_up {
   listed, make, make_project, my_files, refusal, set_metadata, unpack, with_project, write_into,
 }
+import ./main
 import ./snapshots { listing, snapshot }
 import ./workshop
 
@@ -225,6 +226,27 @@ test "whichever folder a backup is of, it's refused or gives me back my own file
   })
 }
 
+fn link_into_backup(name: Str) {
+  main_host().run_function(() => {
+    file_details.make_hard_link_in(io.Folder.open_to_edit("/here"), "game/{name}", "old/{name}")
+  })
+}
+
+// With no birth times, a file that cp wrote into looks like one that it made.
+test "a file that looks new stays, with a warning, if the backup has a second name for it"
+    with scenarios {
+  scenarios.run(main.main, autostart: false, () => {
+    make_project("game")
+    make("old/rules.md", "my rules.md")
+    link_into_backup("README.md")
+    unpack("game", :cp_r, ["README.md", "bow.png"])
+    lifted = run_command("lift game/bow.png --backup old --yes")
+    expect lifted.exit_code == 0 and lifted.stdout.contains("Moved 1 file ")
+    expect listed(lifted.stdout, "Possibly overwritten")
+      == ["README.md (the backup has only a second name for it)"]
+  })
+}
+
 // What the backup has for a file of mine.
 type Saved = nothing | separate_copy | second_name | bundles_version
 
@@ -239,15 +261,7 @@ test "a backup takes no file off the list of overwrites, but by a separate copy 
     for index, name in names {
       if kinds[index] is not :separate_copy { remove_file("old/{name}") }
       if kinds[index] is :bundles_version { make("old/{name}", "picture of {paths.name(name)}") }
-      if kinds[index] is :second_name {
-        main_host().run_function(() => {
-          file_details.make_hard_link_in(
-            io.Folder.open_to_edit("/here"),
-            "game/{name}",
-            "old/{name}",
-          )
-        })
-      }
+      if kinds[index] is :second_name { link_into_backup(name) }
     }
 
     unpack("game", tool)

@@ -32,9 +32,9 @@ pub type Plan {
     if found.verdict is :overwritten { found.entry.arrived() < @spill.span.start }
   }
 
-  // It doesn't move what the backup shows to be just what he had.
+  // It doesn't move what the backup shows to be just what he had, or the very file.
   claim every found in @findings {
-    if found.original is :same { not may_move(found.verdict, true) }
+    if found.original is :same | :second_name { not may_move(found.verdict, true) }
   }
 
   // Nor does it move what he has asked to keep.
@@ -170,8 +170,16 @@ pub fn Plan.settle(edit self, look_up: fn(Entry) -> Original) {
     (before, after) = ((old @findings)[index], @findings[index])
     after.entry == before.entry
       and (after.verdict == before.verdict
-        or after.original is :same
+        or after.original is :same | :second_name
         or before.verdict is :overwritten)
+  }
+
+  // What was listed as overwritten still is, or is to be restored, unless a copy is just the same.
+  claim every index in 0..@findings.size {
+    (before, after) = ((old @findings)[index], @findings[index])
+    if before.verdict is :overwritten {
+      after.verdict is :overwritten or after.is_restored(true) or after.original is :same
+    }
   }
 
   for edit found in @findings {

@@ -6,7 +6,8 @@ import ./plans { Finding, Plan }
 pub type Clue =
   | leftover(path: Text)  // an older backup or editor's file has its name
   | usual_name
-  | among_kin  // it's one of a few that landed among at least as many older files of its type
+  | among_kin    // it's one of a few that landed among at least as many older files of its type
+  | second_name  // it looks new, but the backup has the very same file
 
 pub data Replacement { path: Text, clue: Clue }
 
@@ -62,7 +63,10 @@ pub fn find(plan: Plan) -> List<Replacement> {
 pub fn find_beyond_backup(plan: Plan) -> List<Replacement> {
   saved = plan.findings.filter(each => each.original is not :lacking)
   saved_paths = Set.of(saved.map(each => each.entry.path))
+  linked =
+    saved.filter(each => each.original is :second_name and each.verdict is :unchanged | :kept)
   find(plan).filter(each => each.clue is :leftover(_) and not saved_paths.has(each.path))
+    + linked.map(each => Replacement { path: each.entry.path, clue: :second_name })
 }
 
 fn leftover_of(path: Str, older_paths: Set<Text>) -> Text? {

@@ -151,6 +151,7 @@ fn explain(clue: Clue) -> Text {
     :leftover(path) => "your {paths.name(path)} is older than the spill"
     :usual_name => "many projects have a file of this name"
     :among_kin => "it landed among your own files of this type"
+    :second_name => "the backup has only a second name for it"
   }
 }
 

@@ -6,8 +6,9 @@ import ./spill { Spill, is_dated_at_birth, was_rewritten, was_written_later, wri
 pub type Likeness = no_bundle | absent | different | same
 
 // What the backup has in place of something that the spill wrote. If it can't be read, it counts as
-// different, and may have no date.
-pub type Original = lacking | same | different(modified: Moment?)
+// different, and may have no date. A second name for the very same file, as `cp -al` makes, shows
+// that the owner had the file, but not what was in it.
+pub type Original = lacking | second_name | same | different(modified: Moment?)
 
 // The folder that an entry is in: one that the spill made, or one of the owner's. His hidden ones,
 // such as .git, are where his own programs write at any time.
@@ -209,8 +210,8 @@ pub fn judge_folder(
 
 // Judges again a file that the spill wrote, now that it has been looked up in the backup.
 pub table settle(verdict: Verdict, likeness: Likeness, original: Original) -> Verdict {
-  :intruder or :suspect | _     | :same         => :unchanged
-  :overwritten          | _     | :same         => :owners
-  :overwritten          | :same | :different(_) => :swappable
-  _                     | _     | _             => verdict
+  :intruder or :suspect | _     | :same or :second_name => :unchanged
+  :overwritten          | _     | :same                 => :owners
+  :overwritten          | :same | :different(_)         => :swappable
+  _                     | _     | _                     => verdict
 }
