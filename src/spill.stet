@@ -188,9 +188,12 @@ fn is_overwritten<E>(
 // The microseconds that writing a file may take: half a second, plus a second for each 10 MB.
 pub spec fn writing_micros(file: Entry) -> Int { 500_000 + max(file.stamp.size, 0) / 10 }
 
-// Whether the entry had been written more than `gap` before `time`.
+// Whether the entry had been written more than `gap` before `time`. If it's dated by a write of its
+// own, that says when, whatever its size is and whatever has changed its status since.
 spec fn was_settled(entry: Entry, gap: Duration, time: Moment) -> Bool {
   (time - entry.arrived()).micros() > writing_micros(entry) + gap.micros()
+    or (entry.arrived() <= entry.modified() <= entry.changed()
+      and (time - entry.modified()).micros() > 500_000 + gap.micros())
 }
 
 pub fn trace_spill<E>(
