@@ -58,21 +58,33 @@ pub fn are_born_together(first: Entry, second: Entry) -> Bool {
   instant(first.arrived()).widened(time_per_file).has(second.arrived())
 }
 
-// Whether something else was born well before the file's last change. Files are unpacked one at a
-// time, so this one was complete by then. `births` is sorted.
+// Whether its date is that of a write on this disk, and not one that it came with.
+fn has_own_date(entry: Entry) -> Bool { entry.arrived() <= entry.modified() <= entry.changed() }
+
+// Whether something else was born before the file's last write, or well before its last change.
+// Files are unpacked one at a time, so this one was complete by then. `births` is sorted.
 fn was_overtaken(file: Entry, births: [Moment]) -> Bool {
   if file.changed() - file.arrived() <= time_per_file { return false }
 
   next = births.get(births.partition_point(birth => birth <= file.arrived())) else return false
-  file.changed() - next > time_per_file
+  file.changed() - next > time_per_file or (was_written_later(file) and next < file.modified())
+}
+
+// A status change may be a chmod, so it only stands for a write if the tool may have hidden that
+// under the bundle's date.
+fn last_write(entry: Entry, may_keep_dates: Bool = true) -> Moment {
+  if has_own_date(entry) { return entry.modified() }
+  if may_keep_dates { entry.changed() } else { entry.arrived() }
 }
 
 // The time that it took to write the entry. A large file would otherwise look like a pause.
-fn arrival(entry: Entry, births: [Moment] = []) -> Span {
+fn arrival(entry: Entry, births: [Moment] = [], may_keep_dates: Bool = true) -> Span {
   if not entry.is_folder()
       and 0s <= entry.changed() - entry.arrived() <= longest_write(entry)
       and not was_overtaken(entry, births) {
-    Span { start: entry.arrived(), end: entry.changed() }
+    written = last_write(entry, may_keep_dates)
+    end = if entry.changed() - written <= time_per_file { entry.changed() } else { written }
+    Span { start: entry.arrived(), end }
   } else {
     instant(entry.arrived())
   }
@@ -80,10 +92,8 @@ fn arrival(entry: Entry, births: [Moment] = []) -> Span {
 
 // When a tool that keeps the bundle's dates, or one that doesn't, may have written into the file.
 fn overwriting(file: Entry, keeps_dates: Bool) -> Span? {
-  has_own_date = is_dated_from(file, instant(file.changed()))
-  if file.kind is not :file or is_dated_at_birth(file) or (keeps_dates and has_own_date) {
-    return none
-  }
+  is_fresh = is_dated_from(file, instant(file.changed()))
+  if file.kind is not :file or is_dated_at_birth(file) or (keeps_dates and is_fresh) { return none }
 
   end = if keeps_dates { file.changed() } else { file.modified() }
   Span { start: end - time_for_bytes(file), end }
@@ -229,7 +239,7 @@ pub fn trace_spill<E>(
   }
 
   births = entries.filter_map(entry => entry.born).sorted()
-  arrivals = entries.map(entry => arrival(entry, births))
+  arrivals = entries.map(entry => arrival(entry, births, not is_dated_at_birth(stray)))
   last_change = instant(stray.changed())
   nearby = burst(last_change, arrivals, gap)
   was_overwritten = is_overwritten(stray, entries, nearby, gap, compare)

@@ -32,12 +32,18 @@ test "nor is a file that the spill overwrote" {
 }
 
 test "the time that a large file takes isn't a pause, but a later edit doesn't bridge one" {
-  var slow = file("video", 50_100, changed: 58_000)
+  var slow = file("video", 50_100, modified: 58_000)
   others = [file("a", 50_000), file("b", 58_100)]
   expect trace_first([others[0], slow, others[1]]).span == span(50_000, 50_100)
 
   slow.stamp.size = 200_000_000
   expect trace_first([others[0], slow, others[1]]).span == span(50_000, 58_100)
+}
+
+test "a chmod of a large file isn't taken for the end of its writing" {
+  var rulebook = file("rulebook", 30_000, modified: each(30_300, 7), changed: 50_010)
+  rulebook.stamp.size = 300_000_000
+  expect trace_first([file("bow", 50_000, changed: 50_010), rulebook]).span == span(50_000, 50_010)
 }
 
 test "an edit of a large file isn't taken for a slow write, if others were born in between" {
