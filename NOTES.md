@@ -38,6 +38,8 @@
     came within `--gap` of it.
   - On a disk with no birth times, any file of mine that changed along with the stray, which after a
     `chmod -R` is all of them.
+- Where the times can't tell a slow copy from a large file of mine, it's enough that I'm warned and
+  asked. README.md gives the cases.
 - With a clean copy, the same goes only for something of mine that's identical to the bundle's. That
   moves unasked if I made it within `--gap`, or it has no birth time and its status changed then.
 - Both hold for restores too, in spite of rule 10. If such a file differs from the backup, the
@@ -75,6 +77,7 @@
   folder or beside something that's untouched since before the spill.
 - With no clean copy, a file that `cp -r` was very slow to write can't be told from an edited one,
   and stays. That's over half a second, plus a second per 10 MB.
+- A `chmod -R` after a slow copy makes that copy count as a pause, or as my first change.
 - My first change to a spilled file, in a pause, ends the spill whatever `--gap` says. The hint to
   raise `--gap` names the file that it would take in.
 - With no clean copy, a freshly dated file that arrived in a hidden folder of mine stays, since my

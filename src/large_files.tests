@@ -103,6 +103,13 @@ fn Case.mimics_slow_copy(self, slot: Slot) -> Bool {
   slot.mine is some(:large | :slow) and slot.is_dated and @tool.dates_files and @ends_with_chmod
 }
 
+// A chmod wipes out the only sign that `cp -a` leaves. And it makes the slow copy of a new file
+// look like an edit, which ends the spill. NOTES.md gives both limits.
+fn Case.hides_overwrites(self) -> Bool {
+  has_slow_copy = @slots.any(slot => slot.mine is none and slot.bundled == :slow)
+  @ends_with_chmod and not @has_clean_copy and (@tool is :cp_a or has_slow_copy)
+}
+
 fn check(case: Case) {
   plan = case.plan() catch spill.UnclearStray(_) { return }
   guesses = replacements.find(plan).map(each => each.path)
@@ -116,8 +123,7 @@ fn check(case: Case) {
       expect case.slots.any(each => case.mimics_slow_copy(each)) and not guesses.is_empty()
     }
 
-    // A chmod wipes out the only sign that `cp -a` leaves.
-    if case.is_overwritten(slot) and not (case.tool is :cp_a and case.ends_with_chmod) {
+    if case.is_overwritten(slot) and not case.hides_overwrites() {
       expect found.verdict is :overwritten or guesses.has(found.entry.path)
     }
   }

@@ -27,6 +27,11 @@ pub type Plan {
   // Wherever a plan is made or changed, it endangers none of the owner's work.
   claim every found in @findings { not endangers_owners_work(found, @spill) }
 
+  // What may be his doesn't move unasked.
+  claim every found in @findings {
+    if @spill.is_unsure_of(found.entry) { not may_move(found.verdict, false) }
+  }
+
   // Only what's older than the spill can have been written into by it.
   claim every found in @findings {
     if found.verdict is :overwritten { found.entry.arrived() < @spill.span.start }
@@ -95,6 +100,10 @@ pub fn make_plan<E>(tree: Tree, spill: Spill, compare: fn(Entry) -> Likeness fai
     findings.push(Finding { entry, likeness, verdict, home })
   }
 
+  for edit found in findings {
+    if found.verdict is :intruder and spill.is_unsure_of(found.entry) { found.verdict = :unsure }
+  }
+
   Plan { spill, findings }
 }
 
@@ -103,6 +112,7 @@ spec fn is_plainly_spilled(found: Finding, spill: Spill) -> Bool {
     and found.likeness == :same
     and spill.span.has(found.entry.arrived())
     and spill.span.has(found.entry.changed())
+    and not spill.is_unsure_of(found.entry)
 }
 
 spec fn endangers_owners_work(found: Finding, spill: Spill) -> Bool {
@@ -194,7 +204,7 @@ pub fn Plan.settle(edit self, look_up: fn(Entry) -> Original) {
 fn was_written_by(found: Finding, spill: Spill) -> Bool {
   arrived = found.entry.arrived()
   not found.entry.is_folder() and match found.verdict {
-    :intruder | :suspect | :kept | :overwritten => true
+    :intruder | :suspect | :unsure | :kept | :overwritten => true
     // Once an editor has saved it anew, only the clean copy ties its name to the spill.
     :edited | :twin =>
       spill.span.has(arrived) or (arrived > spill.span.end and found.likeness is :same | :different)

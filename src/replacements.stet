@@ -1,5 +1,6 @@
 // Guesses which of the spill's files took the place of one of the owner's. tar and unzip delete a
 // file before they write its replacement, so its times show nothing, and only its neighbors can.
+// What cp wrote into does show, unless that looks like a slow copy.
 import ./paths
 import ./plans { Finding, Plan }
 
@@ -7,6 +8,7 @@ pub type Clue =
   | leftover(path: Text)  // an older backup or editor's file has its name
   | usual_name
   | among_kin    // it's one of a few that landed among at least as many older files of its type
+  | slow_write   // it may have been made before the spill, and written into by it
   | second_name  // it looks new, but the backup has the very same file
 
 pub data Replacement { path: Text, clue: Clue }
@@ -32,10 +34,19 @@ const leftover_forms: List<(Text, Text)> = [
 ]
 
 pub fn find(plan: Plan) -> List<Replacement> {
+  slow = plan.findings.filter(each => {
+    plan.spill.may_have_overwritten(each.entry) and each.likeness is not :absent
+  })
+
+  slow.map(each => Replacement { path: each.entry.path, clue: :slow_write })
+    + find_by_neighbors(plan)
+}
+
+fn find_by_neighbors(plan: Plan) -> List<Replacement> {
   files = plan.findings.filter(each => not each.entry.is_folder() and each.home is not :new_folder)
   older = files.filter(each => each.entry.arrived() < plan.spill.span.start)
   spilled = files.filter(each => {
-    each.verdict is :intruder | :suspect | :kept
+    each.verdict is :intruder | :suspect | :unsure | :kept
       or (each.verdict is :edited and plan.spill.span.has(each.entry.arrived()))
   })
 
@@ -44,6 +55,8 @@ pub fn find(plan: Plan) -> List<Replacement> {
   spilled_kin = count_kin(spilled)
 
   spilled.filter_map(found => {
+    if plan.spill.may_have_overwritten(found.entry) { return none }
+
     path = found.entry.path
     clue: Clue = if leftover_of(path, older_paths) is some(leftover) {
       :leftover(leftover)
@@ -65,7 +78,8 @@ pub fn find_beyond_backup(plan: Plan) -> List<Replacement> {
   saved_paths = Set.of(saved.map(each => each.entry.path))
   linked =
     saved.filter(each => each.original is :second_name and each.verdict is :unchanged | :kept)
-  find(plan).filter(each => each.clue is :leftover(_) and not saved_paths.has(each.path))
+  find(plan)
+      .filter(each => each.clue is :leftover(_) | :slow_write and not saved_paths.has(each.path))
     + linked.map(each => Replacement { path: each.entry.path, clue: :second_name })
 }
 

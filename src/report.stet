@@ -54,7 +54,7 @@ pub fn describe(survey: Survey, local: Zone, lists_all: Bool) -> Text {
     lines = lines_for(survey, verdict, lists_all)
     count =
       survey.plan.findings.count(each => each.verdict == verdict and not each.entry.is_folder())
-    is_cut = not lists_all and verdict is not :suspect | :swappable | :overwritten
+    is_cut = not lists_all and verdict is not :suspect | :unsure | :swappable | :overwritten
     text.add(section("{title} ({files(count)})", lines, is_cut))
   }
 
@@ -135,6 +135,7 @@ table heading(verdict: Verdict, has_bundle: Bool) -> Str? {
   :intruder    | _     => "To move, confirmed by the clean copy"
   :suspect     | false => "To move if you confirm, going by their times alone"
   :suspect     | true  => "To move if you confirm, being unreadable or touched since the spill"
+  :unsure      | _     => "To move if you confirm, though you may have had them before the spill"
   :swappable   | _     => "To move if you confirm, being yours but with the bundle's contents"
   :edited      | _     => "Staying, changed or added since the spill"
   :bystander   | _     => "Staying, from the same moment but unlike the bundle"
@@ -151,6 +152,7 @@ fn explain(clue: Clue) -> Text {
     :leftover(path) => "your {paths.name(path)} is older than the spill"
     :usual_name => "many projects have a file of this name"
     :among_kin => "it landed among your own files of this type"
+    :slow_write => "either it was slow to copy, or it and what came before it are yours"
     :second_name => "the backup has only a second name for it"
   }
 }

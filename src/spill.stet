@@ -22,6 +22,9 @@ pub data Spill {
   disturbance: Span?,
   has_old_dates: Bool,      // the stray kept the modification date that it had in the bundle
   resumed: Moment? = none,  // when the owner was back at work, so that the spill was surely over
+  // What was born in the span up to this time may be the owner's. It's tied to the rest by a large
+  // file, which was either slow to copy, or his, and overwritten or given a mode soon afterward.
+  unsure_until: Moment? = none,
 }
 
 // The stray was written to after it arrived, and no clean copy shows that it's still the bundle's.
@@ -46,8 +49,8 @@ pub fn was_rewritten(file: Entry) -> Bool {
 }
 
 // This and the next decide warnings, so they allow no time for the size, which may be the bundle's.
-pub fn was_written_later(file: Entry) -> Bool {
-  file.was_written_after(file.arrived() + time_per_file)
+pub fn was_written_later(file: Entry, may_keep_dates: Bool = false) -> Bool {
+  last_write(file, may_keep_dates) - file.arrived() > time_per_file
 }
 
 pub fn is_dated_at_birth(file: Entry) -> Bool {
@@ -85,6 +88,8 @@ fn arrival(entry: Entry, births: [Moment] = [], may_keep_dates: Bool = true) -> 
     written = last_write(entry, may_keep_dates)
     end = if entry.changed() - written <= time_per_file { entry.changed() } else { written }
     Span { start: entry.arrived(), end }
+  } else if not entry.is_folder() and is_dated_at_birth(entry) {
+    Span { start: entry.arrived(), end: last_write(entry, may_keep_dates: false) }
   } else {
     instant(entry.arrived())
   }
@@ -195,6 +200,38 @@ fn is_overwritten<E>(
   true
 }
 
+// Whether the file's last write came a whole pause after its birth.
+fn was_slow(file: Entry, gap: Duration) -> Bool {
+  last_write(file) - file.arrived() > max(gap, time_per_file)
+}
+
+// When the last slow write in the span began that came before all that's known to be the bundle's.
+fn last_unsure_start<E>(
+  stray: Entry,
+  entries: [Entry],
+  arrivals: [Span],
+  span: Span,
+  gap: Duration,
+  compare: fn(Entry) -> Likeness fails E,
+) -> Moment? {
+  slow = arrivals.filter(
+    each => span.has(each.start) and each.end - each.start > max(gap, time_per_file)
+  )
+  if slow.is_empty() { return none }
+
+  starts = slow.map(each => each.start)
+  quick = entries.filter(
+    each => each.kind is :file and span.has(each.arrived()) and not was_slow(each, gap)
+  )
+  for file in quick.sorted_by(each => each.arrived()) {
+    if file.path == stray.path or compare(file) is :same {
+      return starts.filter(start => start < file.arrived()).max()
+    }
+  }
+
+  starts.max()
+}
+
 // The microseconds that writing a file may take: half a second, plus a second for each 10 MB.
 pub spec fn writing_micros(file: Entry) -> Int { 500_000 + max(file.stamp.size, 0) / 10 }
 
@@ -271,7 +308,25 @@ pub fn trace_spill<E>(
   var writes = arrivals + older.filter_map(entry => overwriting(entry, has_old_dates))
   if resumed is some(time) { writes.retain(each => each.end <= time) }
 
-  Spill { span, reach: burst(span, writes, gap), gap, disturbance, has_old_dates, resumed }
+  Spill {
+    span,
+    reach: burst(span, writes, gap),
+    gap,
+    disturbance,
+    has_old_dates,
+    resumed,
+    unsure_until: last_unsure_start(stray, entries, arrivals, span, gap, compare),
+  }
+}
+
+// Whether the entry may be older than the spill, though it's in the span.
+pub fn Spill.is_unsure_of(self, entry: Entry) -> Bool {
+  @unsure_until is some(time) and @span.start <= entry.arrived() <= time
+}
+
+// Whether it may be such a file, and then have been written into.
+pub fn Spill.may_have_overwritten(self, entry: Entry) -> Bool {
+  entry.kind is :file and @is_unsure_of(entry) and was_slow(entry, @gap)
 }
 
 pub fn Spill.was_disturbed_at(self, time: Moment, margin: Duration = 0s) -> Bool {

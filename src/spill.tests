@@ -116,6 +116,11 @@ test "a stray that cp -a overwrote leads to the spill too" {
   expect trace_first(entries).span == span(50_000, 50_001)
 }
 
+test "a date just after a file's birth doesn't become an edit by a later chmod" {
+  stray = file("a", 50_000, modified: 50_004, changed: 90_000)
+  expect trace_first([stray]).span == span(50_000, 50_004)
+}
+
 test "an edited stray is refused" {
   expect trace_first([file("a", 50_000, modified: 90_000), file("b", 50_100)]) fails EditedStray {}
 }

@@ -17,6 +17,7 @@ pub type Home = new_folder | owners_folder | owners_hidden_folder
 pub type Verdict =
   | intruder     // it arrived in the spill, and the clean copy confirms it
   | suspect      // only its times tie it to the spill
+  | unsure       // the clean copy confirms it, but the spill may have come after it
   | swappable    // it's the owner's, with the bundle's contents, and the backup has his
   | edited       // it's from the bundle, or in one of its folders, but has changed since
   | bystander    // it arrived during the spill, but doesn't look like part of it
@@ -30,7 +31,7 @@ pub type Verdict =
 pub fn may_move(verdict: Verdict, is_confirmed: Bool) -> Bool {
   match verdict {
     :intruder => true
-    :suspect | :swappable => is_confirmed
+    :suspect | :unsure | :swappable => is_confirmed
     :edited | :bystander | :doubtful | :twin | :kept | :unchanged | :overwritten | :owners => false
   }
 }
@@ -110,7 +111,7 @@ fn judge_older(file: Entry, spill: Spill, likeness: Likeness) -> Verdict {
   around = spill.reach.widened(spill.gap)
 
   // The reach may take in new files, beyond a run of overwrites.
-  is_new = spill.reach.has(file.arrived()) and not was_written_later(file)
+  is_new = spill.reach.has(file.arrived()) and not was_written_later(file, spill.has_old_dates)
   is_changed = file.changed() >= around.start and not is_new
 
   // A chmod or a rename changes its status too, so its date has to fit as well.
@@ -210,8 +211,8 @@ pub fn judge_folder(
 
 // Judges again a file that the spill wrote, now that it has been looked up in the backup.
 pub table settle(verdict: Verdict, likeness: Likeness, original: Original) -> Verdict {
-  :intruder or :suspect | _     | :same or :second_name => :unchanged
-  :overwritten          | _     | :same                 => :owners
-  :overwritten          | :same | :different(_)         => :swappable
-  _                     | _     | _                     => verdict
+  :intruder or :suspect or :unsure | _     | :same or :second_name => :unchanged
+  :overwritten                     | _     | :same                 => :owners
+  :overwritten                     | :same | :different(_)         => :swappable
+  _                                | _     | _                     => verdict
 }

@@ -74,6 +74,12 @@ test "a large file that was overwritten soon after its birth isn't taken for a s
   expect verdicts(video, spill) == "overwritten owners overwritten overwritten"
 }
 
+test "nor is it taken for a new file, if cp -a gave it an old date" {
+  spill = Spill { ..unpacking(), reach: Span { start: at(30_500), end: at(51_000) } }
+  expect verdicts(file("f", 40_000, modified: 7, changed: 50_500), spill)
+    == "overwritten owners overwritten overwritten"
+}
+
 test "nor is the owner's own copy of it, which was slow to write, taken for an overwrite" {
   var video = file("f", 10_000, modified: 12_000)
   video.stamp.size = 200_000_000
