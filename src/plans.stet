@@ -32,6 +32,15 @@ pub type Plan {
     if @spill.is_unsure_of(found.entry) { not may_move(found.verdict, false) }
   }
 
+  // If more of the bundle came later, that may be the real spill, and all this his own copies.
+  claim every later in @findings {
+    every found in @findings {
+      if later.entry.kind is :file and later.likeness is :same and may_move(found.verdict, false) {
+        later.entry.arrived() <= @spill.span.end
+      }
+    }
+  }
+
   // Only what's older than the spill can have been written into by it.
   claim every found in @findings {
     if found.verdict is :overwritten { found.entry.arrived() < @spill.span.start }

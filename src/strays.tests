@@ -4,6 +4,7 @@ import sim
 import system { FileTime }
 import unix { FileInfo }
 import server/scenarios { CommandResult, main_host, run_command, wait }
+import ./backed_up
 import ./main
 import ./snapshots { listing }
 import ./workshop { Births, Thing, Tool, Workshop }
@@ -260,5 +261,44 @@ test "a stray that shows a write is refused on any one sign that it may be his" 
 test "what cp -a overwrote is listed even if the stray has lost its old date" with scenarios {
   lift_after(Story { tool: :cp_a, steps: [:touch(:axe)] }, :axe, true, (result, _) => {
     expect result.stdout.contains("restore yours from a backup (1 file):\n  README.md\n")
+  })
+}
+
+// He had copied some of the bundle's files on purpose, and the tool was told to skip those.
+test "his own copies never move unasked, and he's led to the real spill" (
+  before: [Before; 5],
+  tool: Tool,
+  stray: Name,
+  ends_with_chmod: Bool,
+) with scenarios {
+  his = Name.all.filter(name => before[Int(name)] is not :lacked).map(name => Text(name.path))
+  spilled = bundle().filter(((path, _)) => not his.has(path))
+  if spilled.is_empty() { return }  // Then nothing was spilled.
+
+  sim.set_max_delay(0ms)
+  scenarios.run(() => with FileInfo = Births {} { main.main() }, autostart: false, () => {
+    backed_up.unpack("clean", :tar, bundle().map(((path, _)) => path))
+    backed_up.make("game/rules.md", "mine")
+    for moment in [Before.from_the_start, Before.added_alone] {
+      names = Name.all.filter(name => before[Int(name)] == moment)
+      backed_up.unpack("game", :cp_r, names.map(name => name.path))
+    }
+
+    backed_up.unpack("game", tool, spilled.map(((path, _)) => path))
+    if ends_with_chmod {
+      main_host()
+        .run_function(() => Workshop { game: io.Folder.open_to_edit("game") }.sweep(:chmod))
+    }
+
+    first = run_command("lift game/{stray.path} --bundle clean", input: "n\n")
+    expect his.all(path => listing("game").has(path))
+    if not his.has(stray.path) { return }
+
+    advice = (first.stdout + first.stderr).cut_text("such as /here/").1
+    expect first.exit_code != 0 and advice is not none
+    expect run_command("lift {(advice else "").cut('\n').0} --bundle clean --yes").exit_code == 0
+    left =
+      listing("game").filter_map((path, facts) => if facts.kind is :file { path } else { none })
+    expect left.sorted().join(" ") == "{his.sorted().join(" ")} rules.md"
   })
 }
