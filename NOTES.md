@@ -45,6 +45,7 @@
 - Both hold for restores too, in spite of rule 10. If such a file differs from the backup, the
   backup's version takes its place, and mine is kept in the lifted folder.
 - If I already had every one of the bundle's names, and point to one, it's enough that I'm asked.
+  So it is if I point to a copy of mine that the spill skipped, and I'm told of a later file.
 - Once what the spill added has been deleted, files of mine that it overwrote look just like spilled
   files that were copied twice. Such a stray is refused on the signs under "Other rules", and asked
   about if there are none. So:

@@ -144,6 +144,10 @@ fn examine(stray: cli.File, search: Search, clean_folder: Text?, backup: Source?
         message: "{stray.text()} has already been lifted, according to {lifted.record}; "
           + "deleting that file gives up the undo, and lets you lift",
       }
+      survey.MayBeOwners(doubt) => fail Stopped {
+        message: "{stray.text()} may be a file of yours that the spill overwrote; "
+          + report.suggest_stray(doubt.later),
+      }
       backups.Refusal(refusal) => fail Stopped { message: "the backup {refusal.message}" }
       io.Error(failure) => fail failure
     }

@@ -18,6 +18,11 @@ pub fn Finding.is_restored(self, is_confirmed: Bool) -> Bool {
   @original is :different(_) and may_move(@verdict, is_confirmed)
 }
 
+// Whether it's a file with the clean copy's contents that arrived after the spill.
+fn Finding.is_later_match(self, spill: Spill) -> Bool {
+  @entry.kind is :file and @likeness is :same and @entry.arrived() > spill.span.end
+}
+
 // Each folder comes before its contents. `kept` has the paths that the owner has asked to keep.
 pub type Plan {
   pub readonly spill: Spill,
@@ -68,8 +73,9 @@ pub fn make_plan<E>(tree: Tree, spill: Spill, compare: fn(Entry) -> Likeness fai
     result.spill == spill and result.findings.map(found => found.entry) == tree.entries
   }
 
-  // It does move each untouched file that the clean copy confirms, with no need to ask.
-  claim if succeeds {
+  // It does move each untouched file that the clean copy confirms, with no need to ask, unless
+  // more of the bundle came later.
+  claim if succeeds and not result.findings.any(found => found.is_later_match(spill)) {
     every found in result.findings {
       if is_plainly_spilled(found, spill) { may_move(found.verdict, false) }
     }
@@ -109,8 +115,11 @@ pub fn make_plan<E>(tree: Tree, spill: Spill, compare: fn(Entry) -> Likeness fai
     findings.push(Finding { entry, likeness, verdict, home })
   }
 
+  has_later_match = findings.any(found => found.is_later_match(spill))
   for edit found in findings {
-    if found.verdict is :intruder and spill.is_unsure_of(found.entry) { found.verdict = :unsure }
+    if found.verdict is :intruder and (has_later_match or spill.is_unsure_of(found.entry)) {
+      found.verdict = :unsure
+    }
   }
 
   Plan { spill, findings }
@@ -177,6 +186,13 @@ pub fn folders_above(held: [Entry]) -> Set<Text> {
   var folders = Set<Text>()
   for entry in held { folders.extend(paths.ancestors(entry.path)) }
   folders
+}
+
+// The last file to arrive with the clean copy's contents, if that was after the traced spill. The
+// stray may then be the owner's own copy, which the real spill skipped.
+pub fn Plan.last_later_match(self) -> Text? {
+  later = @findings.filter(found => found.is_later_match(@spill))
+  later.max_by(found => found.entry.arrived())?.entry.path
 }
 
 // Looks up in the backup what the spill wrote, and settles what becomes of it.

@@ -2,8 +2,11 @@ import ./samples { file, folder, unpacking }
 
 fn spilled(path: Str) -> Entry { file(path, 50_500, modified: 7) }
 
-fn selected(tree: Tree, likeness: Likeness, is_confirmed: Bool) -> Text {
-  selection = make_plan(tree, unpacking(), _ => likeness).select(is_confirmed)
+// The clean copy has nothing at the path `lacked`.
+fn selected(tree: Tree, likeness: Likeness, is_confirmed: Bool, lacked: Str = "") -> Text {
+  plan =
+    make_plan(tree, unpacking(), entry => if entry.path == lacked { :absent } else { likeness })
+  selection = plan.select(is_confirmed)
   (selection.files.map(each => each.path) + selection.folders.map(each => "{each.path}/")).join(" ")
 }
 
@@ -33,7 +36,12 @@ test "the owner's folders stay, and so do new ones that he has used" {
 
 test "only what a clean copy confirms is selected without asking" {
   expect selected(project(), :no_bundle, false) == ""
-  expect selected(project(), :same, false) == whole_cleanup
+  expect selected(project(), :same, false, lacked: "icons/small/mine.png") == whole_cleanup
+}
+
+test "and not even that, if a later file matches it too" {
+  expect selected(project(), :same, false) == ""
+  expect selected(project(), :same, true) == whole_cleanup
 }
 
 test "a folder that couldn't be read stays, with those above it" {
@@ -91,11 +99,13 @@ test "a selected folder holds nothing that stays" (ages: [Age; 7], is_confirmed:
   }
 
   selection = make_plan(tree, unpacking(), _ => :same).select(is_confirmed)
+  has_later_file =
+    tree.entries.any(each => not each.is_folder() and each.arrived() > samples.at(51_000))
   for entry in tree.entries.filter(each => each.is_folder()) {
     is_all_spilled = tree.entries.all(each => {
       not "{each.path}/".starts_with("{entry.path}/") or each.arrived() == samples.at(50_500)
     })
 
-    expect selection.folders.has(entry) == is_all_spilled
+    expect selection.folders.has(entry) == (is_all_spilled and (is_confirmed or not has_later_file))
   }
 }

@@ -93,12 +93,24 @@ pub fn describe(survey: Survey, local: Zone, lists_all: Bool) -> Text {
     text.add("\n{shown(pause.path)} arrived close in time. If it's the bundle's, try {wider}.\n")
   }
 
+  if survey.plan.last_later_match() is some(later) {
+    text.add(
+      "\nMore of the bundle came later. If that was the spill, the earlier files are yours:\n"
+    )
+    text.add("{suggest_stray("{survey.root}/{later}")}\n")
+  }
+
   if survey.wider is some(folder) {
     option = "--in {pasteable(folder)}"
     text.add("\nFiles arrived nearby at the same time. If they're part of it, try {option}\n")
   }
 
   text
+}
+
+pub fn suggest_stray(better: Text?) -> Text {
+  path = better else return "point to another stray"
+  "point to another stray, such as {pasteable(path)}"
 }
 
 fn describe_original(original: Original, local: Zone) -> Text {

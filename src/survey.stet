@@ -52,11 +52,14 @@ pub table Refusal | message: Str {
   unlike_bundle   | "differs from the clean copy; point to a stray that you haven't touched"
   edited          | "has been edited since it arrived; point to an untouched stray, or settle it with --bundle"
   unclear         | "changed just as other files arrived; point to another stray, or lower --gap"
-  may_be_owners   | "may be a file of yours that the spill overwrote; point to another stray"
 }
 
 // The stray is in a folder that counts as a lifted one, because of the file at this absolute path.
 pub data AlreadyLifted { record: Text }
+
+// The stray may be a file of the owner's that the spill overwrote. `later` is the absolute path of
+// a better one to point to.
+pub data MayBeOwners { later: Text? }
 
 pub fn survey(question: Question) -> Survey {
   stray_path = scanning.to_path(question.stray)
@@ -164,7 +167,7 @@ fn survey_folder(root: Str, question: Question, bundle: Bundle?) -> Survey {
   if bundle is some(clean)
       and not traced.span.has(stray.changed())
       and origins.may_be_owners(stray, plan, clean.count_files()) {
-    fail Refusal.may_be_owners
+    fail MayBeOwners { later: plan.last_later_match().map(path => "{root}/{path}") }
   }
 
   Survey { root, tree, plan, has_bundle: bundle is not none, detours: detours.find(root, plan) }
