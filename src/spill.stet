@@ -356,5 +356,6 @@ pub fn Spill.nearest_pause(self, entries: [Entry]) -> Pause? {
       length: max(arrival(entry).start - @span.end, @span.start - arrival(entry).end),
       path: entry.path,
     })
+    .filter(pause => pause.length > @gap)  // A nearer one is left out for another reason.
     .min_by(pause => pause.length)
 }

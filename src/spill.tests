@@ -40,6 +40,14 @@ test "the time that a large file takes isn't a pause, but a later edit doesn't b
   expect trace_first([others[0], slow, others[1]]).span == span(50_000, 58_100)
 }
 
+test "a large file that was written into after another's birth is left out, and no gap is suggested" {
+  var board = file("board", 30_000, modified: 50_300)
+  board.stamp.size = 300_000_000
+  entries = [file("axe", 50_000), board, file("bow", 50_300)]
+  expect trace_first(entries).span == span(50_000, 50_300)
+  expect trace_first(entries).nearest_pause(entries) is none
+}
+
 test "a chmod of a large file isn't taken for the end of its writing" {
   var rulebook = file("rulebook", 30_000, modified: each(30_300, 7), changed: 50_010)
   rulebook.stamp.size = 300_000_000
