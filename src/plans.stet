@@ -40,9 +40,7 @@ pub type Plan {
   // If more of the bundle came later, that may be the real spill, and all this his own copies.
   claim every later in @findings {
     every found in @findings {
-      if later.entry.kind is :file and later.likeness is :same and may_move(found.verdict, false) {
-        later.entry.arrived() <= @spill.span.end
-      }
+      if is_bundled_later(later, @spill) { not may_move(found.verdict, false) }
     }
   }
 
@@ -75,7 +73,7 @@ pub fn make_plan<E>(tree: Tree, spill: Spill, compare: fn(Entry) -> Likeness fai
 
   // It does move each untouched file that the clean copy confirms, with no need to ask, unless
   // more of the bundle came later.
-  claim if succeeds and not result.findings.any(found => found.is_later_match(spill)) {
+  claim if succeeds and result.findings.all(found => not is_bundled_later(found, spill)) {
     every found in result.findings {
       if is_plainly_spilled(found, spill) { may_move(found.verdict, false) }
     }
@@ -123,6 +121,10 @@ pub fn make_plan<E>(tree: Tree, spill: Spill, compare: fn(Entry) -> Likeness fai
   }
 
   Plan { spill, findings }
+}
+
+spec fn is_bundled_later(found: Finding, spill: Spill) -> Bool {
+  found.entry.kind == :file and found.likeness == :same and spill.span.end < found.entry.arrived()
 }
 
 spec fn is_plainly_spilled(found: Finding, spill: Spill) -> Bool {
