@@ -38,12 +38,12 @@
     came within `--gap` of it.
   - On a disk with no birth times, any file of mine that changed along with the stray, which after a
     `chmod -R` is all of them.
-- Where the times can't tell a slow copy from a large file of mine, it's enough that I'm warned and
-  asked. README.md gives the cases.
 - With a clean copy, the same goes only for something of mine that's identical to the bundle's. That
   moves unasked if I made it within `--gap`, or it has no birth time and its status changed then.
 - Both hold for restores too, in spite of rule 10. If such a file differs from the backup, the
   backup's version takes its place, and mine is kept in the lifted folder.
+- Where the times can't tell a slow copy from a large file of mine, it's enough that I'm warned and
+  asked. README.md gives the cases.
 - If I already had every one of the bundle's names, and point to one, it's enough that I'm asked.
   So it is if I point to a copy of mine that the spill skipped, and I'm told of a later file.
 - Once what the spill added has been deleted, files of mine that it overwrote look just like spilled

@@ -15,6 +15,8 @@ other users' folders weren't tried. Apart from the bugs below, these went as the
 Below, game/, store/ and icons.tar are as in the ticket's cases, and a few seconds pass between steps.
 
 ### Bugs, worst first
+Bugs 1 and 3 have since been fixed, and `undo` now refuses a copy of the lifted folder.
+
 **1. A backup of a project inside another is taken for the outer one, and nothing is restored.**
 game/ has rules.md and README.md. Later I make game/expansion/, with its own rules.md and README.md,
 and run `cp -a game/expansion old`. icons.tar also has a README.md, and I unpack it into
@@ -88,6 +90,8 @@ ext4 as root, so permissions still haven't been tried. Apart from the bugs below
 Below, the bundle's files are dated 2019, and a few seconds pass between steps, unless I say otherwise.
 
 ### Bugs, worst first
+Bugs 1, 2, 3 and 5 have since been fixed.
+
 **1. Another user's set-ID file comes back from a tar backup as set-ID root.** game/tool belongs to
 user 1234, with mode 4755, and game/ also has rules.md. I run `tar czf old.tgz game`, and unpack
 icons.tar, which has bow.png and another `tool`, into game/. Then, as root:

@@ -51,7 +51,6 @@ for code in $(seq 1 46) $(seq 48 255); do
   pieces+=("$piece")
 done
 
-# A fresh date may be a clock tick after the file's birth, which after an undo counts as an edit.
 mkdir lifted
 cp -p icons/axe.png lifted
 here=$(pwd -P)
