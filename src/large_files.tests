@@ -1,6 +1,5 @@
 // Draws files of mine and a spill soon after them, in which any file may be large. The entries are
 // made up, since the simulated disk would have to hold every byte.
-import arrays
 import system { FileTime }
 import ./entries { Entry, Tree }
 import ./plans { Plan }
@@ -150,12 +149,11 @@ test "so it is with a large file that's the last that I made" {
   })
 }
 
+fn added(bulk: Bulk) -> Slot { Slot { mine: none, bundled: bulk } }
+
 test "a slow copy moves whole, and unasked if a confirmed file came before it" {
   case = Case {
-    slots: arrays.map([Bulk.small, each(Bulk.all), Bulk.slow], bulk => Slot {
-      mine: none,
-      bundled: bulk,
-    }),
+    slots: [added(:small), added(each(Bulk.all)), added(:slow)],
     stray_at: each(0..=3),
     lead: :hour,
     tool: each(Tool.all),
