@@ -1,10 +1,5 @@
 # Notes
 
-## Open questions about the spec
-- **Should `undo` always need `--in` on a disk with no birth times?** There a folder is known only by
-  its inode, so rule 14 fails if a stranger guesses those of two folders on that disk, and the path
-  of one. I've let `undo` go on working unaided there, since the ticket leaves the rest as it is.
-
 ## Rules that must always hold
 1. A folder that holds any of my files is never removed.
 2. No file moves on timing alone unless I've confirmed it.
@@ -29,6 +24,9 @@
     restored, unless the backup has a separate copy with the same contents.
 
 ## Limits that the owner has accepted
+- On a disk with no birth times, `undo` still works without `--in`. A folder is known there only by
+  its inode, so rule 14 fails if a stranger guesses those of two folders on that disk, and the path
+  of one.
 - Confirmation is enough where the times can't tell. With no clean copy, these look just like the
   bundle's, so they're listed and move on a yes, in spite of rules 3 and 4:
   - What I made or saved anew within `--gap` of the spill, and a link that I renamed then. Each
