@@ -4,6 +4,7 @@ import server/scenarios {
   CommandResult, main_host, power_loss, read_file, remove_file, run_command, wait,
 }
 import ./backed_up { listed, make, set_metadata, unpack, with_project }
+import ./faults { interrupt, run_with_one_change_refused, undo_if_recorded }
 import ./records
 import ./snapshots { listing, snapshot }
 
@@ -336,12 +337,6 @@ fn after_overwrite(scene: fn()) {
 
 const restore_into_store = "{lift_into} store --backup old"
 
-fn undo_if_recorded() {
-  if read_file("store/{records.file_name}") is not none {
-    expect run_command("undo store").exit_code == 0
-  }
-}
-
 // All that's in the store, but for the dates that a restored copy or a kill may have changed.
 fn stock() -> List<Text> {
   listing("store").filter_map((path, facts) => {
@@ -365,7 +360,7 @@ test "whatever stops a lift or its undo, an undo leaves me all that I had there"
       expect run_command(restore_into_store).exit_code == 0
     }
 
-    undo_if_recorded()
+    undo_if_recorded("store")
     expect (snapshot("game"), stock()) == before
   })
 }
@@ -377,19 +372,7 @@ test "whichever change the disk refuses, the folder has just what the lift says"
   set_time_limit(120s)
   after_overwrite(() => {
     before = (snapshot("game"), snapshot("store"), stock(), listing("store").keys())
-    refused = each(0..change_limit)
-    first = main_host().edit_disk(disk => {
-      disk.failing_changes = [refused]
-      disk.changes_tried
-    })
-
-    lifted = run_command(restore_into_store)
-    last = main_host().edit_disk(disk => {
-      disk.failing_changes = []
-      disk.changes_tried
-    })
-
-    expect last - first < change_limit
+    lifted = run_with_one_change_refused(restore_into_store, change_limit)
     arrived = gained("store", before.3).filter(path => path.ends_with(".png"))
     if arrived.is_empty() {
       expect snapshot("store") == before.1 and not lifted.stdout.contains("Moved")
@@ -397,7 +380,7 @@ test "whichever change the disk refuses, the folder has just what the lift says"
       expect lifted.stdout.contains("Moved {arrived.size} file")
     }
 
-    undo_if_recorded()
+    undo_if_recorded("store")
     expect (snapshot("game"), stock()) == (before.0, before.2)
   })
 }
@@ -405,26 +388,17 @@ test "whichever change the disk refuses, the folder has just what the lift says"
 // More file operations than these lifts make.
 const operation_limit = 700
 
-// Runs the command, and calls `meanwhile` just before one of its file operations, or else after.
-fn interrupt(command: Str, meanwhile: concurrent fn()) {
-  operation = each(1..=operation_limit)
-  (_, outcome) =
-    sim.pause_at_file_operation(operation, 2s, () => run_command(command), _ => meanwhile())
-  if outcome is none { meanwhile() }
-  if operation == operation_limit { expect outcome is none }
-}
-
 test "a file that I save there during the lift, under a bundle's name, stays" with scenarios {
   set_time_limit(120s)
   after_overwrite(() => {
     before = snapshot("game")
-    interrupt(restore_into_store, () => main_host().run_function(() => {
+    interrupt(restore_into_store, operation_limit, () => main_host().run_function(() => {
       io.save_new("store/art/axe.png", "my work") catch io.Error { reason: :exists, .. } {
         io.save_new("store/art/work.png", "my work")
       }
     }))
 
-    undo_if_recorded()
+    undo_if_recorded("store")
     expect snapshot("game") == before
     expect ["axe", "work"].any(name => read_file("store/art/{name}.png") == "my work")
   })
@@ -435,12 +409,12 @@ test "of two lifts into one folder at once, one is refused" with scenarios {
   after_overwrite(() => {
     unpack("other", :tar, ["big/imp.png", "bow.png"])
     before = (snapshot("game"), snapshot("other"), stock())
-    interrupt("{lift_into} store", () => {
+    interrupt("{lift_into} store", operation_limit, () => {
       _ = run_command("lift other/bow.png --in other --yes --into store")
     })
 
     expect listing("game").has("big") != listing("other").has("big")
-    undo_if_recorded()
+    undo_if_recorded("store")
     expect (snapshot("game"), snapshot("other"), stock()) == before
   })
 }

@@ -2,6 +2,7 @@
 import sim
 import server/scenarios { main_host, power_loss, read_file, run_command }
 import ./backed_up { make, unpack, versions, with_project, write_into }
+import ./faults { interrupt, run_with_one_change_refused, undo_if_recorded }
 import ./snapshots { listing, snapshot }
 
 const lift_all = "lift game/bow.png --backup old --yes"
@@ -13,12 +14,6 @@ fn after_spill(scene: fn()) {
     unpack("game", :tar, replaced + ["bow.png"])
     scene()
   })
-}
-
-fn undo_if_recorded() {
-  if read_file("game-spill/{records.file_name}") is not none {
-    expect run_command(undo_all).exit_code == 0
-  }
 }
 
 fn is_whole(path: Str) -> Bool {
@@ -36,7 +31,7 @@ test "whatever stops a lift, no file is half written, and an undo puts all back"
     for path in replaced { expect is_whole(path) or read_file("game/{path}") is none }
 
     restored = replaced.filter(path => read_file("game/{path}") == "my {path}")
-    undo_if_recorded()
+    undo_if_recorded("game-spill")
     expect (snapshot("game"), snapshot("old")) == before
     for path in restored { expect read_file("game-spill/{path}") == "my {path}" }
   })
@@ -48,7 +43,7 @@ test "whatever stops an undo, another one finishes it and keeps my copies" with 
     before = snapshot("game")
     expect run_command(lift_all).exit_code == 0
     simulate(() => { _ = run_command(undo_all) })
-    undo_if_recorded()
+    undo_if_recorded("game-spill")
     expect snapshot("game") == before
     expect versions("game-spill") == versions("old").filter(line => replaced.has(line.cut(' ').0))
   })
@@ -73,22 +68,10 @@ test "each path still has a whole file, whichever change the disk refuses" with 
   set_time_limit(120s)
   after_spill(() => {
     before = snapshot("game")
-    refused = each(0..change_limit)
-    first = main_host().edit_disk(disk => {
-      disk.failing_changes = [refused]
-      disk.changes_tried
-    })
-
-    lifted = run_command(lift_all)
-    last = main_host().edit_disk(disk => {
-      disk.failing_changes = []
-      disk.changes_tried
-    })
-
-    expect last - first < change_limit
+    lifted = run_with_one_change_refused(lift_all, change_limit)
     expect replaced.all(path => is_whole(path))
     if lifted.exit_code == 0 { expect versions("game") == versions("old") }
-    undo_if_recorded()
+    undo_if_recorded("game-spill")
     expect snapshot("game") == before
   })
 }
@@ -106,19 +89,10 @@ test "a copy that doesn't fit on the disk leaves room for the others" with scena
 // More file operations than this lift or its undo makes.
 const operation_limit = 500
 
-// Runs the command, and calls `meanwhile` just before one of its file operations, or else after.
-fn interrupt(command: Str, meanwhile: concurrent fn()) {
-  operation = each(1..=operation_limit)
-  (_, outcome) =
-    sim.pause_at_file_operation(operation, 2s, () => run_command(command), _ => meanwhile())
-  if outcome is none { meanwhile() }
-  if operation == operation_limit { expect outcome is none }
-}
-
 test "my work stays in place, at whatever moment of a restore I save it" with scenarios {
   set_time_limit(120s)
   after_spill(() => {
-    interrupt(lift_all, () => make("game/README.md", "my work"))
+    interrupt(lift_all, operation_limit, () => make("game/README.md", "my work"))
     expect read_file("game/README.md") == "my work"
   })
 }
@@ -127,7 +101,7 @@ test "so it does during an undo" with scenarios {
   set_time_limit(120s)
   after_spill(() => {
     expect run_command(lift_all).exit_code == 0
-    interrupt(undo_all, () => make("game/README.md", "my work"))
+    interrupt(undo_all, operation_limit, () => make("game/README.md", "my work"))
     expect read_file("game/README.md") == "my work"
   })
 }
@@ -137,9 +111,9 @@ test "a second command during a restore leaves a cleanup that can be undone" wit
   after_spill(() => {
     before = snapshot("game")
     second = each(lift_all, undo_all)
-    interrupt(lift_all, () => { _ = run_command(second) })
+    interrupt(lift_all, operation_limit, () => { _ = run_command(second) })
     expect replaced.all(path => is_whole(path))
-    undo_if_recorded()
+    undo_if_recorded("game-spill")
     expect snapshot("game") == before
   })
 }

@@ -7,6 +7,7 @@ import server/scenarios {
   CommandResult, becomes_true, main_host, power_loss, read_file, remove_file, run_command,
   start_command, wait,
 }
+import ./faults { interrupt, run_with_one_change_refused, undo_if_recorded }
 import ./records
 import ./snapshots { snapshot }
 
@@ -250,13 +251,6 @@ test "undo needs its record, and the very folder that was cleaned" with scenario
 
 const lift_all = "lift game/axe.png --yes"
 
-// A fault may come before there's a lifted folder, or after the undo has removed its record.
-fn undo_if_recorded() {
-  if read_file("game-spill/.unspill-undo.json") is not none {
-    expect run_command("undo game-spill").exit_code == 0
-  }
-}
-
 test "whatever stops a lift, an undo puts everything back" with scenarios {
   after_spill(decorate_folders, () => {
     before = snapshot("game")
@@ -265,7 +259,7 @@ test "whatever stops a lift, an undo puts everything back" with scenarios {
       if result.exit_code == 2 { expect read_file("game-spill/axe.png") is none }
     })
 
-    undo_if_recorded()
+    undo_if_recorded("game-spill")
     expect snapshot("game") == before
   })
 }
@@ -275,7 +269,7 @@ test "whatever stops an undo, another one finishes it" with scenarios {
     before = snapshot("game")
     expect run_command(lift_all).exit_code == 0
     simulate(() => { _ = run_command("undo game-spill") })
-    undo_if_recorded()
+    undo_if_recorded("game-spill")
     expect snapshot("game") == before
   })
 }
@@ -318,20 +312,12 @@ const operation_limit = 250
 // More changes to the disk than a lift of it makes.
 const change_limit = 60
 
-// Runs the command, and calls `meanwhile` just before one of its file operations, or else after.
-fn interrupt(command: Str, operation: Int, meanwhile: concurrent fn()) {
-  (_, outcome) =
-    sim.pause_at_file_operation(operation, 2s, () => run_command(command), _ => meanwhile())
-  if outcome is none { meanwhile() }
-  if operation == operation_limit { expect outcome is none }
-}
-
 test "the owner's work stays in his project, at whatever moment of a lift he saves it"
     with scenarios {
   set_time_limit(120s)
   after_spill(() => {
     path = each("game/icons/orc.png", "game/icons/big/mine.png")
-    interrupt(lift_all, each(1..=operation_limit), () => write(path, "my work"))
+    interrupt(lift_all, operation_limit, () => write(path, "my work"))
     expect read_file(path) == "my work"
   })
 }
@@ -339,14 +325,7 @@ test "the owner's work stays in his project, at whatever moment of a lift he sav
 test "a folder that stays keeps its mode, whichever change the disk refuses" with scenarios {
   set_time_limit(120s)
   after_spill(decorate_folders, () => {
-    refused = each(0..change_limit)
-    first = main_host().edit_disk(disk => {
-      disk.failing_changes = [refused]
-      disk.changes_tried
-    })
-
-    _ = run_command(lift_all)
-    expect main_host().edit_disk(disk => disk.changes_tried) - first < change_limit
+    _ = run_with_one_change_refused(lift_all, change_limit)
     if snapshots.listing("game").get("icons/big") is some(big) { expect big.mode == 0o555 }
   })
 }
@@ -361,8 +340,8 @@ test "two commands at once leave a cleanup that can be undone" with scenarios {
       ("undo game-spill", "undo game-spill"),
     )
     if first != lift_all { expect run_command(lift_all).exit_code == 0 }
-    interrupt(first, each(1..=operation_limit), () => { _ = run_command(second) })
-    undo_if_recorded()
+    interrupt(first, operation_limit, () => { _ = run_command(second) })
+    undo_if_recorded("game-spill")
     expect snapshot("game") == before
     expect not names_in(".").contains("spill")
   })

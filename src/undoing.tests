@@ -2,6 +2,7 @@
 import system { FileTime }
 import unix
 import server/scenarios { becomes_true, main_host, run_command, start_command, wait }
+import ./faults { undo_if_recorded }
 import ./main
 import ./snapshots { listing, snapshot }
 
@@ -113,10 +114,7 @@ test "so it does if the lift or the undo is cut short" (drawn: Drawn, stops_undo
       _ = run_command(if stops_undo { "undo aside" } else { lift })
     })
 
-    if listing(".").has("aside/{records.file_name}") {
-      expect run_command("undo aside").exit_code == 0
-    }
-
+    undo_if_recorded("aside")
     expect snapshot("game") == before
   })
 }
