@@ -1,9 +1,9 @@
 import file_details
 import server/scenarios { main_host, read_file, remove_file, run_command, wait }
-import ./backed_up {
-  listed, make, make_project, my_files, refusal, set_metadata, unpack, with_project, write_into,
-}
+import ./machine { make, set_metadata, unpack, write_into }
 import ./main
+import ./output { listed, listed_paths, refusal }
+import ./sample_project { icon_files, make_project, my_files, with_project }
 import ./snapshots { listing, snapshot }
 import ./workshop
 
@@ -34,7 +34,7 @@ test "older files above the spill line a backup up, if none is left beside it" w
 test "a backup's one folder may be part of the project" with scenarios {
   with_project(() => {
     make("saved/art/map.png", "my map")
-    unpack("game", :tar)
+    unpack("game", :tar, icon_files)
     expect folder_taken_for("game/bow.png", "saved") == "/here/game/"
   })
 }
@@ -65,9 +65,9 @@ test "a backup that doesn't fit, or has the stray, is refused" with scenarios {
   with_project(() => {
     for path in ["other.txt", "unrelated/other.txt", "closed/rules.md"] { make(path, "other") }
     set_metadata("closed", mode: 0)
-    unpack("game", :tar)
+    unpack("game", :tar, icon_files)
     make_project("newer")
-    unpack("newer", :tar)
+    unpack("newer", :tar, icon_files)
     before = (snapshot("game"), snapshot("old"))
     for (arguments, why) in [
       ("game/README.md --backup old", "has the stray's path"),
@@ -105,7 +105,7 @@ const staying = "Overwritten, but staying; yours is in the backup"
 test "a file that's the same as in the backup stays, and isn't called overwritten" with scenarios {
   with_project(() => {
     tool = each(workshop.Tool.all)
-    unpack("game", tool)
+    unpack("game", tool, icon_files)
     before = listing("game")["LICENSE"]
     lifted = run_command("lift game/bow.png --backup old --yes {each("", "--bundle icons")}")
     expect lifted.exit_code == 0 and listing("game")["LICENSE"].inode == before.inode
@@ -120,7 +120,7 @@ test "a file that's the same as in the backup stays, and isn't called overwritte
 
 test "what I've edited or kept stays, and what I changed myself is left alone" with scenarios {
   with_project(() => {
-    unpack("game", :tar)
+    unpack("game", :tar, icon_files)
     if each(false, true) {
       make("game/README.md", "edited")
     } else {
@@ -140,7 +140,7 @@ test "what I've edited or kept stays, and what I changed myself is left alone" w
 
 test "a kept file that's the same as in the backup is listed as kept" with scenarios {
   with_project(() => {
-    unpack("game", :tar)
+    unpack("game", :tar, icon_files)
     report = run_command("show game/bow.png --backup old --keep game/LICENSE").stdout
     expect listed(report, "Staying, as you asked") == ["LICENSE"]
     expect listed(report, same) == [] and listed(report, staying) == []
@@ -150,7 +150,7 @@ test "a kept file that's the same as in the backup is listed as kept" with scena
 test "the only guess that's left is a leftover of a file that the backup lacks" with scenarios {
   with_project(() => {
     for path in ["game/README.md~", "game/bow.png~"] { make(path, "my draft") }
-    unpack("game", :tar)
+    unpack("game", :tar, icon_files)
     expect listed(run_command("show game/bow.png").stdout, "Possibly overwritten").size == 5
     expect listed(run_command("show game/bow.png --backup old").stdout, "Possibly overwritten")
       == ["bow.png (your bow.png~ is older than the spill)"]
@@ -264,14 +264,14 @@ test "a backup takes no file off the list of overwrites, but by a separate copy 
       if kinds[index] is :second_name { link_into_backup(name) }
     }
 
-    unpack("game", tool)
+    unpack("game", tool, icon_files)
     var command = "show game/bow.png"
     if has_clean_copy { command += " --bundle icons" }
     if keeps_art { command += " --keep game/art" }
     report = run_command("{command} --backup old").stdout
-    warned = ["Probably overwritten", staying, "Overwritten, to restore"]
-      .flat_map(heading => listed(report, heading))
-      .map(line => Text(line.cut(' ').0))
+    warned = ["Probably overwritten", staying, "Overwritten, to restore"].flat_map(
+      heading => listed_paths(report, heading)
+    )
     for name in listed(run_command(command).stdout, "Probably overwritten") {
       is_separate = listing("old").get(name)?.inode != listing("game")[name].inode
       is_unchanged = is_separate and read_file("old/{name}") == read_file("game/{name}")

@@ -1,10 +1,10 @@
 // Restores overwritten files from a backup, and undoes that.
 import server/scenarios { main_host, read_file, remove_file, run_command, wait }
-import ./backed_up {
-  in_2020, listed, make, refusal, set_metadata, unpack, versions, with_project, write_into,
-}
-import ./snapshots { listing, snapshot }
+import ./machine { make, set_metadata, unpack, write_into }
+import ./output { listed, refusal }
 import ./paths
+import ./sample_project { icon_files, in_2020, with_project }
+import ./snapshots { listing, snapshot, versions }
 
 const lift = "lift game/bow.png --bundle icons --backup old"
 const to_restore = "Overwritten, to restore from your backup"
@@ -13,7 +13,7 @@ const my_versions: List<Text> = ["README.md 0600 my README.md", "art/axe.png 064
 
 fn after_tar(scene: fn()) {
   with_project(() => {
-    unpack("game", :tar)
+    unpack("game", :tar, icon_files)
     scene()
   })
 }
@@ -179,7 +179,7 @@ const probably = "Probably overwritten"
 
 test "a file of mine that cp wrote into is swapped only on a yes" with scenarios {
   with_project(() => {
-    unpack("game", each(:cp_r, :cp_a))
+    unpack("game", each(:cp_r, :cp_a), icon_files)
     before = snapshot("game")
     is_confirmed = each(false, true)
     lifted = run_command(lift, input: if is_confirmed { "y\n" } else { "n\n" })
@@ -200,7 +200,7 @@ test "a file of mine that cp wrote into is swapped only on a yes" with scenarios
 
 test "with no clean copy, it stays" with scenarios {
   with_project(() => {
-    unpack("game", each(:cp_r, :cp_a))
+    unpack("game", each(:cp_r, :cp_a), icon_files)
     lifted = run_command("lift game/bow.png --backup old --yes")
     expect lifted.exit_code == 0 and lifted.stdout.contains("Moved 3 files")
     expect listed(lifted.stdout, probably) == ["README.md", "art/axe.png"]
@@ -211,7 +211,7 @@ test "with no clean copy, it stays" with scenarios {
 
 test "so it does if I've edited or kept it" with scenarios {
   with_project(() => {
-    unpack("game", each(:cp_r, :cp_a))
+    unpack("game", each(:cp_r, :cp_a), icon_files)
     write_into("game/README.md", "edited")
     lifted = run_command("{lift} --keep game/art --yes")
     expect lifted.exit_code == 0 and lifted.stdout.contains("Restored 0 files")

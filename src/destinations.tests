@@ -3,9 +3,11 @@ import sim
 import server/scenarios {
   CommandResult, main_host, power_loss, read_file, remove_file, run_command, wait,
 }
-import ./backed_up { listed, make, set_metadata, unpack, with_project }
 import ./faults { interrupt, run_with_one_change_refused, undo_if_recorded }
+import ./machine { make, set_metadata, unpack }
+import ./output { listed }
 import ./records
+import ./sample_project { with_project }
 import ./snapshots { listing, snapshot }
 
 const icons: List<Text> = ["art/axe.png", "big/orc.png", "bow.png", "credits.txt"]

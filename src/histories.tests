@@ -1,15 +1,13 @@
 // Draws whole histories of a project, and judges each cleanup by who really made each file.
 import file_details
 import io
-import sim
 import system { FileTime }
-import unix { FileInfo, Metadata }
+import unix { Metadata }
 import server/scenarios { main_host, run_command, wait }
-import ./backed_up { versions }
-import ./main
+import ./machine { run_with_births }
 import ./paths
-import ./snapshots { listing, snapshot }
-import ./workshop { Births, Sweep, Thing, Tool, Truth, Workshop, note_birth }
+import ./snapshots { listing, snapshot, versions }
+import ./workshop { Sweep, Thing, Tool, Truth, Workshop, note_birth }
 
 // The owner and the bundle draw from the same few names, so that they often collide.
 table Spot | path: Text {
@@ -275,8 +273,7 @@ fn restore_and_undo(history: History, shop: Workshop) {
 }
 
 fn play(history: History, finish: fn(History, Workshop) = lift_and_undo) {
-  sim.set_max_delay(0ms)  // The history says how long each pause is.
-  scenarios.run(() => with FileInfo = Births {} { main.main() }, autostart: false, () => {
+  run_with_births(() => {
     var shop = set_up(history), is_close = true
     for (delay, step) in history.steps {
       wait(delay.time)

@@ -1,9 +1,10 @@
 // Stops and disturbs lifts that restore from a backup, and their undos.
 import sim
 import server/scenarios { main_host, power_loss, read_file, run_command }
-import ./backed_up { make, unpack, versions, with_project, write_into }
 import ./faults { interrupt, run_with_one_change_refused, undo_if_recorded }
-import ./snapshots { listing, snapshot }
+import ./machine { make, unpack, write_into }
+import ./sample_project { with_project }
+import ./snapshots { listing, snapshot, versions }
 
 const lift_all = "lift game/bow.png --backup old --yes"
 const undo_all = "undo game-spill"

@@ -8,6 +8,7 @@ import server/scenarios {
   start_command, wait,
 }
 import ./faults { interrupt, run_with_one_change_refused, undo_if_recorded }
+import ./output { refusal }
 import ./records
 import ./snapshots { snapshot }
 
@@ -86,12 +87,6 @@ test "a name can't control the terminal" with scenarios {
     write("other/b\u{1b}[2J\n.png", "b", is_dated: true)
     expect findings("show other/a.png --all").contains("/b\u{fffd}[2J\u{fffd}.png\n")
   })
-}
-
-fn refusal(command: Str) -> Text {
-  result = run_command(command)
-  expect result.exit_code == 2
-  result.stderr
 }
 
 test "a stray has to be a file in the folder" with scenarios {

@@ -1,8 +1,10 @@
 // Undoes from records that a stranger has forged, and checks that nothing gets out.
 import json
 import server/scenarios { read_file, run_command, wait }
-import ./backed_up { make, refusal, unpack, with_project }
+import ./machine { make, unpack }
+import ./output { refusal }
 import ./paths
+import ./sample_project { icon_files, with_project }
 import ./snapshots { listing, snapshot }
 
 // The folder that the forged record lands in. A real lift has filled game/cards/.
@@ -97,7 +99,7 @@ test "with --in, only that folder and the lifted one change" (forgery: Forgery) 
 
 test "a stray that's refused because of a record is told which, whatever that is" with scenarios {
   with_project(() => {
-    unpack("game", :tar)
+    unpack("game", :tar, icon_files)
     folder = each("game", "game/big")
     make("{folder}/{file_name}", "nowhere", each(:file, :link, :folder))
     why = refusal("{each("show", "lift")} game/big/orc.png {each("--bundle icons", "--in game")}")

@@ -34,3 +34,16 @@ pub fn snapshot(folder: Str) -> List<Text> {
     })
   })
 }
+
+// The mode and contents of each file below the folder, and the target of each link.
+pub fn versions(folder: Str) -> List<Text> {
+  found = listing(folder)
+  main_host().run_function(() => {
+    top = io.Folder.open_to_read(system.any_path(folder))
+    found.filter_map((path, facts) => match facts.kind {
+      :file => "{path} {facts.mode.to_radix(8, 4)} {top.read_text(path)}"
+      :link => "{path} -> {file_details.link_target_in(top, path).utf8_lossy()}"
+      else => none
+    })
+  })
+}

@@ -1,13 +1,10 @@
 // Points to any of the bundle's files, with a clean copy, after more has happened to them.
 import io
-import sim
 import system { FileTime }
-import unix { FileInfo }
 import server/scenarios { CommandResult, main_host, run_command, wait }
-import ./backed_up
-import ./main
+import ./machine { run_with_births }
 import ./snapshots { listing }
-import ./workshop { Births, Thing, Tool, Workshop }
+import ./workshop { Thing, Tool, Workshop }
 
 table Name | path: Text {
   readme   | "README.md"
@@ -90,8 +87,7 @@ fn tell(story: Story) {
 
 // Passes `check` the lift's result, and the files that it moved.
 fn lift_after(story: Story, stray: Name, says_yes: Bool, check: fn(CommandResult, List<Text>)) {
-  sim.set_max_delay(0ms)  // The story says how long each pause is.
-  scenarios.run(() => with FileInfo = Births {} { main.main() }, autostart: false, () => {
+  run_with_births(() => {
     tell(story)
     before = listing("game")
     command = "lift game/{stray.path} --bundle clean --into aside"
@@ -275,16 +271,15 @@ test "his own copies never move unasked, and he's led to the real spill" (
   spilled = bundle().filter(((path, _)) => not his.has(path))
   if spilled.is_empty() { return }  // Then nothing was spilled.
 
-  sim.set_max_delay(0ms)
-  scenarios.run(() => with FileInfo = Births {} { main.main() }, autostart: false, () => {
-    backed_up.unpack("clean", :tar, bundle().map(((path, _)) => path))
-    backed_up.make("game/rules.md", "mine")
+  run_with_births(() => {
+    machine.unpack("clean", :tar, bundle().map(((path, _)) => path))
+    machine.make("game/rules.md", "mine")
     for moment in [Before.from_the_start, Before.added_alone] {
       names = Name.all.filter(name => before[Int(name)] == moment)
-      backed_up.unpack("game", :cp_r, names.map(name => name.path))
+      machine.unpack("game", :cp_r, names.map(name => name.path))
     }
 
-    backed_up.unpack("game", tool, spilled.map(((path, _)) => path))
+    machine.unpack("game", tool, spilled.map(((path, _)) => path))
     if ends_with_chmod {
       main_host()
         .run_function(() => Workshop { game: io.Folder.open_to_edit("game") }.sweep(:chmod))

@@ -1,12 +1,11 @@
 // Spills a bundle over the owner's files, and checks that the report warns of what he really lost.
 import file_details
 import io
-import sim
 import system
-import unix { FileInfo }
 import server/scenarios { main_host, run_command, wait }
-import ./main
-import ./workshop { Births, Thing, Tool, Workshop }
+import ./machine { run_with_births }
+import ./output { listed_paths }
+import ./workshop { Thing, Tool, Workshop }
 
 // What the owner had under one of the bundle's names. The tool was told to skip a spared file.
 type Slot = free | taken | spared
@@ -95,8 +94,7 @@ fn spill(mishap: Mishap) {
 }
 
 fn with_report(mishap: Mishap, check: fn(Text)) {
-  sim.set_max_delay(0ms)  // The pace says how long each pause is.
-  scenarios.run(() => with FileInfo = Births {} { main.main() }, autostart: false, () => {
+  run_with_births(() => {
     spill(mishap)
     var command = "show game/axe.png --in game"
     if mishap.has_clean_copy { command += " --bundle clean" }
@@ -115,18 +113,12 @@ fn with_report(mishap: Mishap, check: fn(Text)) {
   })
 }
 
-// The first word of each line under the heading that begins with these words.
-fn listed(report: Str, heading: Str) -> List<Text> {
-  (_, some(rest)) = report.cut_text("\n{heading}") else return []
-  rest.cut_text("\n\n").0.lines()[1..].map(line => Text(line.trim().cut(' ').0))
-}
-
 test "a run of overwrites that outlasts the gap is listed to its end" with scenarios {
   run: [Slot; 4] = [:free, :taken, :taken, :taken]
   with_report(
     Mishap { before: run, after: run, tool: :cp_r, pace: :slow, has_clean_copy: each(false, true) },
     report => {
-      expect listed(report, "Probably overwritten").join(" ")
+      expect listed_paths(report, "Probably overwritten").join(" ")
         == "a1.png a2.png a3.png b1.png b2.png b3.png"
     },
   )
@@ -140,27 +132,29 @@ test "the clean copy shows what cp -i overwrote before it stopped to ask" with s
       pace: :asking,
       has_clean_copy: true,
     },
-    report => { expect listed(report, "Probably overwritten") == ["a0.png"] },
+    report => {
+      expect listed_paths(report, "Probably overwritten") == ["a0.png"]
+    },
   )
 }
 
 test "a chmod -R right after the spill doesn't make the owner's files look overwritten"
     with scenarios {
   with_report(Mishap { tool: each(Tool.all), ends_with_chmod: true }, report => {
-    expect listed(report, "Probably overwritten") == []
+    expect listed_paths(report, "Probably overwritten") == []
   })
 }
 
 test "the report warns of each file that was written into, and of no other" (mishap: Mishap)
     with scenarios {
   with_report(mishap, report => {
-    warned = listed(report, "Probably overwritten")
+    warned = listed_paths(report, "Probably overwritten")
     taken = mishap.slots().filter(((_, slot)) => slot is :taken).map(((path, _)) => path)
     var lost: List<Text> = if mishap.tool.writes_in_place { taken } else { [] }
     expect lost.filter(path => not warned.has(path)) == []
 
     // What was lost through a link may be listed under either name.
-    links = listed(report, "Links that the spill")
+    links = listed_paths(report, "Links that the spill")
     if mishap.link is some(target) and mishap.tool.writes_in_place {
       expect links == ["link.png"] or (links == [] and warned.has(target.path))
       lost.push(target.path)
