@@ -4,7 +4,8 @@ set -eu
 . "$(dirname "$0")/common.sh"
 command -v zip > /dev/null || { echo "zip isn't installed" > "$SKIP_FILE"; exit 0; }
 
-make_bundle
+make_bundle bundle $mixed_names
+backdate bundle
 mkdir game
 cp -a bundle/. game
 (cd bundle && zip -qry ../whole.zip . && tar cf ../whole.tar .)

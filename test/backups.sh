@@ -8,10 +8,10 @@ command -v zip > /dev/null || { echo "zip isn't installed" > "$SKIP_FILE"; exit 
 make_backed_up_projects from_tar from_zip unzipped declined copied by_times edited linked refused
 zip -qry old.zip game
 (cd icons && zip -qr ../icons.zip .)
-mkdir art unrelated
-for name in axe.png logo.png elf.png; do echo "picture of $name" > art/$name; done
-touch -d 2019-05-05 art/*
+make_bundle art axe.png logo.png elf.png
+backdate art
 tar cf art.tar -C art axe.png logo.png elf.png
+mkdir unrelated
 echo other | tee other.txt > unrelated/other.txt
 pause
 for project in game from_tar from_zip edited refused; do tar xf icons.tar -C $project; done

@@ -22,19 +22,6 @@ expect_listed() {
 # Longer than the pause that ends a spill.
 pause() { sleep 1.5; }
 
-make_bundle() {
-  mkdir -p bundle/icons/big bundle/icons/empty bundle/cards bundle/drafts
-  for name in axe.png bow.png README.md cards/back.png drafts/x.png icons/orc.png icons/big/elf.png
-  do echo "picture of $name" > "bundle/$name"; done
-  ln -s axe.png bundle/hatchet.png
-  find bundle -exec touch -h -d 2019-05-05 {} +
-}
-
-make_project() {
-  mkdir -p "$1/cards" "$1/drafts"
-  for name in rules.txt README.md cards/goblin.txt; do echo "my $name" > "$1/$name"; done
-}
-
 needs_birth_times() {
   if [ "$(stat -c %W .)" = 0 ]; then echo "this disk keeps no birth times" > "$SKIP_FILE"; exit 0; fi
 }
@@ -53,32 +40,6 @@ expect_names() {
   [ "$actual" = "$2" ] || die "$1 holds: $actual"
 }
 
-# The icons of a small pack, in icons/. Its README.md has the name of one of the project's files.
-make_icons() {
-  mkdir -p icons/big
-  for name in README.md axe.png bow.png big/axe.png big/bow.png
-  do echo "picture of $name" > "icons/$name"; done
-}
-
-# For tests of --backup: a project whose README.md and art/axe.png the pack in icons/ replaces, and
-# whose LICENSE it has too. old/ and old.tgz are backups of it, and the other names are copies.
-make_backed_up_projects() {
-  mkdir -p game/art game/cards icons/art icons/big
-  for name in rules.md README.md art/axe.png art/map.png cards/a.txt
-  do echo "my $name" > "game/$name"; done
-  for name in README.md art/axe.png bow.png credits.txt big/orc.png
-  do echo "picture of $name" > "icons/$name"; done
-  echo "the same terms" | tee game/LICENSE > icons/LICENSE
-  ln -s ../rules.md game/art/logo.png
-  chmod 600 game/README.md
-  chmod 664 game/art/axe.png
-  touch -d 2020-02-02 game/README.md
-  find icons -exec touch -d 2019-05-05 {} +
-  tar cf icons.tar -C icons .
-  for name in old "$@"; do cp -a game "$name"; done
-  tar czf old.tgz game
-}
-
 expect_counts() {
   grep -q "^Moved $1 file" out && grep -q "^Restored $2 file" out ||
     die "expected $1 moved and $2 restored"
@@ -90,22 +51,63 @@ expect_as_backed_up() {
     "$(stat -c '%a %Y' old/README.md old/art/axe.png)" ] || die "$1 has other modes or dates"
 }
 
-# Makes the folder CASE, with my game/ and the bundle icons/, which has axe.png, bow.png and any
-# other files that are named.
-make_case() {
-  mkdir -p "$1/game" "$1/icons"
-  chmod +t "$1"
-  echo "my rules" > "$1/game/rules.md"
-  (
-    cd "$1/icons"
-    shift
-    for name in axe.png bow.png "$@"
-    do mkdir -p "$(dirname "$name")" && echo "picture of $name" > "$name"; done
-  )
+# Makes a sample bundle in FOLDER, from the names after it. Each is a file that says "picture of
+# NAME", an empty folder if it ends in a slash, or a link if it's written NAME=TARGET.
+make_bundle() (
+  mkdir -p "$1"
+  cd "$1"
+  shift
+  for name in "$@"; do
+    case $name in
+      */) mkdir -p "$name" ;;
+      *=*) ln -s "${name#*=}" "${name%=*}" ;;
+      *) mkdir -p "$(dirname "$name")"; echo "picture of $name" > "$name" ;;
+    esac
+  done
+)
+
+# The names of two bundles. Each has a README.md, as the project of make_project does.
+plain_names="README.md axe.png bow.png big/axe.png big/bow.png"
+mixed_names="axe.png bow.png README.md cards/back.png drafts/x.png icons/orc.png icons/big/elf.png
+  icons/empty/ hatchet.png=axe.png"
+
+# Gives all that's in FOLDER an old date.
+backdate() { find "$1" -exec touch -h -d 2019-05-05 {} +; }
+
+# Does that, and packs it as FOLDER.tar.
+pack() {
+  backdate "$1"
+  tar cf "$1.tar" -C "$1" .
 }
 
-# Gives that bundle's files an old date, and packs it as icons.tar.
-pack_icons() {
-  find "$1/icons" -exec touch -h -d 2019-05-05 {} +
-  tar cf "$1/icons.tar" -C "$1/icons" .
+make_project() {
+  mkdir -p "$1/cards" "$1/drafts"
+  for name in rules.txt README.md cards/goblin.txt; do echo "my $name" > "$1/$name"; done
+}
+
+# Makes the folder CASE, with my game/ and the bundle icons/, which has the names that follow.
+make_case() (
+  mkdir -p "$1/game"
+  chmod +t "$1"
+  cd "$1"
+  shift
+  echo "my rules" > game/rules.md
+  make_bundle icons "$@"
+)
+
+# For tests of --backup: a project whose README.md and art/axe.png the pack in icons/ replaces, and
+# whose LICENSE it has too. old/ and old.tgz are backups of it, and the other names are copies.
+make_backed_up_projects() {
+  mkdir -p game/art game/cards
+  for name in rules.md README.md art/axe.png art/map.png cards/a.txt
+  do echo "my $name" > "game/$name"; done
+  make_bundle icons README.md art/axe.png bow.png credits.txt big/orc.png
+  echo "the same terms" | tee game/LICENSE > icons/LICENSE
+  ln -s ../rules.md game/art/logo.png
+  chmod 600 game/README.md
+  chmod 664 game/art/axe.png
+  touch -d 2020-02-02 game/README.md
+  pack icons
+  for name in old "$@"; do cp -a game "$name"; done
+  tar czf old.tgz game
 }

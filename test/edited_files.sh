@@ -6,8 +6,8 @@ needs_birth_times
 
 top=$PWD
 for case in stray lifted; do
-  make_case $case
-  pack_icons $case
+  make_case $case axe.png bow.png
+  pack $case/icons
 done
 sleep 3
 for case in stray lifted; do tar xf $case/icons.tar -C $case/game; done

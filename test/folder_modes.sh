@@ -4,7 +4,7 @@ set -eu
 . "$(dirname "$0")/common.sh"
 needs_birth_times
 
-make_icons
+make_bundle icons $plain_names
 chmod 555 icons/big
 tar cf icons.tar -C icons .
 chmod u+w icons/big

@@ -7,13 +7,13 @@ needs_birth_times
 top=$(pwd -P)
 record=.unspill-undo.json
 planted=${top#/}/planted/elsewhere/planted
-make_case planted "$planted"
+make_case planted axe.png bow.png "$planted"
 mkdir planted/elsewhere
 printf '{"root":"","root_inode":%s,"files":["%s"],"folders":[]}' "$(stat -c %i /)" "$planted" \
   > planted/icons/$record
-make_case copied
+make_case copied axe.png bow.png
 mkdir -p copied/game/assets/icons
-for case in planted copied; do pack_icons $case; done
+for case in planted copied; do pack $case/icons; done
 pause
 for case in planted copied; do tar xf $case/icons.tar -C $case/game; done
 pause

@@ -26,7 +26,8 @@ mkdir probe
 let_in probe default 1 || { echo "this needs python3 and access control lists" > "$SKIP_FILE"; exit 0; }
 
 # The bundle has a folder with each mix of the two lists, and a plain one inside each.
-make_bundle
+make_bundle bundle $mixed_names
+backdate bundle
 for kinds in access default access,default; do
   mkdir -p bundle/$kinds/plain
   for kind in $(echo $kinds | tr , ' '); do let_in bundle/$kinds $kind 77; done

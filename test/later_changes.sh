@@ -4,8 +4,8 @@ set -eu
 . "$(dirname "$0")/common.sh"
 needs_birth_times
 
-make_bundle
-tar cf bundle.tar -C bundle .
+make_bundle bundle $mixed_names
+pack bundle
 for game in edited chowned chowned_at_once; do make_project $game; done
 ln -s rules.txt chowned/mine
 ln -s rules.txt chowned_at_once/mine

@@ -4,7 +4,7 @@ set -eu
 . "$(dirname "$0")/common.sh"
 needs_birth_times
 
-make_icons
+make_bundle icons $plain_names
 mkdir -p linked readme/empty
 cp icons/README.md readme
 ln -s big linked/large

@@ -5,7 +5,8 @@ set -eu
 needs_birth_times
 command -v zip > /dev/null || { echo "zip isn't installed" > "$SKIP_FILE"; exit 0; }
 
-make_bundle
+make_bundle bundle $mixed_names
+backdate bundle
 (cd bundle && zip -qry ../icons.zip .)
 make_project copied
 make_project unzipped

@@ -7,8 +7,8 @@ needs_birth_times
 # Prints the program's exit code.
 run_with_full_output() { "$PROGRAM" "$@" < /dev/null > /dev/full 2> err && echo 0 || echo $?; }
 
-make_case .
-pack_icons .
+make_case . axe.png bow.png
+pack icons
 sleep 3
 tar xf icons.tar -C game
 sleep 3

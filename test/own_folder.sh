@@ -8,10 +8,8 @@ mkdir bin
 ln -s "$PROGRAM" bin/unspill
 PATH="$PWD/bin:$PATH"
 
-mkdir -p icons/art icons/big
-for name in bow.png credits.txt art/axe.png big/orc.png; do echo "picture of $name" > icons/$name; done
-find icons -exec touch -d 2019-05-05 {} +
-tar cf icons.tar -C icons .
+make_bundle icons bow.png credits.txt art/axe.png big/orc.png
+pack icons
 echo "the bundle's" > icons/README.md
 touch -d 2019-05-05 icons/README.md
 tar cf with_readme.tar -C icons .

@@ -14,9 +14,8 @@ printed_after() {
   tail -n 1 out | LC_ALL=C sed -n "s/^.*$1//p" | grep . || die "expected '$1' on the last line"
 }
 
-make_icons
-touch -d 2019-05-05 icons/*.* icons/big/*
-tar cf icons.tar -C icons .
+make_bundle icons $plain_names
+pack icons
 games=($'jeu\xe9' $'two\tparts' $'it\'s\nmine')
 for game in "${games[@]}"; do make_project "$game"; done
 pause

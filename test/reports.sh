@@ -14,12 +14,11 @@ numbered() { seq -f 'i%02g.png' "$1"; }
 
 top=$PWD
 make_case long $(numbered 14)
-rm long/icons/axe.png long/icons/bow.png
-make_case leftovers elf.png orc.png helm.png
+make_case leftovers axe.png bow.png elf.png orc.png helm.png
 for name in axe.png.orig elf.png.old '#orc.png#' '.~lock.helm.png#'
 do echo mine > "leftovers/game/$name"; done
-make_case again
-for case in long leftovers again; do pack_icons $case; done
+make_case again axe.png bow.png
+for case in long leftovers again; do pack $case/icons; done
 sleep 3
 for case in long leftovers again; do tar xf $case/icons.tar -C $case/game; done
 sleep 3

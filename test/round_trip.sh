@@ -4,7 +4,8 @@ set -eu
 . "$(dirname "$0")/common.sh"
 needs_birth_times
 
-make_bundle
+make_bundle bundle $mixed_names
+backdate bundle
 ln bundle/axe.png bundle/icons/same-axe.png
 touch -d 2019-05-05 "bundle/$(printf 'caf\351\nmenu')" bundle/-rf
 mkfifo bundle/icons/pipe

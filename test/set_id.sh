@@ -8,8 +8,8 @@ chown 1234:1234 owned 2> err || { echo "files can't be given away" > "$SKIP_FILE
 
 me=$(id -u):$(id -g)
 for owner in 1234:1234 "$me"; do
-  make_case "$owner" tool
-  pack_icons "./$owner"
+  make_case "$owner" axe.png bow.png tool
+  pack "./$owner/icons"
   echo "a program" > "$owner/game/tool"
   chown "$owner" "$owner/game/tool"
   chmod 6755 "$owner/game/tool"
@@ -55,7 +55,7 @@ tar rf appended.tar --owner="$(id -u)" --group="$(id -g)" --mode=6755 game/1234:
 tar rf appended.tar game
 if command -v zip > /dev/null; then zip -qr old.zip game; else forms=${forms% *}; fi
 for form in $forms; do cp -a old "from-$form"; done
-pack_icons .
+pack icons
 pause
 
 # This makes unzip keep set-ID bits, though a zip doesn't say whose they are.

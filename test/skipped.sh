@@ -5,8 +5,8 @@ set -eu
 needs_birth_times
 command -v zip > /dev/null || { echo "zip isn't installed" > "$SKIP_FILE"; exit 0; }
 
-make_case . elf.png orc.png helm.png
-pack_icons .
+make_case . axe.png bow.png elf.png orc.png helm.png
+pack icons
 (cd icons && zip -qr ../icons.zip .)
 pause
 cp icons/axe.png icons/bow.png game

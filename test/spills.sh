@@ -4,8 +4,8 @@ set -eu
 . "$(dirname "$0")/common.sh"
 needs_birth_times
 
-make_bundle
-tar cf bundle.tar -C bundle .
+make_bundle bundle $mixed_names
+pack bundle
 for game in untarred copied preserved; do make_project $game; done
 mkdir -p dotted/.settings hidden/.settings
 for path in dotted/axe.png dotted/.settings/palette dotted/.settings/theme hidden/.settings/theme

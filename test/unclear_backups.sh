@@ -6,8 +6,8 @@ needs_birth_times
 
 top=$PWD
 for case in inner outer written replaced; do
-  make_case $case README.md
-  pack_icons $case
+  make_case $case axe.png bow.png README.md
+  pack $case/icons
   echo "my game" > $case/game/README.md
 done
 pause

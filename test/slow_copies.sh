@@ -8,13 +8,13 @@ needs_birth_times
 enlarge() { truncate -s 300M "$1"; }
 
 top=$PWD
-make_case rulebook
+make_case rulebook axe.png bow.png
 mkdir rulebook/game/cards
 for name in cards/a.txt cards/b.txt rulebook.pdf; do echo mine > rulebook/game/$name; done
 enlarge rulebook/game/rulebook.pdf
-pack_icons rulebook
+pack rulebook/icons
 for case in copied first second slow; do
-  make_case $case board.tif
+  make_case $case axe.png bow.png board.tif
   enlarge $case/icons/board.tif
 done
 pause
