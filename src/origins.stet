@@ -2,7 +2,8 @@
 // owner's that the spill wrote over, that's when he made it. The bundle's other files tell which.
 import ./entries { Entry }
 import ./plans { Finding, Plan }
-import ./spill { are_born_together, is_dated_at_birth }
+import ./spill { are_born_together }
+import ./timing { is_dated_at_birth }
 
 // The plan was made with a clean copy, which has `bundle_files` regular files.
 pub fn may_be_owners(stray: Entry, plan: Plan, bundle_files: Int) -> Bool {

@@ -1,5 +1,9 @@
 // Finds when the spill happened: the burst of arrivals that the stray file belongs to.
 import ./entries { Entry }
+import ./timing {
+  is_dated_after_first_write, is_dated_at_birth, is_dated_within_first_write, is_slow, last_write,
+  longest_write, time_for_bytes, time_per_file, was_written_after_birth, was_written_slowly,
+}
 import ./verdicts { Likeness }
 
 // The first and the last moment of something, both included.
@@ -33,36 +37,11 @@ pub data EditedStray {}
 // The stray's status changed just as other files arrived, so the spill may be either event.
 pub data UnclearStray {}
 
-// Writing a file and setting its date may take this long, plus `time_per_kilobyte` (10 MB/s).
-const time_per_file = 500ms
-const time_per_kilobyte = 100us
-
 fn instant(time: Moment) -> Span { Span { start: time, end: time } }
-
-fn time_for_bytes(entry: Entry) -> Duration { time_per_kilobyte * (entry.stamp.size / 1000) }
-
-fn longest_write(entry: Entry) -> Duration { time_per_file + time_for_bytes(entry) }
-
-// Whether the file was written to after the writing that made it, whenever the spill was.
-pub fn was_rewritten(file: Entry) -> Bool {
-  file.modified() - file.arrived() > longest_write(file) and file.modified() <= file.changed()
-}
-
-// This and the next decide warnings, so they allow no time for the size, which may be the bundle's.
-pub fn was_written_later(file: Entry, may_keep_dates: Bool = false) -> Bool {
-  last_write(file, may_keep_dates) - file.arrived() > time_per_file
-}
-
-pub fn is_dated_at_birth(file: Entry) -> Bool {
-  0s <= file.modified() - file.arrived() <= time_per_file
-}
 
 pub fn are_born_together(first: Entry, second: Entry) -> Bool {
   instant(first.arrived()).widened(time_per_file).has(second.arrived())
 }
-
-// Whether its date is that of a write on this disk, and not one that it came with.
-fn has_own_date(entry: Entry) -> Bool { entry.arrived() <= entry.modified() <= entry.changed() }
 
 // Whether something else was born before the file's last write, or well before its last change.
 // Files are unpacked one at a time, so this one was complete by then. `births` is sorted.
@@ -70,18 +49,12 @@ fn was_overtaken(file: Entry, births: [Moment]) -> Bool {
   if file.changed() - file.arrived() <= time_per_file { return false }
 
   next = births.get(births.partition_point(birth => birth <= file.arrived())) else return false
-  file.changed() - next > time_per_file or (was_written_later(file) and next < file.modified())
-}
-
-// A status change may be a chmod, so it only stands for a write if the tool may have hidden that
-// under the bundle's date.
-fn last_write(entry: Entry, may_keep_dates: Bool = true) -> Moment {
-  if has_own_date(entry) { return entry.modified() }
-  if may_keep_dates { entry.changed() } else { entry.arrived() }
+  file.changed() - next > time_per_file
+    or (was_written_after_birth(file, may_keep_dates: false) and next < file.modified())
 }
 
 // The time that it took to write the entry. A large file would otherwise look like a pause.
-fn arrival(entry: Entry, births: [Moment] = [], may_keep_dates: Bool = true) -> Span {
+fn arrival(entry: Entry, births: [Moment], may_keep_dates: Bool) -> Span {
   if not entry.is_folder()
       and 0s <= entry.changed() - entry.arrived() <= longest_write(entry)
       and not was_overtaken(entry, births) {
@@ -94,6 +67,9 @@ fn arrival(entry: Entry, births: [Moment] = [], may_keep_dates: Bool = true) -> 
     instant(entry.arrived())
   }
 }
+
+// The same by the entry's own times alone, whatever the tool was.
+fn lone_arrival(entry: Entry) -> Span { arrival(entry, births: [], may_keep_dates: true) }
 
 // When a tool that keeps the bundle's dates, or one that doesn't, may have written into the file.
 fn overwriting(file: Entry, keeps_dates: Bool) -> Span? {
@@ -140,7 +116,7 @@ fn first_touch(entries: [Entry], births: [Moment], span: Span, since: Moment) ->
   for entry in entries {
     if entry.born is none { continue }
 
-    written = arrival(entry, births)
+    written = arrival(entry, births, may_keep_dates: true)
     writes.push(written.widened(time_per_file))
     if not entry.is_folder() and span.has(written.start) and not written.has(entry.changed()) {
       was_edited = entry.was_written_after(written.start + time_per_file)
@@ -173,8 +149,7 @@ fn is_overwritten<E>(
   gap: Duration,
   compare: fn(Entry) -> Likeness fails E,
 ) -> Bool {
-  has_first_date = 0s <= stray.modified() - stray.arrived() <= longest_write(stray)
-  if nearby.has(stray.arrived()) or has_first_date { return false }
+  if nearby.has(stray.arrived()) or is_dated_within_first_write(stray) { return false }
 
   is_fresh = is_dated_from(stray, nearby)
   newcomers = entries.filter(entry => {
@@ -192,17 +167,12 @@ fn is_overwritten<E>(
   changed_with_its_peers = entries.any(entry => {
     entry.kind is :file
       and entry.path != stray.path
-      and arrival(stray).widened(gap).has(entry.arrived())
+      and lone_arrival(stray).widened(gap).has(entry.arrived())
       and writing.has(entry.changed())
   })
 
   if changed_with_its_peers { fail UnclearStray {} }
   true
-}
-
-// Whether the file's last write came a whole pause after its birth.
-fn was_slow(file: Entry, gap: Duration) -> Bool {
-  last_write(file) - file.arrived() > max(gap, time_per_file)
 }
 
 // When the last slow write in the span began that came before all that's known to be the bundle's.
@@ -214,14 +184,12 @@ fn last_unsure_start<E>(
   gap: Duration,
   compare: fn(Entry) -> Likeness fails E,
 ) -> Moment? {
-  slow = arrivals.filter(
-    each => span.has(each.start) and each.end - each.start > max(gap, time_per_file)
-  )
+  slow = arrivals.filter(each => span.has(each.start) and is_slow(each.end - each.start, gap))
   if slow.is_empty() { return none }
 
   starts = slow.map(each => each.start)
   quick = entries.filter(
-    each => each.kind is :file and span.has(each.arrived()) and not was_slow(each, gap)
+    each => each.kind is :file and span.has(each.arrived()) and not was_written_slowly(each, gap)
   )
   for file in quick.sorted_by(each => each.arrived()) {
     if file.path == stray.path or compare(file) is :same {
@@ -276,11 +244,12 @@ pub fn trace_spill<E>(
   }
 
   births = entries.filter_map(entry => entry.born).sorted()
-  arrivals = entries.map(entry => arrival(entry, births, not is_dated_at_birth(stray)))
+  arrivals =
+    entries.map(entry => arrival(entry, births, may_keep_dates: not is_dated_at_birth(stray)))
   last_change = instant(stray.changed())
   nearby = burst(last_change, arrivals, gap)
   was_overwritten = is_overwritten(stray, entries, nearby, gap, compare)
-  seed = if was_overwritten { last_change } else { arrival(stray, births) }
+  seed = if was_overwritten { last_change } else { arrival(stray, births, may_keep_dates: true) }
   var span = if was_overwritten { nearby } else { burst(seed, arrivals, gap) }
   resumed = first_touch(entries, births, span, seed.end)
   if resumed is some(time) and time <= span.end {
@@ -326,7 +295,7 @@ pub fn Spill.is_unsure_of(self, entry: Entry) -> Bool {
 
 // Whether it may be such a file, and then have been written into.
 pub fn Spill.may_have_overwritten(self, entry: Entry) -> Bool {
-  entry.kind is :file and @is_unsure_of(entry) and was_slow(entry, @gap)
+  entry.kind is :file and @is_unsure_of(entry) and was_written_slowly(entry, @gap)
 }
 
 pub fn Spill.was_disturbed_at(self, time: Moment, margin: Duration = 0s) -> Bool {
@@ -349,11 +318,11 @@ pub fn Spill.nearest_pause(self, entries: [Entry]) -> Pause? {
   // A link only seems to arrive when its status changes.
   entries
     .filter(entry => entry.kind is :file and not @span.has(entry.arrived()))
-    .filter(entry => not was_rewritten(entry))
+    .filter(entry => not is_dated_after_first_write(entry))
     .filter(entry => not (@resumed is some(time) and entry.arrived() >= time - time_per_file))
-    .filter(entry => is_dated_from(entry, arrival(entry)) != @has_old_dates)
+    .filter(entry => is_dated_from(entry, lone_arrival(entry)) != @has_old_dates)
     .map(entry => Pause {
-      length: max(arrival(entry).start - @span.end, @span.start - arrival(entry).end),
+      length: max(lone_arrival(entry).start - @span.end, @span.start - lone_arrival(entry).end),
       path: entry.path,
     })
     .filter(pause => pause.length > @gap)  // A nearer one is left out for another reason.

@@ -1,6 +1,7 @@
 // Decides whose each file and folder is.
 import ./entries { Entry }
-import ./spill { Spill, is_dated_at_birth, was_rewritten, was_written_later, writing_micros }
+import ./spill { Spill, writing_micros }
+import ./timing { is_dated_after_first_write, is_dated_at_birth, was_written_after_birth }
 
 // How an entry compares with the one at the same path in the clean copy of the bundle.
 pub type Likeness = no_bundle | absent | different | same
@@ -111,7 +112,8 @@ fn judge_older(file: Entry, spill: Spill, likeness: Likeness) -> Verdict {
   around = spill.reach.widened(spill.gap)
 
   // The reach may take in new files, beyond a run of overwrites.
-  is_new = spill.reach.has(file.arrived()) and not was_written_later(file, spill.has_old_dates)
+  is_new = spill.reach.has(file.arrived())
+    and not was_written_after_birth(file, may_keep_dates: spill.has_old_dates)
   is_changed = file.changed() >= around.start and not is_new
 
   // A chmod or a rename changes its status too, so its date has to fit as well.
@@ -119,7 +121,7 @@ fn judge_older(file: Entry, spill: Spill, likeness: Likeness) -> Verdict {
   is_written = is_changed and written >= around.start and not is_dated_at_birth(file)
   match likeness {
     // The bundle's contents were written into it, even if that was before a pause, as with `cp -i`.
-    :same if was_rewritten(file) => :overwritten
+    :same if is_dated_after_first_write(file) => :overwritten
     :same => if is_written or (is_changed and spill.has_old_dates) { :overwritten } else { :twin }
     :different => if is_written { :overwritten } else { :owners }
     :absent => :owners
@@ -149,7 +151,7 @@ fn judge_arrival(
     return if is_untouched { :intruder } else { :suspect }
   }
 
-  if file.was_written_after(spill.span.end) or was_rewritten(file) { return :edited }
+  if file.was_written_after(spill.span.end) or is_dated_after_first_write(file) { return :edited }
   if may_be_swept and file.born is none and not spill.span.has(file.modified()) { return :doubtful }
 
   // A change to this file alone may be an edit that kept the date, or a rename that adopted it.
