@@ -246,46 +246,74 @@ pub fn trace_spill<E>(
   births = entries.filter_map(entry => entry.born).sorted()
   arrivals =
     entries.map(entry => arrival(entry, births, may_keep_dates: not is_dated_at_birth(stray)))
+  (span, resumed) = find_span(stray, entries, births, arrivals, gap, compare)
+  if stray.was_written_after(span.end) and compare(stray) is not :same { fail EditedStray {} }
+
+  has_old_dates = came_with_old_dates(stray, entries, span)
+  writes = arrivals + overwrites_of_older(entries, span, has_old_dates)
+  Spill {
+    span,
+    reach: find_reach(span, writes, resumed, gap),
+    gap,
+    disturbance: find_disturbance(stray, entries, span, gap),
+    has_old_dates,
+    resumed,
+    unsure_until: last_unsure_start(stray, entries, arrivals, span, gap, compare),
+  }
+}
+
+// The burst of arrivals that brought or overwrote the stray, and when the owner was back at work.
+fn find_span<E>(
+  stray: Entry,
+  entries: [Entry],
+  births: [Moment],
+  arrivals: [Span],
+  gap: Duration,
+  compare: fn(Entry) -> Likeness fails E,
+) -> (Span, Moment?) {
   last_change = instant(stray.changed())
   nearby = burst(last_change, arrivals, gap)
   was_overwritten = is_overwritten(stray, entries, nearby, gap, compare)
   seed = if was_overwritten { last_change } else { arrival(stray, births, may_keep_dates: true) }
   var span = if was_overwritten { nearby } else { burst(seed, arrivals, gap) }
+
+  // A wide gap can carry the burst on into the owner's own work. His first change to a spilled file
+  // shows that, but it takes a span to know which files those are. So if the change lies within
+  // that span, it's traced a second time, over only what had arrived before he was back.
   resumed = first_touch(entries, births, span, seed.end)
   if resumed is some(time) and time <= span.end {
     span = burst(seed, arrivals.filter(each => each.end < time - time_per_file), gap)
   }
 
-  is_redated = stray.was_written_after(span.end)
-  if is_redated and compare(stray) is not :same { fail EditedStray {} }
+  (span, resumed)
+}
 
-  var disturbance: Span? = none
-  if not span.has(stray.changed()) {
-    disturbance = burst(last_change, entries.map(entry => instant(entry.changed())), gap)
-  }
+fn came_with_old_dates(stray: Entry, entries: [Entry], span: Span) -> Bool {
+  if not stray.was_written_after(span.end) { return not is_dated_from(stray, span) }
 
   // A later date hides the one that the stray came with, but those that came with it may show it.
-  has_old_dates = if is_redated {
-    entries.any(each => {
-      each.kind is :file and span.has(each.arrived()) and not is_dated_from(each, span)
-    })
-  } else {
-    not is_dated_from(stray, span)
-  }
+  entries.any(each => {
+    each.kind is :file and span.has(each.arrived()) and not is_dated_from(each, span)
+  })
+}
 
+// When each file from before the span may have been written into.
+fn overwrites_of_older(entries: [Entry], span: Span, has_old_dates: Bool) -> List<Span> {
   older = entries.filter(entry => entry.arrived() < span.start)
-  var writes = arrivals + older.filter_map(entry => overwriting(entry, has_old_dates))
-  if resumed is some(time) { writes.retain(each => each.end <= time) }
+  older.filter_map(entry => overwriting(entry, has_old_dates))
+}
 
-  Spill {
-    span,
-    reach: burst(span, writes, gap),
-    gap,
-    disturbance,
-    has_old_dates,
-    resumed,
-    unsure_until: last_unsure_start(stray, entries, arrivals, span, gap, compare),
-  }
+// Extends the span over the writes that run on from it, until the owner was back at work.
+fn find_reach(span: Span, take writes: List<Span>, resumed: Moment?, gap: Duration) -> Span {
+  if resumed is some(time) { writes.retain(each => each.end <= time) }
+  burst(span, writes, gap)
+}
+
+// The burst of status changes around the stray's last one, unless that was in the spill.
+fn find_disturbance(stray: Entry, entries: [Entry], span: Span, gap: Duration) -> Span? {
+  if span.has(stray.changed()) { return none }
+
+  burst(instant(stray.changed()), entries.map(entry => instant(entry.changed())), gap)
 }
 
 // Whether the entry may be older than the spill, though it's in the span.
