@@ -2,9 +2,11 @@
 import file_details
 import io
 import unix { FileInfo }
+import ./copies
+import ./folder_states { folder_mode, sync_paths }
 import ./paths
 import ./plans { Selection }
-import ./records { DatedFolder }
+import ./records { DatedFolder, Record }
 import ./scanning
 
 // The folder that the owner has named, and his backup, which may be inside it. The paths are
@@ -97,6 +99,33 @@ fn Target.reason_to_stay_out(self, top: io.Folder, path: Str) -> Str? {
   if absolute == @backup { return "is the backup" }
   if not is_on_same_disk(absolute, @path) { return "is on another disk" }
   if is_lifted(absolute) { "holds an earlier cleanup" } else { none }
+}
+
+// Removes what the cleanup made, and returns false if that's the lifted folder, and it has to stay.
+pub fn clear_away(lifted: io.Folder, lifted_path: Str, record: Record) -> Bool {
+  if record.drafts is some(number) { copies.clear_drafts(lifted, number) }
+  remove_made_folders(lifted, record, Set())
+  if not record.is_in_owners_folder() {
+    lifted.remove(records.file_name)
+    return io.remove_folder_if_empty(scanning.to_path(lifted_path))
+  }
+
+  // All but the lifted folder's own date can be put back while there's a record to try again with.
+  restore_dates(lifted, record.had)
+  sync_paths(lifted, record.had.map(folder => folder.path) + record.made_folders())
+  lifted.remove(records.file_name)
+  restore_dates(lifted, record.had[..1])
+  lifted.sync()
+  true
+}
+
+// Removes the empty folders that the cleanup made in the lifted folder, unless they're `needed`.
+pub fn remove_made_folders(lifted: io.Folder, record: Record, needed: Set<Text>) {
+  for path in reverse record.made_folders() {
+    if not needed.has(path) and folder_mode(lifted, path) is not none {
+      _ = lifted.remove_folder_if_empty(path, durable: false)
+    }
+  }
 }
 
 // Gives the owner's folders their dates back, unless he has used them since or isn't allowed to.

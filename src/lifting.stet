@@ -8,14 +8,15 @@ import ./backups { Backup }
 import ./copies
 import ./destinations { Room, Target }
 import ./entries { Entry, Stamp }
+import ./folder_states { restore_folders, sync_folders }
+import ./moves { Stayed, changed_meanwhile, move_file, stamp_at }
 import ./paths
 import ./plans { Selection }
 import ./records { Copy, FolderState, Record }
 import ./scanning
-import ./undoing
 
-// `destination` is none if there turned out to be nothing to do. Each problem says what was left
-// undone, and why.
+// `destination` is none if there turned out to be nothing to do. `moved` counts the bundle's files,
+// `restored` the owner's and `removed` folders. Each problem says what was left undone, and why.
 pub data Lifted {
   destination: Text? = none,
   moved: Int = 0,
@@ -25,7 +26,6 @@ pub data Lifted {
 }
 
 const private_mode = 0o700
-const changed_meanwhile = "it changed after it was examined"
 
 pub fn lift(root_path: Str, selection: Selection, into: Target?, backup: Backup?) -> Lifted {
   // Nothing is moved or removed until the record that undoes it has been saved.
@@ -121,8 +121,8 @@ pub fn lift(root_path: Str, selection: Selection, into: Target?, backup: Backup?
     {
       // The record mustn't lose a file that a power cut could bring back to the destination.
       if not ready.is_empty() {
-        undoing.sync_folders(root, record.folders)
-        undoing.sync_folders(destination, record.folders)
+        sync_folders(root, record.folders)
+        sync_folders(destination, record.folders)
       }
 
       tidy(root, target.path, Record { ..record, copies: made.values() }, ready, edit lifted)
@@ -186,10 +186,6 @@ fn removable_folders(
   selection.folders.filter(folder => {
     used.has(folder.path) and stamp_at(root, folder.path)?.inode == folder.stamp.inode
   })
-}
-
-fn stamp_at(folder: io.Folder, path: Str) -> Stamp? {
-  scanning.stamp_of(try file_details.metadata_in(folder, path))
 }
 
 fn make_record(
@@ -401,31 +397,6 @@ fn put_back(root: io.Folder, destination: io.Folder, path: Str) -> Bool {
   true
 }
 
-pub data Stayed { why: Text }
-
-// Moves the file at `path` to `aside` in the destination, and returns its new stamp.
-pub fn move_file(
-  root: io.Folder,
-  path: Str,
-  destination: io.Folder,
-  aside: Str,
-  expected: Stamp,
-) -> Stamp {
-  if root.is_open_for_writing(path) == true { fail Stayed { why: "a program is writing to it" } }
-  if stamp_at(root, path) != expected { fail Stayed { why: changed_meanwhile } }
-
-  root.rename_new(path, aside, durable: false, into: destination)
-
-  // Linux can't check a file and rename it in one step, so an edit may have come in between.
-  moved = stamp_at(destination, aside) else fail destination.error(aside, :missing)
-  if Stamp { ..moved, changed: expected.changed } != expected {
-    destination.rename_new(aside, path, into: root)
-    fail Stayed { why: changed_meanwhile }
-  }
-
-  moved
-}
-
 // The kernel refuses to remove a folder that holds anything, even a file that has just arrived.
 fn remove_folders(root: io.Folder, folders: [FolderState], edit lifted: Lifted) {
   for folder in reverse folders {
@@ -473,7 +444,7 @@ fn tidy(
   moved = Set.of(tried.filter(file => has_moved(root, destination, file)).map(file => file.path))
   removed = record.folders.filter(folder => folder.is_to_remove and not root.exists(folder.path))
   if moved.is_empty() and removed.is_empty() {
-    lifted.problems.append(undoing.withdraw(root, destination, destination_path, record))
+    lifted.problems.append(withdraw(root, destination, destination_path, record))
     lifted.destination = none
     return
   }
@@ -483,8 +454,8 @@ fn tidy(
 
   number = record.drafts else panic("a cleanup with --into has a folder of drafts")
   copies.clear_drafts(destination, number)
-  undoing.remove_made_folders(destination, record, needed)
-  undoing.sync_folders(destination, record.folders)
+  destinations.remove_made_folders(destination, record, needed)
+  sync_folders(destination, record.folders)
 
   drafts = records.drafts_folder(number)
   destination.make_folders(drafts, mode: private_mode)
@@ -496,6 +467,13 @@ fn tidy(
   })
 
   copies.clear_drafts(destination, number)
+}
+
+// Takes back a cleanup that has moved and removed nothing. Returns what couldn't be put back.
+fn withdraw(root: io.Folder, lifted: io.Folder, lifted_path: Str, record: Record) -> List<Text> {
+  _ = restore_folders(root, record.folders, Set())
+  _ = destinations.clear_away(lifted, lifted_path, record)
+  restore_folders(root, record.folders, Set())  // The lifted folder may have been in one of them.
 }
 
 // A move that reported a failure may still have happened, so this goes by the disk.

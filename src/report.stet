@@ -137,7 +137,7 @@ pub fn describe_lift(lifted: Lifted, has_backup: Bool) -> Text {
 
 pub fn describe_undo(undone: Undone, lifted: Str) -> Text {
   set_aside = "Your versions from the backup are now in {shown(lifted)}/"
-  "Put {files(undone.restored)} back in {shown(undone.root)}/.\n"
+  "Put {files(undone.put_back)} back in {shown(undone.root)}/.\n"
     + section(set_aside, undone.copies, is_cut: false)
     + section("Not put back; clear the way and undo again", undone.blocked, is_cut: false)
     + section("Not as it was before", undone.flaws, is_cut: false)

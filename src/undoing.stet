@@ -2,20 +2,20 @@
 import file_details
 import io
 import json
-import unix { FileControl }
 import ./copies
 import ./destinations
-import ./lifting
+import ./folder_states { folder_mode, restore_folders, sync_folders }
+import ./moves
 import ./paths
-import ./records { Attribute, Copy, FolderState, Record }
+import ./records { Copy, FolderState, Record }
 import ./scanning
 
-// `blocked` files are still in the lifted folder, and the record is kept for another try. `flaws`
-// are differences from before the cleanup that another try wouldn't mend. `copies` came from the
-// backup, and are now in the lifted folder.
+// `put_back` counts the bundle's files. `blocked` ones are still in the lifted folder, and the
+// record is kept for another try. `flaws` are differences from before the cleanup that another try
+// wouldn't mend. `copies` came from the backup, and are now in the lifted folder.
 pub data Undone {
   root: Text,
-  restored: Int = 0,
+  put_back: Int = 0,
   copies: List<Text> = [],
   blocked: List<Text> = [],
   flaws: List<Text> = [],
@@ -69,7 +69,7 @@ pub fn undo(lifted_path: Str, moved_root: Text?) -> Undone {
   undone.flaws.append(restore_folders(root, record.folders, reopened))
   if not undone.blocked.is_empty() { return undone }
 
-  if not clear_away(lifted, lifted_path, record) {
+  if not destinations.clear_away(lifted, lifted_path, record) {
     if undone.copies.is_empty() {
       undone.flaws.push("{lifted_path}/: it stays, since something else has been put in it")
     }
@@ -79,18 +79,6 @@ pub fn undo(lifted_path: Str, moved_root: Text?) -> Undone {
   }
 
   undone
-}
-
-// Takes back a cleanup that has moved and removed nothing. Returns what couldn't be put back.
-pub fn withdraw(
-  root: io.Folder,
-  lifted: io.Folder,
-  lifted_path: Str,
-  record: Record,
-) -> List<Text> {
-  _ = restore_folders(root, record.folders, Set())
-  _ = clear_away(lifted, lifted_path, record)
-  restore_folders(root, record.folders, Set())  // The lifted folder may have been in one of them.
 }
 
 fn read_record(lifted: io.Folder) -> Record {
@@ -120,13 +108,6 @@ fn open_cleaned_folder(record: Record, lifted: io.Folder) -> io.Folder {
   root
 }
 
-// Returns none unless there's a folder at `path`, with no link on the way to it.
-fn folder_mode(root: io.Folder, path: Str) -> Int? {
-  metadata =
-    try (file_details.metadata_in(root, path) catch io.Error { reason: :link, .. } { none })
-  if metadata.kind is :folder { metadata.mode } else { none }
-}
-
 // Makes the missing folders, and lets files into the read-only ones. Returns the paths of both.
 fn reopen_folders(root: io.Folder, folders: [FolderState]) -> Set<Text> {
   var reopened = Set<Text>()
@@ -152,14 +133,6 @@ fn reopen_folders(root: io.Folder, folders: [FolderState]) -> Set<Text> {
   reopened
 }
 
-pub fn sync_folders(top: io.Folder, folders: [FolderState]) {
-  sync_paths(top, folders.map(each => each.path))
-}
-
-fn sync_paths(top: io.Folder, folders: [Text]) {
-  top.sync_all(folders.filter(path => folder_mode(top, path) is not none))
-}
-
 // Turns the restored files that haven't changed back into drafts, which frees their names. Returns
 // the paths that aren't to be moved back.
 fn take_out_copies(
@@ -182,7 +155,7 @@ fn take_out_copies(
 
     take_out_copy(root, lifted, mine, edit undone) catch e {
       why = match e {
-        lifting.Stayed(stayed) => stayed.why
+        moves.Stayed(stayed) => stayed.why
         io.Error(failure) => scanning.reason_of(failure)
       }
 
@@ -204,7 +177,7 @@ fn take_out_copy(root: io.Folder, lifted: io.Folder, mine: Copy, edit undone: Un
 
   stamp = copies.find_unchanged(root, mine) else return
   if lifted.exists(mine.path) {
-    _ = lifting.move_file(root, mine.path, lifted, mine.draft, stamp)
+    _ = moves.move_file(root, mine.path, lifted, mine.draft, stamp)
   } else {
     undone.flaws.push("{mine.path}: the bundle's version is gone, so yours stays")
   }
@@ -244,7 +217,7 @@ fn move_back(
         lifted.remove(path)
       } else if lifted.exists(path) {
         lifted.rename_new(path, path, durable: false, into: root)
-        undone.restored += 1
+        undone.put_back += 1
       } else if not root.exists(path) {
         undone.flaws.push("{path}: it's in neither folder")
       }
@@ -262,86 +235,4 @@ fn is_second_name(root: io.Folder, first_path: Str, lifted: io.Folder, path: Str
   aside = file_details.metadata_in(lifted, path) else return false
   in_place = file_details.metadata_in(root, first_path) else return false
   aside.is_same_file(in_place)
-}
-
-// Returns what this user isn't allowed to put back.
-fn restore_folders(root: io.Folder, folders: [FolderState], reopened: Set<Text>) -> List<Text> {
-  var flaws = List<Text>()
-  for state in reverse folders {
-    if folder_mode(root, state.path) is none {
-      flaws.push("{state.path}/: something else has this folder's name")
-      continue
-    }
-
-    records.with_folder(
-      root,
-      state.path,
-      folder => restore(folder, state, reopened.has(state.path)),
-    ) catch io.Error { reason: :denied | :unsupported, .. } {
-      flaws.push("{state.path}/: its date or permissions couldn't be put back")
-    }
-  }
-
-  sync_folders(root, folders)
-  flaws
-}
-
-// A folder that the owner has used since the cleanup keeps the date and mode that he gave it.
-fn restore(folder: io.Folder, state: FolderState, is_reopened: Bool) {
-  now = records.state_of(folder, state.path, state.is_to_remove)
-  has_same_contents = now.contents == state.contents
-  if is_reopened or (state.is_to_remove and has_same_contents) {
-    if (now.user, now.group) != (state.user, state.group) {
-      file_details.set_metadata(folder, user: state.user, group: state.group)
-    }
-
-    restore_attributes(folder, now.attributes, state.attributes)
-    file_details.set_metadata(folder, mode: state.mode)
-  }
-
-  if has_same_contents and now.modified != state.modified {
-    file_details.set_metadata(folder, modified: state.modified, accessed: state.accessed)
-  }
-}
-
-// A new folder inherits these from the one above it. Linux removes one that's set to nothing.
-const access_lists: List<Text> = ["system.posix_acl_access", "system.posix_acl_default"]
-
-fn restore_attributes(folder: io.Folder, present: [Attribute], wanted: [Attribute]) {
-  inherited = access_lists.filter(name => {
-    present.any(each => each.name == name) and not wanted.any(each => each.name == name)
-  })
-
-  missing = wanted.filter(attribute => not present.has(attribute))
-  for attribute in inherited.map(name => Attribute { name, value: [] }) + missing {
-    outcome = FileControl.set_attribute(folder.handle, attribute.name, attribute.value)
-    if outcome is :failed(reason) { fail folder.error("", reason) }
-  }
-}
-
-// Removes what the cleanup made, and returns false if that's the lifted folder, and it has to stay.
-fn clear_away(lifted: io.Folder, lifted_path: Str, record: Record) -> Bool {
-  if record.drafts is some(number) { copies.clear_drafts(lifted, number) }
-  remove_made_folders(lifted, record, Set())
-  if not record.is_in_owners_folder() {
-    lifted.remove(records.file_name)
-    return io.remove_folder_if_empty(scanning.to_path(lifted_path))
-  }
-
-  // All but the lifted folder's own date can be put back while there's a record to try again with.
-  destinations.restore_dates(lifted, record.had)
-  sync_paths(lifted, record.had.map(folder => folder.path) + record.made_folders())
-  lifted.remove(records.file_name)
-  destinations.restore_dates(lifted, record.had[..1])
-  lifted.sync()
-  true
-}
-
-// Removes the empty folders that the cleanup made in the lifted folder, unless they're `needed`.
-pub fn remove_made_folders(lifted: io.Folder, record: Record, needed: Set<Text>) {
-  for path in reverse record.made_folders() {
-    if not needed.has(path) and folder_mode(lifted, path) is not none {
-      _ = lifted.remove_folder_if_empty(path, durable: false)
-    }
-  }
 }
