@@ -1,4 +1,4 @@
-// The folder that the lifted files go to.
+// The folder that the lifted files go to: checks it, makes it, and clears it away again.
 import file_details
 import io
 import unix { FileInfo }
@@ -8,6 +8,8 @@ import ./paths
 import ./plans { Selection }
 import ./records { DatedFolder, Record }
 import ./scanning
+
+pub const private_mode = 0o700
 
 // The folder that the owner has named, and his backup, which may be inside it. The paths are
 // absolute, with no links in them.
@@ -101,6 +103,39 @@ fn Target.reason_to_stay_out(self, top: io.Folder, path: Str) -> Str? {
   if is_lifted(absolute) { "holds an earlier cleanup" } else { none }
 }
 
+// Files are only ever renamed, which keeps all that there is to them, so the destination has to be
+// on the root's disk. This makes it, unless the owner already has it, and returns its path.
+pub fn make_if_new(record: Record, into: Target?) -> Text {
+  target = into else return make_default(record.root)
+  if not record.is_in_owners_folder() {
+    file_details.make_folder(scanning.to_path(target.path), private_mode)
+  }
+
+  target.path
+}
+
+// By default it's beside the root, or inside if that can't be done.
+fn make_default(root: Str) -> Text {
+  if root.is_empty() or not is_on_same_disk(paths.parent(root), root) {
+    return make_numbered("{root}/spill")
+  }
+
+  make_numbered("{root}-spill") catch io.Error { reason: :denied | :read_only, .. } {
+    make_numbered("{root}/spill")
+  }
+}
+
+fn make_numbered(first_choice: Str) -> Text {
+  var path = Text(first_choice), number = 1
+  while io.exists(scanning.to_path(path)) {
+    number += 1
+    path = "{first_choice}-{number}"
+  }
+
+  file_details.make_folder(scanning.to_path(path), private_mode)
+  path
+}
+
 // Removes what the cleanup made, and returns false if that's the lifted folder, and it has to stay.
 pub fn clear_away(lifted: io.Folder, lifted_path: Str, record: Record) -> Bool {
   if record.drafts is some(number) { copies.clear_drafts(lifted, number) }
@@ -141,7 +176,7 @@ pub fn restore_dates(lifted: io.Folder, had: [DatedFolder]) {
 }
 
 // Compares mounts where it can, since a rename can't cross even two mounts of one disk.
-pub fn is_on_same_disk(first: Str, second: Str) -> Bool { disk_of(first) == disk_of(second) }
+fn is_on_same_disk(first: Str, second: Str) -> Bool { disk_of(first) == disk_of(second) }
 
 fn disk_of(path: Str) -> (Int, Int?) {
   folder = io.Folder.open_to_read(scanning.to_path(path))

@@ -2,16 +2,16 @@
 // his backup, and removes the emptied folders.
 import file_details
 import io
-import json
 import system { FileTime }
 import ./backups { Backup }
 import ./copies
-import ./destinations { Room, Target }
+import ./destinations { Room, Target, private_mode }
 import ./entries { Entry, Stamp }
 import ./folder_states { restore_folders, sync_folders }
 import ./moves { Stayed, changed_meanwhile, move_file, stamp_at }
 import ./paths
 import ./plans { Selection }
+import ./recording { make_record, replace_record, save_record }
 import ./records { Copy, FolderState, Record }
 import ./scanning
 
@@ -24,8 +24,6 @@ pub data Lifted {
   removed: Int = 0,
   problems: List<Text> = [],
 }
-
-const private_mode = 0o700
 
 pub fn lift(root_path: Str, selection: Selection, into: Target?, backup: Backup?) -> Lifted {
   // Nothing is moved or removed until the record that undoes it has been saved.
@@ -95,7 +93,7 @@ pub fn lift(root_path: Str, selection: Selection, into: Target?, backup: Backup?
   if current.is_empty() { return lifted }
 
   var record = make_record(root, root_path, current, into, room)
-  destination_path = find_destination(record, into)
+  destination_path = destinations.make_if_new(record, into)
   destination = io.Folder.open_to_edit(scanning.to_path(destination_path))
   record.lifted = records.identity_of(destination)
   save_record(destination, destination_path, record)
@@ -142,20 +140,6 @@ spec fn was_opened_at(folder: io.Folder, absolute: Str) -> Bool {
   }
 }
 
-// If it fails, the destination is left as it was.
-fn save_record(destination: io.Folder, path: Str, record: Record) {
-  encoded = json.encode(record)
-  destination.save_new(records.file_name, encoded, mode: record.mode()) catch e {
-    // A save can fail after it has named the file, or because another cleanup has just begun there.
-    found = destination.read(records.file_name) catch _ { [] }
-    if found == encoded.bytes { destination.remove(records.file_name, durable: false) }
-
-    destinations.restore_dates(destination, record.had)
-    if not record.is_in_owners_folder() { _ = io.remove_folder_if_empty(scanning.to_path(path)) }
-    fail e
-  }
-}
-
 // Those of the selected folders that are still worth a try, now that only `files` are to move.
 fn removable_folders(
   root: io.Folder,
@@ -186,100 +170,6 @@ fn removable_folders(
   selection.folders.filter(folder => {
     used.has(folder.path) and stamp_at(root, folder.path)?.inode == folder.stamp.inode
   })
-}
-
-fn make_record(
-  root: io.Folder,
-  root_path: Str,
-  selection: Selection,
-  into: Target?,
-  room: Room,
-) -> Record {
-  claim if succeeds {
-    every state in result.folders {
-      if state.is_to_remove { selection.folders.any(folder => folder.path == state.path) }
-    }
-  }
-
-  claim if succeeds { result.files == selection.files.map(file => file.path) }
-
-  // No folder that was found in the destination is recorded as the cleanup's own.
-  claim if succeeds { result.had == room.had.values() }
-  claim if succeeds { result.made_folders().all(path => not room.had.has(path)) }
-
-  to_remove = Set.of(selection.folders.map(folder => folder.path))
-  var affected = selection.folders_used()
-  made = affected.keys().sorted().filter(path => not path.is_empty() and not room.had.has(path))
-
-  // Making the destination changes the date of the folder that it's in.
-  if into is some(target)
-      and room.had.is_empty()
-      and paths.below(target.path, root_path) is some(inside) {
-    affected.extend(paths.ancestors(inside))
-  }
-
-  identity = records.identity_of(root)
-  Record {
-    root: root_path,
-    root_inode: identity.inode,
-    root_born: identity.born,
-    files: selection.files.map(file => file.path),
-    folders: affected.keys().sorted().map(path => {
-      records.with_folder(root, path, folder => records.state_of(folder, path, to_remove.has(path)))
-    }),
-    drafts: if selection.restores.is_empty() and into is none {
-      none
-    } else {
-      unused_drafts_number(root_path, into)
-    },
-    had: room.had.values(),
-    made,
-  }
-}
-
-// No file that's lifted may land among the drafts, and none of the owner's may be taken for one.
-fn unused_drafts_number(root: Str, into: Target?) -> Int {
-  tops = [Text(root), into?.path else root]
-  var number = 1
-  while tops.any(top => is_taken("{top}/{records.drafts_folder(number)}")) { number += 1 }
-  number
-}
-
-fn is_taken(path: Str) -> Bool {
-  file_details.metadata(scanning.to_path(path), follow: false) is not none
-}
-
-// Files are only ever renamed, which keeps all that there is to them, so the destination has to be
-// on the root's disk. This makes it, unless the owner already has it.
-fn find_destination(record: Record, into: Target?) -> Text {
-  target = into else return make_default_destination(record.root)
-  if not record.is_in_owners_folder() {
-    file_details.make_folder(scanning.to_path(target.path), private_mode)
-  }
-
-  target.path
-}
-
-// By default it's beside the root, or inside if that can't be done.
-fn make_default_destination(root: Str) -> Text {
-  if root.is_empty() or not destinations.is_on_same_disk(paths.parent(root), root) {
-    return make_numbered("{root}/spill")
-  }
-
-  make_numbered("{root}-spill") catch io.Error { reason: :denied | :read_only, .. } {
-    make_numbered("{root}/spill")
-  }
-}
-
-fn make_numbered(first_choice: Str) -> Text {
-  var path = Text(first_choice), number = 1
-  while io.exists(scanning.to_path(path)) {
-    number += 1
-    path = "{first_choice}-{number}"
-  }
-
-  file_details.make_folder(scanning.to_path(path), private_mode)
-  path
 }
 
 fn prepare_folders(root: io.Folder, destination: io.Folder, record: Record) {
@@ -338,11 +228,6 @@ fn make_copies(
   destination.sync_tree(drafts)
   replace_record(destination, drafts, Record { ..record, copies: made.values() })
   made
-}
-
-fn replace_record(destination: io.Folder, drafts: Str, record: Record) {
-  destination.save_new("{drafts}/record", json.encode(record), mode: record.mode())
-  destination.rename("{drafts}/record", records.file_name)
 }
 
 fn move_files(
