@@ -7,13 +7,13 @@ import ./backups { Backup }
 import ./copies
 import ./destinations { Room, Target, private_mode }
 import ./entries { Entry, Stamp }
-import ./folder_states { restore_folders, sync_folders }
-import ./moves { Stayed, changed_meanwhile, move_file, stamp_at }
-import ./paths
+import ./moves { Stayed, move_file }
 import ./plans { Selection }
+import ./rechecking
 import ./recording { make_record, replace_record, save_record }
 import ./records { Copy, FolderState, Record }
 import ./scanning
+import ./shortfalls { Attempt }
 
 // `destination` is none if there turned out to be nothing to do. `moved` counts the bundle's files,
 // `restored` the owner's and `removed` folders. Each problem says what was left undone, and why.
@@ -74,22 +74,8 @@ pub fn lift(root_path: Str, selection: Selection, into: Target?, backup: Backup?
   _lock = root.lock()
   room = if into is some(target) { target.find_room(root_path, selection) } else { Room {} }
 
-  // The owner may have taken a while to confirm, and another run may have gone first.
-  var lifted = Lifted {}, current = Selection { files: [], folders: [] }
-  for file in selection.files {
-    invariant selection.restores.has_all(current.restores)
-
-    if stamp_at(root, file.path) != file.stamp {
-      lifted.problems.push("{file.path}: {changed_meanwhile}")
-    } else if room.obstacles.get(file.path) is some(why) {
-      lifted.problems.push("{file.path}: {why}")
-    } else {
-      current.files.push(file)
-      if selection.restores.has(file.path) { current.restores.add(file.path) }
-    }
-  }
-
-  current.folders = removable_folders(root, selection, current.files, room, edit lifted)
+  var lifted = Lifted {}
+  current = rechecking.recheck(root, selection, room, edit lifted.problems)
   if current.is_empty() { return lifted }
 
   var record = make_record(root, root_path, current, into, room)
@@ -100,33 +86,12 @@ pub fn lift(root_path: Str, selection: Selection, into: Target?, backup: Backup?
   lifted.destination = destination_path
 
   // From here on, the owner needs to hear where his files went, whatever fails.
-  var made = Map<Text, Copy>(), ready = List<Entry>()
-  {
-    prepare_folders(root, destination, record)
-    made = make_copies(backup, destination, record, current.restores, edit lifted)
-    ready =
-      current.files.filter(file => made.has(file.path) or not selection.restores.has(file.path))
-    move_files(root, destination, ready, made, edit lifted)
-    if record.drafts is some(number) { copies.clear_drafts(destination, number) }
-    remove_folders(root, record.folders, edit lifted)
-  } catch e {
-    lifted.problems.push("the cleanup stopped early: {e.unquoted()}")
-    close_folders(root, record.folders, edit lifted)
-  }
-
+  attempt = carry_out(root, destination, record, current, backup, edit lifted)
   is_short = lifted.moved < current.files.size or lifted.removed < current.folders.size
   if into is some(target) and is_short {
-    {
-      // The record mustn't lose a file that a power cut could bring back to the destination.
-      if not ready.is_empty() {
-        sync_folders(root, record.folders)
-        sync_folders(destination, record.folders)
-      }
-
-      tidy(root, target.path, Record { ..record, copies: made.values() }, ready, edit lifted)
-    } catch e {
-      lifted.problems.push("the destination couldn't be tidied: {e.unquoted()}")
-    }
+    repair = shortfalls.repair(root, destination, target.path, record, attempt)
+    lifted.problems.append(repair.problems)
+    if repair.is_withdrawn { lifted.destination = none }
   }
 
   lifted
@@ -140,36 +105,30 @@ spec fn was_opened_at(folder: io.Folder, absolute: Str) -> Bool {
   }
 }
 
-// Those of the selected folders that are still worth a try, now that only `files` are to move.
-fn removable_folders(
+// Does all that the saved record says, as far as it can. A failure is added to the problems.
+fn carry_out(
   root: io.Folder,
+  destination: io.Folder,
+  record: Record,
   selection: Selection,
-  files: [Entry],
-  room: Room,
+  backup: Backup?,
   edit lifted: Lifted,
-) -> List<Entry> {
-  claim if succeeds {
-    every folder in result { selection.folders.has(folder) }
+) -> Attempt {
+  var made = Map<Text, Copy>(), ready = List<Entry>()
+  {
+    prepare_folders(root, destination, record)
+    made = make_copies(backup, destination, record, selection.restores, edit lifted)
+    ready =
+      selection.files.filter(file => made.has(file.path) or not selection.restores.has(file.path))
+    move_files(root, destination, ready, made, edit lifted)
+    if record.drafts is some(number) { copies.clear_drafts(destination, number) }
+    remove_folders(root, record.folders, edit lifted)
+  } catch e {
+    lifted.problems.push("the cleanup stopped early: {e.unquoted()}")
+    close_folders(root, record.folders, edit lifted)
   }
 
-  selected = selection.files + selection.folders
-  holders = plans.folders_above(selected)
-  for folder in selection.folders {
-    if room.obstacles.get(folder.path) is some(why) and not holders.has(folder.path) {
-      lifted.problems.push("{folder.path}/: {why}")
-    }
-  }
-
-  // A folder that can't be emptied may still have to be opened up, for what does move out of it.
-  held_back = plans.folders_above(selected.filter(entry => room.obstacles.has(entry.path)))
-  unhindered = selection.folders.filter(folder => {
-    not room.obstacles.has(folder.path) and not held_back.has(folder.path)
-  })
-
-  used = Selection { files, folders: unhindered }.folders_used()
-  selection.folders.filter(folder => {
-    used.has(folder.path) and stamp_at(root, folder.path)?.inode == folder.stamp.inode
-  })
+  Attempt { files: ready, copies: made.values() }
 }
 
 fn prepare_folders(root: io.Folder, destination: io.Folder, record: Record) {
@@ -313,56 +272,4 @@ fn close_folders(root: io.Folder, folders: [FolderState], edit lifted: Lifted) {
       }
     }
   }
-}
-
-// After a cleanup that fell short, clears the destination and the record of what wasn't lifted, so
-// that an undo takes nothing of the owner's for that. If it did nothing, it's taken back whole.
-fn tidy(
-  root: io.Folder,
-  destination_path: Str,
-  record: Record,
-  tried: [Entry],
-  edit lifted: Lifted,
-) {
-  // It's opened anew, since no sync succeeds through a handle once one has failed.
-  destination = io.Folder.open_to_edit(scanning.to_path(destination_path))
-  moved = Set.of(tried.filter(file => has_moved(root, destination, file)).map(file => file.path))
-  removed = record.folders.filter(folder => folder.is_to_remove and not root.exists(folder.path))
-  if moved.is_empty() and removed.is_empty() {
-    lifted.problems.append(withdraw(root, destination, destination_path, record))
-    lifted.destination = none
-    return
-  }
-
-  var needed = Set.of(removed.map(folder => folder.path))
-  for path in moved.keys() + needed.keys() { needed.extend(paths.ancestors(path)) }
-
-  number = record.drafts else panic("a cleanup with --into has a folder of drafts")
-  copies.clear_drafts(destination, number)
-  destinations.remove_made_folders(destination, record, needed)
-  sync_folders(destination, record.folders)
-
-  drafts = records.drafts_folder(number)
-  destination.make_folders(drafts, mode: private_mode)
-  replace_record(destination, drafts, Record {
-    ..record,
-    files: moved.keys(),
-    copies: record.copies.filter(mine => moved.has(mine.path)),
-    made: record.made_folders().filter(path => needed.has(path)),
-  })
-
-  copies.clear_drafts(destination, number)
-}
-
-// Takes back a cleanup that has moved and removed nothing. Returns what couldn't be put back.
-fn withdraw(root: io.Folder, lifted: io.Folder, lifted_path: Str, record: Record) -> List<Text> {
-  _ = restore_folders(root, record.folders, Set())
-  _ = destinations.clear_away(lifted, lifted_path, record)
-  restore_folders(root, record.folders, Set())  // The lifted folder may have been in one of them.
-}
-
-// A move that reported a failure may still have happened, so this goes by the disk.
-fn has_moved(root: io.Folder, destination: io.Folder, file: Entry) -> Bool {
-  aside = stamp_at(destination, file.path) else return false
-  aside.inode == file.stamp.inode or stamp_at(root, file.path)?.inode != file.stamp.inode
 }

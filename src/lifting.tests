@@ -5,6 +5,7 @@ import ./faults { interrupt, run_with_one_change_refused, undo_if_recorded }
 import ./machine { make, unpack, write_into }
 import ./sample_project { with_project }
 import ./snapshots { listing, snapshot, versions }
+import ./paths
 
 const lift_all = "lift game/bow.png --backup old --yes"
 const undo_all = "undo game-spill"
