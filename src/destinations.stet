@@ -3,10 +3,10 @@ import file_details
 import io
 import unix { FileInfo }
 import ./copies
-import ./folder_states { folder_mode, sync_paths }
+import ./folder_states { folder_mode, restore_dates, sync_paths }
 import ./paths
 import ./plans { Selection }
-import ./records { DatedFolder, Record }
+import ./records { Dates, OwnersFolder, Record }
 import ./scanning
 
 pub const private_mode = 0o700
@@ -42,17 +42,19 @@ fn is_lifted(folder: Str) -> Bool {
   io.Folder.open_to_read(scanning.to_path(folder)).exists(records.file_name)
 }
 
-// What the destination holds where the lifted files are to go. `had` has the folders that are there
-// already, each before those inside it, and `obstacles` says why a path can't be lifted. A new
-// destination has neither.
-pub data Room { had: Map<Text, DatedFolder> = Map(), obstacles: Map<Text, Text> = Map() }
+// What the destination holds where the lifted files are to go. `obstacles` says why a path can't be
+// lifted. A new destination has neither.
+pub data Room { existing: OwnersFolder? = none, obstacles: Map<Text, Text> = Map() }
+
+pub fn Room.has_folder(self, path: Str) -> Bool {
+  @existing is some(folder) and folder.has_folder(path)
+}
 
 pub fn Target.find_room(self, root: Str, selection: Selection) -> Room {
-  var room = Room {}
-  if not @check(root) { return room }
+  if not @check(root) { return Room {} }
 
   top = io.Folder.open_to_read(scanning.to_path(@path))
-  room.had[""] = records.date_of(top, "")
+  var existing = OwnersFolder { dates: records.dates_of(top), subfolders: Map() }
 
   // The folders in which nothing can be put, and why.
   var closed = Map<Text, Text>()
@@ -61,12 +63,12 @@ pub fn Target.find_room(self, root: Str, selection: Selection) -> Room {
 
     parent = paths.parent(path)
     {
-      if not room.had.has(parent) or not top.exists(path) {
+      if not existing.has_folder(parent) or not top.exists(path) {
         if closed.get(parent) is some(why) { closed[path] = why }
       } else if @reason_to_stay_out(top, path) is some(why) {
         closed[path] = "{path} in the destination {why}"
       } else {
-        room.had[path] = records.date_of(top.subfolder(path), path)
+        existing.subfolders[path] = records.dates_of(top.subfolder(path))
         if not can_write_in("{@path}/{path}") {
           closed[path] = "{path} in the destination can't be written to"
         }
@@ -76,22 +78,23 @@ pub fn Target.find_room(self, root: Str, selection: Selection) -> Room {
     }
   }
 
+  var obstacles = Map<Text, Text>()
   for folder in selection.folders {
-    if closed.get(folder.path) is some(why) and not room.had.has(folder.path) {
-      room.obstacles[folder.path] = why
+    if closed.get(folder.path) is some(why) and not existing.has_folder(folder.path) {
+      obstacles[folder.path] = why
     }
   }
 
   for file in selection.files {
     parent = paths.parent(file.path)
     if closed.get(parent) is some(why) {
-      room.obstacles[file.path] = why
-    } else if room.had.has(parent) and top.exists(file.path) {
-      room.obstacles[file.path] = "the destination already has that name"
+      obstacles[file.path] = why
+    } else if existing.has_folder(parent) and top.exists(file.path) {
+      obstacles[file.path] = "the destination already has that name"
     }
   }
 
-  room
+  Room { existing, obstacles }
 }
 
 // Why nothing may be lifted to or below what's at `path` in the destination, `top`.
@@ -107,7 +110,7 @@ fn Target.reason_to_stay_out(self, top: io.Folder, path: Str) -> Str? {
 // on the root's disk. This makes it, unless the owner already has it, and returns its path.
 pub fn make_if_new(record: Record, into: Target?) -> Text {
   target = into else return make_default(record.root)
-  if not record.is_in_owners_folder() {
+  if record.existing is none {
     file_details.make_folder(scanning.to_path(target.path), private_mode)
   }
 
@@ -140,39 +143,39 @@ fn make_numbered(first_choice: Str) -> Text {
 pub fn clear_away(lifted: io.Folder, lifted_path: Str, record: Record) -> Bool {
   if record.drafts is some(number) { copies.clear_drafts(lifted, number) }
   remove_made_folders(lifted, record, Set())
-  if not record.is_in_owners_folder() {
+  existing = record.existing else {
     lifted.remove(records.file_name)
     return io.remove_folder_if_empty(scanning.to_path(lifted_path))
   }
 
   // All but the lifted folder's own date can be put back while there's a record to try again with.
-  restore_dates(lifted, record.had)
-  sync_paths(lifted, record.had.map(folder => folder.path) + record.made_folders())
+  restore_owners_dates(lifted, existing)
+  sync_paths(lifted, [Text("")] + existing.subfolders.keys() + record.made)
   lifted.remove(records.file_name)
-  restore_dates(lifted, record.had[..1])
+  restore_dates_if_allowed(lifted, "", existing.dates)
   lifted.sync()
   true
 }
 
 // Removes the empty folders that the cleanup made in the lifted folder, unless they're `needed`.
 pub fn remove_made_folders(lifted: io.Folder, record: Record, needed: Set<Text>) {
-  for path in reverse record.made_folders() {
+  for path in reverse record.made {
     if not needed.has(path) and folder_mode(lifted, path) is not none {
       _ = lifted.remove_folder_if_empty(path, durable: false)
     }
   }
 }
 
-// Gives the owner's folders their dates back, unless he has used them since or isn't allowed to.
-pub fn restore_dates(lifted: io.Folder, had: [DatedFolder]) {
-  for before in had {
-    records.with_folder(lifted, before.path, folder => {
-      now = records.date_of(folder, before.path)
-      if now.contents == before.contents and now.modified != before.modified {
-        file_details.set_metadata(folder, modified: before.modified, accessed: before.accessed)
-      }
-    }) catch io.Error { reason: :denied | :unsupported | :missing | :not_folder | :link, .. } {}
-  }
+pub fn restore_owners_dates(lifted: io.Folder, existing: OwnersFolder) {
+  restore_dates_if_allowed(lifted, "", existing.dates)
+  for path, dates in existing.subfolders { restore_dates_if_allowed(lifted, path, dates) }
+}
+
+// The folder may be another user's, or be gone by now.
+fn restore_dates_if_allowed(lifted: io.Folder, path: Str, before: Dates) {
+  records.with_folder(lifted, path, folder => {
+    restore_dates(folder, records.dates_of(folder), before)
+  }) catch io.Error { reason: :denied | :unsupported | :missing | :not_folder | :link, .. } {}
 }
 
 // Compares mounts where it can, since a rename can't cross even two mounts of one disk.

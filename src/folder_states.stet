@@ -3,7 +3,7 @@
 import file_details
 import io
 import unix { FileControl }
-import ./records { Attribute, FolderState }
+import ./records { Attribute, Dates, FolderState }
 
 // Returns none unless there's a folder at `path`, with no link on the way to it.
 pub fn folder_mode(root: io.Folder, path: Str) -> Int? {
@@ -45,8 +45,7 @@ pub fn restore_folders(root: io.Folder, folders: [FolderState], reopened: Set<Te
 // A folder that the owner has used since the cleanup keeps the date and mode that he gave it.
 fn restore(folder: io.Folder, state: FolderState, is_reopened: Bool) {
   now = records.state_of(folder, state.path, state.is_to_remove)
-  has_same_contents = now.contents == state.contents
-  if is_reopened or (state.is_to_remove and has_same_contents) {
+  if is_reopened or (state.is_to_remove and now.dates.contents == state.dates.contents) {
     if (now.user, now.group) != (state.user, state.group) {
       file_details.set_metadata(folder, user: state.user, group: state.group)
     }
@@ -55,8 +54,13 @@ fn restore(folder: io.Folder, state: FolderState, is_reopened: Bool) {
     file_details.set_metadata(folder, mode: state.mode)
   }
 
-  if has_same_contents and now.modified != state.modified {
-    file_details.set_metadata(folder, modified: state.modified, accessed: state.accessed)
+  restore_dates(folder, now.dates, state.dates)
+}
+
+// Gives the folder the dates that it had `before`, unless the owner has used it since.
+pub fn restore_dates(folder: io.Folder, now: Dates, before: Dates) {
+  if now.contents == before.contents and now.modified != before.modified {
+    file_details.set_metadata(folder, modified: before.modified, accessed: before.accessed)
   }
 }
 

@@ -42,12 +42,12 @@ pub fn lift(root_path: Str, selection: Selection, into: Target?, backup: Backup?
     selection.folders.any(folder => folder.path == path)
       or path.starts_with(records.drafts_prefix)
       or ((into is some(target) and was_opened_at(top, target.path))
-        and (last make_record returned saved and saved.made_folders().has(path)))
+        and (last make_record returned saved and saved.made.has(path)))
   }
 
   // It's only removed itself if the owner didn't have it.
   claim before io.remove_folder_if_empty(_, _) {
-    last make_record returned saved and saved.had.is_empty()
+    last make_record returned saved and saved.existing is none
   }
 
   // A file that was found to have no room there is left out of the record, and so doesn't move.
@@ -81,7 +81,7 @@ pub fn lift(root_path: Str, selection: Selection, into: Target?, backup: Backup?
   var record = make_record(root, root_path, current, into, room)
   destination_path = destinations.make_if_new(record, into)
   destination = io.Folder.open_to_edit(scanning.to_path(destination_path))
-  record.lifted = records.identity_of(destination)
+  record.lifted_identity = records.identity_of(destination)
   save_record(destination, destination_path, record)
   lifted.destination = destination_path
 
@@ -132,7 +132,7 @@ fn carry_out(
 }
 
 fn prepare_folders(root: io.Folder, destination: io.Folder, record: Record) {
-  to_make = Set.of(record.made_folders())
+  to_make = Set.of(record.made)
   for folder in record.folders {
     if to_make.has(folder.path) {
       destination.make_folders(folder.path, mode: folder.working_mode(), durable: false)

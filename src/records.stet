@@ -3,36 +3,27 @@
 import codec
 import file_details
 import io
-import json { Json }
 import sha256
 import system { FileTime }
-import unix { FileInfo }
+import unix { FileInfo, Metadata }
 
 pub const file_name = ".unspill-undo.json"
 pub const drafts_prefix = ".unspill-drafts-"
 
-// `root` is the absolute path of the folder that was cleaned, and the other paths are relative to
-// it. `folders` has every folder that the cleanup may change, each before those inside it.
-// If there are files to restore, `drafts` numbers the folder that their copies are made in, and the
-// record is saved again with `copies`, before anything moves. With --into, it's saved again by way
-// of that folder if the cleanup falls short, and then has only the files that did move.
-// `had` and `made` are the folders in the lifted folder that the cleanup uses: those that were
-// already there, starting with the lifted folder itself, and those that it makes.
-// `lifted` is the folder that the record was saved in. Records from early versions don't say.
+// The paths are relative to `root`, and each folder comes before those inside it.
 pub data Record {
-  root: Text,
-  root_inode: Int,
+  root: Text,  // the absolute path of the folder that was cleaned
+  root_identity: Identity,
+  lifted_identity: Identity?,  // of the folder that this was saved in; early versions don't say
+  // If a cleanup with --into falls short, it's saved again with only the files that did move.
   files: List<Text>,
-  folders: List<FolderState>,
-  drafts: Int? = none,
-  copies: List<Copy> = [],
-  had: List<DatedFolder> = [],
-  made: List<Text>? = none,
-  root_born: FileTime? = none,
-  lifted: Identity? = none,
+  folders: List<FolderState>,  // every folder that the cleanup may change
+  // Numbers the folder in which restored files are copied, and by way of which this is saved again.
+  drafts: Int?,
+  copies: List<Copy>,       // it's saved again with these, before anything moves
+  existing: OwnersFolder?,  // the lifted folder, if the cleanup didn't make it
+  made: List<Text>,         // the folders that the cleanup makes in the lifted folder
 }
-
-pub Record is Json { is_saved = true }
 
 // Tells a folder from the others on its disk, whatever it's renamed to. No copy or archive can
 // carry either part, and the birth time is too fine for a stranger to guess.
@@ -48,40 +39,33 @@ pub fn identity_of(folder: io.Folder) -> Identity {
   Identity { inode: file_details.metadata_of(folder).inode, born }
 }
 
-pub fn Record.root_identity(self) -> Identity { Identity { inode: @root_inode, born: @root_born } }
-
-pub fn Record.is_in_owners_folder(self) -> Bool { not @had.is_empty() }
-
 // In a folder that others can open, the record would tell them what's in the project.
 pub fn Record.mode(self) -> Int? {
-  if @is_in_owners_folder() { 0o600 } else { none }
+  if @existing is none { none } else { 0o600 }
 }
 
-// A record from before `made` has a new folder for each of its `folders`.
-pub fn Record.made_folders(self) -> List<Text> {
-  claim if @made is some(listed) { result == listed }
+pub type Mode = Int where 0 <= it <= 0o7777
+pub type Id = Int where 0 <= it < 0xffff_ffff
 
-  @made else @folders.map(folder => folder.path).filter(path => not path.is_empty())
-}
+// A folder's dates, which only go back while it has the `contents` that it had then.
+pub data Dates { contents: Text, modified: FileTime, accessed: FileTime }
 
-type Mode = Int where 0 <= it <= 0o7777
-type Id = Int where 0 <= it < 0xffff_ffff
-
-// A folder as it was before the cleanup.
+// A folder of the project as it was before the cleanup.
 pub data FolderState {
   path: Text,
   is_to_remove: Bool,
-  contents: Text,  // from `fingerprint`
   mode: Mode,
   user: Id,
   group: Id,
-  modified: FileTime,
-  accessed: FileTime,
+  dates: Dates,
   attributes: List<Attribute>,  // the extended ones, which include access control lists
 }
 
-// One of the owner's folders as it was before files were lifted into it, which changes its date.
-pub data DatedFolder { path: Text, contents: Text, modified: FileTime, accessed: FileTime }
+// A folder of the owner's as it was before files were lifted into it, which changes its dates.
+// `subfolders` has those that the cleanup uses.
+pub data OwnersFolder { dates: Dates, subfolders: Map<Text, Dates> }
+
+pub fn OwnersFolder.has_folder(self, path: Str) -> Bool { path.is_empty() or @subfolders.has(path) }
 
 // A copy from the backup, which takes the place of the file that's moved from `path`. While it's on
 // its way in or out, it's at `draft` in the lifted folder. `contents` is a hash.
@@ -107,24 +91,19 @@ pub fn state_of(folder: io.Folder, path: Str, is_to_remove: Bool) -> FolderState
   FolderState {
     path,
     is_to_remove,
-    contents: fingerprint(folder),
     mode: metadata.mode,
     user: metadata.user,
     group: metadata.group,
-    modified: metadata.modified,
-    accessed: metadata.accessed,
+    dates: dates_from(folder, metadata),
     attributes: attributes_of(folder),
   }
 }
 
-pub fn date_of(folder: io.Folder, path: Str) -> DatedFolder {
-  metadata = file_details.metadata_of(folder)
-  DatedFolder {
-    path,
-    contents: fingerprint(folder),
-    modified: metadata.modified,
-    accessed: metadata.accessed,
-  }
+pub fn dates_of(folder: io.Folder) -> Dates { dates_from(folder, file_details.metadata_of(folder)) }
+
+// Listing a folder can change its access date, so `metadata` has to be read first.
+fn dates_from(folder: io.Folder, metadata: Metadata) -> Dates {
+  Dates { contents: fingerprint(folder), modified: metadata.modified, accessed: metadata.accessed }
 }
 
 pub fn attributes_of(folder: io.Folder) -> List<Attribute> {
@@ -143,7 +122,7 @@ pub fn attributes_of(folder: io.Folder) -> List<Attribute> {
 
 // A hash of which files have which names in the folder. Subfolders count by name alone, since an
 // undo makes them anew.
-pub fn fingerprint(folder: io.Folder) -> Text {
+fn fingerprint(folder: io.Folder) -> Text {
   var hash = sha256.Sha256.new()
   for name in folder.list_names() {
     metadata = file_details.metadata_in(folder, name) else continue

@@ -1,10 +1,10 @@
 // Undoes from records that a stranger has forged, and checks that nothing gets out.
-import json
 import server/scenarios { read_file, run_command, wait }
 import ./machine { make, unpack }
 import ./output { refusal }
 import ./paths
 import ./sample_project { icon_files, with_project }
+import ./saved_records
 import ./snapshots { listing, snapshot }
 
 // The folder that the forged record lands in. A real lift has filled game/cards/.
@@ -38,9 +38,9 @@ data Forgery { place: Place, aim: Aim, file: Name, folder: Name?, guesses_inodes
 fn inode_of(folder: Str) -> Int { listing(folder)[""].inode }
 
 fn forge(forgery: Forgery, real: Text) -> Text {
-  seen = json.decode_saved<Record>(real)
+  seen = saved_records.decode(real)
   folders = forgery.folder.map(name => FolderState { ..seen.folders[0], path: name.path })
-  forged = json.encode(Record {
+  forged = saved_records.encode(Record {
     ..seen,
     root: forgery.aim.path,
     files: [forgery.file.path],

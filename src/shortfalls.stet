@@ -67,7 +67,7 @@ fn withdraw_or_trim(
     ..record,
     files: moved.keys(),
     copies: attempt.copies.filter(mine => moved.has(mine.path)),
-    made: record.made_folders().filter(path => needed.has(path)),
+    made: record.made.filter(path => needed.has(path)),
   })
 
   copies.clear_drafts(destination, number)

@@ -1,13 +1,13 @@
 // Undoes a cleanup, whether or not it finished. If an undo is cut short, it can be run again.
 import file_details
 import io
-import json
 import ./copies
 import ./destinations
 import ./folder_states { folder_mode, restore_folders, sync_folders }
 import ./moves
 import ./paths
 import ./records { Copy, FolderState, Record }
+import ./saved_records
 import ./scanning
 
 // `put_back` counts the bundle's files. `blocked` ones are still in the lifted folder, and the
@@ -38,12 +38,12 @@ pub fn undo(lifted_path: Str, moved_root: Text?) -> Undone {
   // It removes no folder but the drafts' and those that the record says the cleanup made.
   claim before io.Folder.remove_folder_if_empty(_, path, _) {
     path.starts_with(records.drafts_prefix)
-      or (last read_record returned saved and saved.made_folders().has(path))
+      or (last read_record returned saved and saved.made.has(path))
   }
 
   // That includes the lifted folder itself.
   claim before io.remove_folder_if_empty(_, _) {
-    last read_record returned saved and saved.had.is_empty()
+    last read_record returned saved and saved.existing is none
   }
 
   lifted = io.Folder.open_to_edit(scanning.to_path(lifted_path))
@@ -86,19 +86,19 @@ fn read_record(lifted: io.Folder) -> Record {
   if facts.kind is not :file { fail Refusal.damaged_record }
 
   saved = lifted.read(records.file_name)
-  json.decode_saved<Record>(saved) catch _ { fail Refusal.damaged_record }
+  saved_records.decode(saved) catch _ { fail Refusal.damaged_record }
 }
 
 // A record may have come in a stranger's bundle, or with a copy of the project. So it only gets to
 // say where files go if it's of these very folders.
 fn open_cleaned_folder(record: Record, lifted: io.Folder) -> io.Folder {
-  if record.lifted != records.identity_of(lifted) { fail Refusal.foreign_record }
+  if record.lifted_identity != records.identity_of(lifted) { fail Refusal.foreign_record }
 
   path = scanning.to_path(record.root)
   if io.stat(path)?.kind != :folder { fail Refusal.root_is_gone }
 
   root = io.Folder.open_to_edit(path)
-  if records.identity_of(root) != record.root_identity() { fail Refusal.root_is_gone }
+  if records.identity_of(root) != record.root_identity { fail Refusal.root_is_gone }
 
   // A snapshot of a whole disk has the same inodes and birth times.
   if file_details.metadata_of(root).device != file_details.metadata_of(lifted).device {
