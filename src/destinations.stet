@@ -30,16 +30,14 @@ pub fn Target.check(self, root: Str) -> Bool {
 
   if @path == root { fail @refusal("is the folder that was spilled into") }
   if not can_write_in(@path) { fail @refusal("can't be written to") }
-  if is_lifted(@path) { fail @refusal("holds an earlier cleanup") }
+
+  folder = io.Folder.open_to_read(scanning.to_path(@path))
+  if records.holds_record(folder, "") { fail @refusal("holds an earlier cleanup") }
   true
 }
 
 fn can_write_in(folder: Str) -> Bool {
   FileInfo.check_access(scanning.to_path(folder), :write) is not :failed(_)
-}
-
-fn is_lifted(folder: Str) -> Bool {
-  io.Folder.open_to_read(scanning.to_path(folder)).exists(records.file_name)
 }
 
 // What the destination holds where the lifted files are to go. `obstacles` says why a path can't be
@@ -103,7 +101,7 @@ fn Target.reason_to_stay_out(self, top: io.Folder, path: Str) -> Str? {
   if file_details.metadata_in(top, path)?.kind != :folder { return "isn't a folder" }
   if absolute == @backup { return "is the backup" }
   if not is_on_same_disk(absolute, @path) { return "is on another disk" }
-  if is_lifted(absolute) { "holds an earlier cleanup" } else { none }
+  if records.holds_record(top, path) { "holds an earlier cleanup" } else { none }
 }
 
 // Files are only ever renamed, which keeps all that there is to them, so the destination has to be

@@ -6,6 +6,7 @@ import io
 import sha256
 import system { FileTime }
 import unix { FileInfo, Metadata }
+import ./paths
 
 pub const file_name = ".unspill-undo.json"
 pub const drafts_prefix = ".unspill-drafts-"
@@ -24,6 +25,9 @@ pub data Record {
   existing: OwnersFolder?,  // the lifted folder, if the cleanup didn't make it
   made: List<Text>,         // the folders that the cleanup makes in the lifted folder
 }
+
+// Whether the folder at `path` counts as a lifted one. Anything with the record's name will do.
+pub fn holds_record(top: io.Folder, path: Str) -> Bool { top.exists(paths.join(path, file_name)) }
 
 // Tells a folder from the others on its disk, whatever it's renamed to. No copy or archive can
 // carry either part, and the birth time is too fine for a stranger to guess.

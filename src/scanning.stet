@@ -47,9 +47,9 @@ pub fn describe(folder: io.Folder, name: Str, path: Str) -> (Entry, Metadata)? {
   (Entry { path, kind: metadata.kind, stamp: stamp_of(metadata), born }, metadata)
 }
 
-// Whether this is the destination of a cleanup.
-fn is_lifted(folder: io.Folder, name: Str) -> Bool {
-  folder.exists("{name}/{records.file_name}") catch io.Error { reason: :denied, .. } { false }
+// A folder that can't be looked into is left out anyway, and for that reason.
+fn shows_record(folder: io.Folder, name: Str) -> Bool {
+  records.holds_record(folder, name) catch io.Error { reason: :denied, .. } { false }
 }
 
 // Lists all that's below `top` on the same disk, but for the contents of any folder that `excuse`
@@ -72,7 +72,7 @@ fn scan_into(edit tree: Tree, folder: io.Folder, folder_path: Str, excuse: fn(En
       tree.unexplored[path] = "it's on another disk"
     } else if excuse(entry) is some(reason) {
       tree.unexplored[path] = reason
-    } else if is_lifted(folder, name) {
+    } else if shows_record(folder, name) {
       tree.unexplored[path] = "it holds an earlier cleanup"
     } else {
       scan_into(edit tree, folder.subfolder(name), path, excuse) catch e {

@@ -137,8 +137,9 @@ fn survey_folder(root: Str, question: Question, bundle: Bundle?) -> Survey {
   relative = paths.below(question.stray, root) else fail Refusal.outside_folder
   folder = io.Folder.open_to_read(scanning.to_path(root))
   for above in paths.ancestors(relative) {
-    record = paths.join(above, records.file_name)
-    if folder.exists(record) { fail AlreadyLifted { record: "{root}/{record}" } }
+    if records.holds_record(folder, above) {
+      fail AlreadyLifted { record: "{root}/{paths.join(above, records.file_name)}" }
+    }
   }
 
   tree = scanning.scan(folder, entry => {

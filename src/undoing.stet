@@ -60,7 +60,7 @@ pub fn undo(lifted_path: Str, moved_root: Text?) -> Undone {
   }
 
   _lock = root.lock()
-  if not lifted.exists(records.file_name) { fail Refusal.no_record }  // Another undo went first.
+  if not records.holds_record(lifted, "") { fail Refusal.no_record }  // Another undo went first.
 
   reopened = reopen_folders(root, record.folders)
   skipped = take_out_copies(root, lifted, record, edit undone)
