@@ -65,7 +65,7 @@ pub fn Bundle.compare(self, root: io.Folder, root_path: Str, entry: Entry) -> Li
     original = look_up(@folder, inside) else return :absent
     if has_same_contents(root, entry, @folder, inside, original) { :same } else { :different }
   } catch io.Error { reason: :denied | :missing, .. } {
-    :no_bundle  // What can't be read can't be confirmed, which leaves only its times.
+    :unknown  // What can't be read can't be confirmed, which leaves only its times.
   }
 }
 

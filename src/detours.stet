@@ -20,7 +20,7 @@ pub fn find(root: Str, plan: Plan) -> List<Detour> {
 
     // With only the times to go by, the plan already says all that's known of what's in the root.
     is_scanned = target == root or paths.below(target, root) is not none
-    if found.likeness is :no_bundle and is_scanned { continue }
+    if found.likeness is :unknown and is_scanned { continue }
 
     if was_reached(metadata, plan.spill, found.likeness) {
       detours.push(Detour { link: found.entry.path, target })
@@ -33,7 +33,7 @@ pub fn find(root: Str, plan: Plan) -> List<Detour> {
 fn may_have_been_in_the_way(found: Finding, spill: Spill) -> Bool {
   found.entry.kind is :link
     and found.entry.modified() < spill.span.start
-    and found.likeness is :different | :no_bundle
+    and found.likeness is :different | :unknown
     and not verdicts.may_move(found.verdict, true)
 }
 
@@ -51,7 +51,7 @@ fn follow(link: Str) -> (Text, Metadata)? {
 // `likeness` is the link's, and says whether the bundle is known to have that name.
 fn was_reached(target: Metadata, spill: Spill, likeness: Likeness) -> Bool {
   around = spill.reach.widened(spill.gap)
-  if likeness is :no_bundle { return around.has(target.changed.moment()) }
+  if likeness is :unknown { return around.has(target.changed.moment()) }
 
   // What lands in its subfolders doesn't change a folder's times.
   target.kind is :folder or target.changed.moment() >= around.start

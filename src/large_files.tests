@@ -78,7 +78,7 @@ fn Case.slot_of(self, path: Str) -> Slot {
 }
 
 fn Case.compare(self, entry: Entry) -> Likeness {
-  if not @has_clean_copy { return :no_bundle }
+  if not @has_clean_copy { return :unknown }
   if @slot_of(entry.path).bundled is none { :absent } else { :same }
 }
 

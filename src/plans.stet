@@ -19,8 +19,8 @@ pub fn Finding.is_restored(self, is_confirmed: Bool) -> Bool {
 }
 
 // Whether it's a file with the clean copy's contents that arrived after the spill.
-fn Finding.is_later_match(self, spill: Spill) -> Bool {
-  @entry.kind is :file and @likeness is :same and @entry.arrived() > spill.span.end
+fn is_later_match(entry: Entry, likeness: Likeness, spill: Spill) -> Bool {
+  entry.kind is :file and likeness is :same and entry.arrived() > spill.span.end
 }
 
 // Each folder comes before its contents. `kept` has the paths that the owner has asked to keep.
@@ -97,29 +97,41 @@ pub fn make_plan<E>(tree: Tree, spill: Spill, compare: fn(Entry) -> Likeness fai
   has_births = tree.entries.any(entry => entry.born is not none)
   unswept = folders_with_untouched(tree.entries, spill)
 
+  // No match can be judged until it's known whether another came later.
+  compared = tree.entries.map(entry => (entry, compare(entry)))
+  prove compared.size == tree.entries.size
+  prove every at in 0..compared.size { compared[at].0 == tree.entries[at] }
+  has_later_match = compared.any(((entry, likeness)) => is_later_match(entry, likeness, spill))
+
   var findings = List<Finding>(), new_folders = Set<Text>()
-  for entry in tree.entries {
+  for index, (entry, likeness) in compared {
+    invariant findings.size == index and every at in 0..index {
+      findings[at].entry == compared[at].0 and findings[at].likeness == compared[at].1
+    }
+
+    invariant every found in findings {
+      if has_later_match { not may_move(found.verdict, false) }
+    }
+
+    invariant every found in findings {
+      if is_plainly_spilled(found, spill) { has_later_match or may_move(found.verdict, false) }
+    }
+
     folder = paths.parent(entry.path)
     home = home_of(folder, new_folders)
-    likeness = compare(entry)
     verdict = if entry.is_folder() {
-      judge_folder(entry, spill, likeness, lived_in.has(entry.path))
+      judge_folder(entry, spill, likeness, lived_in.has(entry.path), has_later_match)
     } else {
       may_be_swept = has_births and not new_folders.has(folder) and not unswept.has(folder)
-      judge_file(entry, spill, likeness, home, may_be_swept)
+      judge_file(entry, spill, likeness, home, may_be_swept, has_later_match)
     }
 
     if entry.is_folder() and verdict is not :owners { new_folders.add(entry.path) }
     findings.push(Finding { entry, likeness, verdict, home })
   }
 
-  has_later_match = findings.any(found => found.is_later_match(spill))
-  for edit found in findings {
-    if found.verdict is :intruder and (has_later_match or spill.is_unsure_of(found.entry)) {
-      found.verdict = :unsure
-    }
-  }
-
+  prove every at in 0..findings.size { findings[at].entry == tree.entries[at] }
+  prove has_later_match == findings.any(found => is_bundled_later(found, spill))
   Plan { spill, findings }
 }
 
@@ -193,7 +205,7 @@ pub fn folders_above(held: [Entry]) -> Set<Text> {
 // The last file to arrive with the clean copy's contents, if that was after the traced spill. The
 // stray may then be the owner's own copy, which the real spill skipped.
 pub fn Plan.last_later_match(self) -> Text? {
-  later = @findings.filter(found => found.is_later_match(@spill))
+  later = @findings.filter(found => is_later_match(found.entry, found.likeness, @spill))
   later.max_by(found => found.entry.arrived())?.entry.path
 }
 

@@ -31,11 +31,11 @@ const whole_cleanup =
   "cards/back.png icons/large/axe.png icons/small/axe.png icons/empty/ icons/large/"
 
 test "the owner's folders stay, and so do new ones that he has used" {
-  expect selected(project(), :no_bundle, true) == whole_cleanup
+  expect selected(project(), :unknown, true) == whole_cleanup
 }
 
 test "only what a clean copy confirms is selected without asking" {
-  expect selected(project(), :no_bundle, false) == ""
+  expect selected(project(), :unknown, false) == ""
   expect selected(project(), :same, false, lacked: "icons/small/mine.png") == whole_cleanup
 }
 
@@ -50,7 +50,7 @@ test "a folder that couldn't be read stays, with those above it" {
     unexplored: Map.of_pairs([("a/b", "denied")]),
   }
 
-  expect selected(tree, :no_bundle, true) == ""
+  expect selected(tree, :unknown, true) == ""
 }
 
 test "what git wrote during a copy stays, but a hidden folder of the bundle's goes" {
@@ -64,7 +64,7 @@ test "what git wrote during a copy stays, but a hidden folder of the bundle's go
     ],
   }
 
-  plan = make_plan(tree, Spill { ..unpacking(), has_old_dates: false }, _ => :no_bundle)
+  plan = make_plan(tree, Spill { ..unpacking(), has_old_dates: false }, _ => :unknown)
   expect plan.select(true).files.map(each => each.path) == [".thumbnails/axe"]
 }
 
@@ -82,7 +82,7 @@ test "a link with an old date moves only from beside something untouched, or fro
     tree.entries.push(Entry { ..spilled(path), kind: :link, born: none })
   }
 
-  expect selected(tree, :no_bundle, true) == "link icons/link icons/"
+  expect selected(tree, :unknown, true) == "link icons/link icons/"
 }
 
 table Age | born: Int {

@@ -5,7 +5,7 @@ fn replaced(owners: [Text], spilled: [Text]) -> List<Replacement> {
   entries = [folder("cards", 10_000), folder("icons", 50_000)]
     + owners.map(path => file(path, 10_000))
     + spilled.map(path => file(path, 50_500, modified: 7))
-  find(plans.make_plan(Tree { entries }, unpacking(), _ => :no_bundle))
+  find(plans.make_plan(Tree { entries }, unpacking(), _ => :unknown))
 }
 
 test "an older backup shows that the name was in use" {
@@ -31,7 +31,7 @@ test "a few files among the owner's of the same type are pointed out, but not a 
 
 test "a README that the owner keeps is still pointed out" {
   tree = Tree { entries: [file("README.md", 50_500, modified: 7)] }
-  var plan = plans.make_plan(tree, unpacking(), _ => :no_bundle)
+  var plan = plans.make_plan(tree, unpacking(), _ => :unknown)
   plan.keep("README.md")
   expect find(plan) == [Replacement { path: "README.md", clue: :usual_name }]
 }
@@ -55,7 +55,7 @@ test "nothing that the owner does with the spilled files changes the guesses" (
   }
 
   var plan = plans.make_plan(Tree { entries }, unpacking(), entry => {
-    if not has_clean_copy { return :no_bundle }
+    if not has_clean_copy { return :unknown }
     if owners.has(entry.path) { return :absent }
     if entry.modified() == samples.at(70_000) { :different } else { :same }
   })

@@ -3,7 +3,7 @@ import ./samples { at, file, folder }
 fn span(start: Int, end: Int) -> Span { Span { start: at(start), end: at(end) } }
 
 fn trace_by_times(stray: Entry, entries: [Entry], gap: Duration) -> Spill {
-  trace_spill(stray, entries, gap, _ => :no_bundle)
+  trace_spill(stray, entries, gap, _ => :unknown)
 }
 
 fn trace_first(entries: [Entry]) -> Spill { trace_by_times(entries[0], entries, 1s) }

@@ -175,5 +175,5 @@ fn survey_folder(root: Str, question: Question, bundle: Bundle?) -> Survey {
 }
 
 fn compare(bundle: Bundle?, folder: io.Folder, root: Str, entry: Entry) -> Likeness {
-  if bundle is some(clean) { clean.compare(folder, root, entry) } else { :no_bundle }
+  if bundle is some(clean) { clean.compare(folder, root, entry) } else { :unknown }
 }

@@ -3,8 +3,9 @@ import ./entries { Entry }
 import ./spill { Spill, writing_micros }
 import ./timing { is_dated_after_first_write, is_dated_at_birth, was_written_after_birth }
 
-// How an entry compares with the one at the same path in the clean copy of the bundle.
-pub type Likeness = no_bundle | absent | different | same
+// How an entry compares with the one at the same path in the clean copy of the bundle. That's
+// unknown if there's no clean copy, or if either of the two can't be read.
+pub type Likeness = unknown | absent | different | same
 
 // What the backup has in place of something that the spill wrote. If it can't be read, it counts as
 // different, and may have no date. A second name for the very same file, as `cp -al` makes, shows
@@ -63,12 +64,14 @@ pub spec fn is_as_spilled(file: Entry, spill: Spill, likeness: Likeness) -> Bool
 
 // Judges anything but a folder. `may_be_swept` says that all that the owner had beside it may have
 // changed status during the spill, as it does in `tar xf icons.tar && chown -R me .`.
+// `has_later_match` says that a file with the clean copy's contents arrived after the spill.
 pub fn judge_file(
   file: Entry,
   spill: Spill,
   likeness: Likeness,
   home: Home,
   may_be_swept: Bool,
+  has_later_match: Bool,
 ) -> Verdict {
   // Timing alone never moves a file without confirmation.
   claim if may_move(result, false) { likeness == :same and spill.span.has(file.changed()) }
@@ -91,9 +94,9 @@ pub fn judge_file(
     spill.span.has(file.changed()) and not may_be_swept
   }
 
-  // An untouched copy of a bundle file is lifted, with no need to ask.
+  // An untouched copy of a bundle file is lifted. He's asked just if it may be his own.
   claim if likeness == :same and spill.span.has(file.arrived()) and spill.span.has(file.changed()) {
-    result == :intruder
+    result == if has_later_match or spill.is_unsure_of(file) { :unsure } else { :intruder }
   }
 
   // Whatever its date, one that still has the bundle's contents isn't edited, and a yes moves it.
@@ -102,7 +105,7 @@ pub fn judge_file(
   if file.arrived() < spill.span.start {
     judge_older(file, spill, likeness)
   } else if file.arrived() <= spill.span.end {
-    judge_arrival(file, spill, likeness, home, may_be_swept)
+    judge_arrival(file, spill, likeness, home, may_be_swept, has_later_match)
   } else {
     judge_newer(file, spill, likeness, home)
   }
@@ -126,7 +129,7 @@ fn judge_older(file: Entry, spill: Spill, likeness: Likeness) -> Verdict {
     :different => if is_written { :overwritten } else { :owners }
     :absent => :owners
     // A hidden folder is no excuse here, since a lost .git/config is worth a false alarm.
-    :no_bundle => if is_written
+    :unknown => if is_written
         and written <= around.end
         and not looks_homemade(file, spill, :owners_folder) {
       :overwritten
@@ -142,13 +145,14 @@ fn judge_arrival(
   likeness: Likeness,
   home: Home,
   may_be_swept: Bool,
+  has_later_match: Bool,
 ) -> Verdict {
   if likeness is :absent { return :bystander }
   if likeness is :different { return :edited }
 
   is_untouched = spill.span.has(file.changed())
   if likeness is :same {
-    return if is_untouched { :intruder } else { :suspect }
+    return if is_untouched { judge_match(file, spill, has_later_match) } else { :suspect }
   }
 
   if file.was_written_after(spill.span.end) or is_dated_after_first_write(file) { return :edited }
@@ -157,6 +161,12 @@ fn judge_arrival(
   // A change to this file alone may be an edit that kept the date, or a rename that adopted it.
   if not is_untouched and not spill.was_disturbed_at(file.changed()) { return :edited }
   if looks_homemade(file, spill, home) { :bystander } else { :suspect }
+}
+
+// Judges what arrived in the spill and is confirmed by the clean copy. It may still be the owner's
+// own copy, if the real spill came later, or if only a slow write ties it to the rest.
+fn judge_match(entry: Entry, spill: Spill, has_later_match: Bool) -> Verdict {
+  if has_later_match or spill.is_unsure_of(entry) { :unsure } else { :intruder }
 }
 
 fn judge_newer(file: Entry, spill: Spill, likeness: Likeness, home: Home) -> Verdict {
@@ -169,12 +179,12 @@ fn judge_newer(file: Entry, spill: Spill, likeness: Likeness, home: Home) -> Ver
     :same => if may_be_from_spill { :suspect } else { :twin }
     :different => :edited
     :absent => :owners
-    :no_bundle if may_be_from_spill => if spill.span.has(file.modified()) {
+    :unknown if may_be_from_spill => if spill.span.has(file.modified()) {
       :suspect
     } else {
       :doubtful
     }
-    :no_bundle => if home is :new_folder { :edited } else { :owners }
+    :unknown => if home is :new_folder { :edited } else { :owners }
   }
 }
 
@@ -192,6 +202,7 @@ pub fn judge_folder(
   spill: Spill,
   likeness: Likeness,
   holds_older_entries: Bool,
+  has_later_match: Bool,
 ) -> Verdict {
   claim if may_move(result, false) { likeness == :same }
 
@@ -201,7 +212,7 @@ pub fn judge_folder(
   if holds_older_entries or likeness is :absent | :different { return :owners }
   if folder.arrived() < spill.span.start { return :owners }
   if folder.arrived() <= spill.span.end {
-    return if likeness is :same { :intruder } else { :suspect }
+    return if likeness is :same { judge_match(folder, spill, has_later_match) } else { :suspect }
   }
 
   // An undo makes the bundle's folders anew, just before it moves the files, and then gives them

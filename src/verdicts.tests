@@ -7,10 +7,15 @@ fn verdicts(
   spill: Spill = unpacking(),
   home: Home = :owners_folder,
   may_be_swept: Bool = false,
+  has_later_match: Bool = false,
 ) -> Text {
   Likeness.all
-    .map(likeness => judge_file(entry, spill, likeness, home, may_be_swept).name)
+    .map(likeness => judge_file(entry, spill, likeness, home, may_be_swept, has_later_match).name)
     .join(" ")
+}
+
+fn folder_verdict(entry: Entry, spill: Spill, likeness: Likeness, holds_older: Bool) -> Verdict {
+  judge_folder(entry, spill, likeness, holds_older, has_later_match: false)
 }
 
 fn copying() -> Spill { Spill { ..unpacking(), has_old_dates: false } }
@@ -24,6 +29,15 @@ test "a file that arrived in the spill" {
     == "suspect bystander edited intruder"
   expect verdicts(file("f", 50_500, modified: 99_000, changed: 50_500))
     == "suspect bystander edited intruder"
+}
+
+test "a match needs a yes if more of the bundle came later, or it came before a doubtful write" {
+  in_doubt = Spill { ..unpacking(), unsure_until: at(50_500) }
+  (spill, has_later_match) = each((unpacking(), true), (in_doubt, false))
+  expect verdicts(file("f", 50_500, modified: 7), spill, has_later_match: has_later_match)
+    == "suspect bystander edited unsure"
+  expect judge_folder(folder("d", 50_500), spill, :same, false, has_later_match) == :unsure
+  expect verdicts(file("f", 50_501, modified: 7), in_doubt) == "suspect bystander edited intruder"
 }
 
 test "a fresh date stands out among old ones, and in a hidden folder of the owner's" {
@@ -123,19 +137,19 @@ test "a link with a later date, as a second cp -r leaves it, needs the clean cop
 
 test "a folder is the spill's only if the spill made it" {
   made = folder("d", 50_500, changed: 70_000)
-  expect Likeness.all.map(likeness => judge_folder(made, unpacking(), likeness, false))
+  expect Likeness.all.map(likeness => folder_verdict(made, unpacking(), likeness, false))
     == [:suspect, :owners, :owners, :intruder]
-  expect judge_folder(made, unpacking(), :same, true) == :owners
-  expect judge_folder(folder("d", 10_000, changed: 50_500), unpacking(), :same, false) == :owners
+  expect folder_verdict(made, unpacking(), :same, true) == :owners
+  expect folder_verdict(folder("d", 10_000, changed: 50_500), unpacking(), :same, false) == :owners
 
   remade = folder("d", each(89_990, 90_050), changed: 50_500)
-  expect judge_folder(remade, disturbed(), each(:same, :no_bundle), false) == :suspect
+  expect folder_verdict(remade, disturbed(), each(:same, :unknown), false) == :suspect
 }
 
 test "a folder that the owner made near the time of a chmod isn't taken for one that an undo made" {
-  expect judge_folder(folder("d", 89_990), disturbed(), each(Likeness.all), false) == :owners
+  expect folder_verdict(folder("d", 89_990), disturbed(), each(Likeness.all), false) == :owners
 
   // His edits just before the spill, and a chmod just after it, make one long disturbance.
   busy = Spill { ..unpacking(), disturbance: Span { start: at(49_200), end: at(51_500) } }
-  expect judge_folder(folder("d", 48_500), busy, each(Likeness.all), false) == :owners
+  expect folder_verdict(folder("d", 48_500), busy, each(Likeness.all), false) == :owners
 }
