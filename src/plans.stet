@@ -3,7 +3,8 @@ import ./entries { Entry, Tree }
 import ./paths
 import ./spill { Spill }
 import ./verdicts {
-  Home, Likeness, Original, Verdict, judge_file, judge_folder, may_move, shows_an_edit,
+  Home, Likeness, Original, Verdict, is_altered, is_stray, judge_file, judge_folder, may_move,
+  shows_an_edit,
 }
 
 pub data Finding {
@@ -16,6 +17,13 @@ pub data Finding {
 
 pub fn Finding.is_restored(self, is_confirmed: Bool) -> Bool {
   @original is :different(_) and may_move(@verdict, is_confirmed)
+}
+
+// Whether it came with the spill, though the owner may have kept or changed it since.
+pub fn Finding.was_brought_by(self, spill: Spill) -> Bool {
+  is_stray(@verdict)
+    or @verdict is :kept
+    or (is_altered(@verdict) and spill.span.has(@entry.arrived()))
 }
 
 // Whether it's a file with the clean copy's contents that arrived after the spill.
@@ -147,25 +155,40 @@ spec fn is_plainly_spilled(found: Finding, spill: Spill) -> Bool {
     and not spill.is_unsure_of(found.entry)
 }
 
+// The main safety rule, which is false for each finding of every plan. A verdict endangers the
+// owner's work if a yes would move what has to stay, or if it moves unasked what needs a yes. This
+// is worded from the entry's times and likeness, apart from the code that judges, so that one slip
+// can't change both.
 spec fn endangers_owners_work(found: Finding, spill: Spill) -> Bool {
   entry = found.entry
   is_matched = found.likeness == :same
+
+  // Its date shows a later write, and the clean copy doesn't show that to have been harmless.
   has_later_date = spill.span.end < entry.modified() <= entry.changed()
   is_edited = (has_later_date and not verdicts.is_as_spilled(entry, spill, found.likeness))
     or (shows_an_edit(entry) and not is_matched)
+
+  // With no birth time, a link of his seems to arrive whenever its status changes.
   may_be_old_link = verdicts.has_only_an_old_date(entry, spill)
     and not spill.span.has(entry.changed())
     and not is_matched
+
+  // What he had before stays, and so does what's unlike the bundle or may be his own work.
   has_to_stay = entry.arrived() < spill.span.start
     or found.likeness is :different | :absent
     or (not entry.is_folder() and (is_edited or may_be_old_link))
+
+  // The one exception is a file of his that has the bundle's contents, if the backup has his own.
   may_be_swapped = found.verdict is :swappable
     and not entry.is_folder()
     and entry.arrived() < spill.span.start
     and is_matched
     and found.original is :different(_)
+
+  // Only a match moves unasked, and a file only if it's untouched since the spill.
   needs_a_yes =
     has_to_stay or not is_matched or (not entry.is_folder() and not spill.span.has(entry.changed()))
+
   (has_to_stay and not may_be_swapped and may_move(found.verdict, true))
     or (needs_a_yes and may_move(found.verdict, false))
 }
@@ -241,15 +264,12 @@ pub fn Plan.settle(edit self, look_up: fn(Entry) -> Original) {
 
 // Whether the spill wrote a file at this path, though the owner may have changed it since.
 fn was_written_by(found: Finding, spill: Spill) -> Bool {
-  arrived = found.entry.arrived()
-  not found.entry.is_folder() and match found.verdict {
-    :intruder | :suspect | :unsure | :kept | :overwritten => true
-    // Once an editor has saved it anew, only the clean copy ties its name to the spill.
-    :edited | :twin =>
-      spill.span.has(arrived) or (arrived > spill.span.end and found.likeness is :same | :different)
-    :bystander | :doubtful | :owners => false
-    :swappable | :unchanged => false  // These have been settled already.
-  }
+  // Once an editor has saved it anew, only the clean copy ties its name to the spill.
+  is_saved_anew = is_altered(found.verdict)
+    and found.entry.arrived() > spill.span.end
+    and found.likeness is :same | :different
+  not found.entry.is_folder()
+    and (found.was_brought_by(spill) or found.verdict is :overwritten or is_saved_anew)
 }
 
 // Holds back the file at `path`, or the folder with all that's in it.

@@ -45,11 +45,7 @@ pub fn find(plan: Plan) -> List<Replacement> {
 fn find_by_neighbors(plan: Plan) -> List<Replacement> {
   files = plan.findings.filter(each => not each.entry.is_folder() and each.home is not :new_folder)
   older = files.filter(each => each.entry.arrived() < plan.spill.span.start)
-  spilled = files.filter(each => {
-    each.verdict is :intruder | :suspect | :unsure | :kept
-      or (each.verdict is :edited and plan.spill.span.has(each.entry.arrived()))
-  })
-
+  spilled = files.filter(each => each.was_brought_by(plan.spill))
   older_paths = Set.of(older.map(each => each.entry.path))
   older_kin = count_kin(older)
   spilled_kin = count_kin(spilled)

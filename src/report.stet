@@ -9,7 +9,7 @@ import ./plans { Finding }
 import ./replacements { Clue }
 import ./survey { Survey }
 import ./undoing { Undone }
-import ./verdicts { Original, Verdict }
+import ./verdicts { Original, Verdict, is_altered, needs_attention }
 
 // A list that needs no decision from the owner is cut to this many lines, unless he asks for all.
 const brief_lines = 12
@@ -54,7 +54,7 @@ pub fn describe(survey: Survey, local: Zone, lists_all: Bool) -> Text {
     lines = lines_for(survey, verdict, lists_all)
     count =
       survey.plan.findings.count(each => each.verdict == verdict and not each.entry.is_folder())
-    is_cut = not lists_all and verdict is not :suspect | :unsure | :swappable | :overwritten
+    is_cut = not lists_all and not needs_attention(verdict)
     text.add(section("{title} ({files(count)})", lines, is_cut))
   }
 
@@ -120,8 +120,8 @@ fn describe_original(original: Original, local: Zone) -> Text {
 
 // Whether the backup has another version, and the file stays because it's been edited or kept.
 fn stays_overwritten(found: Finding) -> Bool {
-  is_edited = found.verdict is :edited | :twin
-    or (found.verdict is :overwritten and found.likeness is :different)
+  is_edited =
+    is_altered(found.verdict) or (found.verdict is :overwritten and found.likeness is :different)
   found.original is :different(_) and (is_edited or found.verdict is :kept)
 }
 

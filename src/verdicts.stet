@@ -42,6 +42,15 @@ pub fn needs_a_yes(verdict: Verdict) -> Bool {
   may_move(verdict, true) and not may_move(verdict, false)
 }
 
+// The spill brought it, and it's to move, on a yes if need be.
+pub fn is_stray(verdict: Verdict) -> Bool { verdict is :intruder | :suspect | :unsure }
+
+// It stays because it has changed since the spill, or isn't the file that the spill left there.
+pub fn is_altered(verdict: Verdict) -> Bool { verdict is :edited | :twin }
+
+// The owner has to decide about it, or to check whether he has lost it.
+pub fn needs_attention(verdict: Verdict) -> Bool { needs_a_yes(verdict) or verdict is :overwritten }
+
 // The file's own times show a write too long after its birth to be the one that made it.
 pub spec fn shows_an_edit(file: Entry) -> Bool {
   file.born is some(birth)
@@ -223,9 +232,11 @@ pub fn judge_folder(
 }
 
 // Judges again a file that the spill wrote, now that it has been looked up in the backup.
-pub table settle(verdict: Verdict, likeness: Likeness, original: Original) -> Verdict {
-  :intruder or :suspect or :unsure | _     | :same or :second_name => :unchanged
-  :overwritten                     | _     | :same                 => :owners
-  :overwritten                     | :same | :different(_)         => :swappable
-  _                                | _     | _                     => verdict
+pub fn settle(verdict: Verdict, likeness: Likeness, original: Original) -> Verdict {
+  match original {
+    :same | :second_name if is_stray(verdict) => :unchanged
+    :same if verdict is :overwritten => :owners
+    :different(_) if verdict is :overwritten and likeness is :same => :swappable
+    else => verdict
+  }
 }
