@@ -5,7 +5,7 @@ import system
 import zone { Zone }
 import ./lifting { Lifted }
 import ./paths
-import ./plans { Finding }
+import ./plans { Finding, Plan }
 import ./replacements { Clue }
 import ./survey { Survey }
 import ./undoing { Undone }
@@ -43,69 +43,85 @@ expect pasteable("/my game") == "'/my game'" and pasteable("/it's\t1") == `$'/it
 pub fn files(count: Int) -> Text { count.with_noun("file", "files") }
 
 pub fn describe(survey: Survey, local: Zone, lists_all: Bool) -> Text {
+  introduction(survey, local)
+    + Verdict.all.map(verdict => verdict_section(survey, verdict, lists_all)).join("")
+    + restores_section(survey.plan, local)
+    + unrestored_section(survey.plan)
+    + guesses_section(survey)
+    + detours_section(survey)
+    + unexplored_section(survey, lists_all)
+    + gap_hint(survey)
+    + later_match_hint(survey)
+    + wider_folder_hint(survey)
+}
+
+fn introduction(survey: Survey, local: Zone) -> Text {
   span = survey.plan.spill.span
   start = local.format(time_format, span.start)
   seconds = (span.end - span.start).float_seconds().to_fixed(1)
   var text = "Spilled into {shown(survey.root)}/ on {start}, in {seconds} s.\n"
   if survey.backup is some(backup) { text.add("The backup is of {shown(backup.base)}/.\n") }
+  text
+}
 
-  for verdict in Verdict.all {
-    title = heading(verdict, survey.has_bundle) else continue
-    lines = lines_for(survey, verdict, lists_all)
-    count =
-      survey.plan.findings.count(each => each.verdict == verdict and not each.entry.is_folder())
-    is_cut = not lists_all and not needs_attention(verdict)
-    text.add(section("{title} ({files(count)})", lines, is_cut))
-  }
+fn verdict_section(survey: Survey, verdict: Verdict, lists_all: Bool) -> Text {
+  title = heading(verdict, survey.has_bundle) else return ""
+  count = survey.plan.findings.count(each => each.verdict == verdict and not each.entry.is_folder())
+  is_cut = not lists_all and not needs_attention(verdict)
+  section("{title} ({files(count)})", lines_for(survey, verdict, lists_all), is_cut)
+}
 
-  to_restore = survey.plan.findings.filter(each => each.is_restored(true))
-  versions = to_restore.map(each => "{each.entry.path} ({describe_original(each.original, local)})")
-  text.add(section("Overwritten, to restore from your backup", versions, is_cut: false))
+fn restores_section(plan: Plan, local: Zone) -> Text {
+  to_restore = plan.findings.filter(each => each.is_restored(true))
+  lines = to_restore.map(each => "{each.entry.path} ({describe_original(each.original, local)})")
+  section("Overwritten, to restore from your backup", lines, is_cut: false)
+}
 
-  staying =
-    survey.plan.findings.filter(each => stays_overwritten(each)).map(each => each.entry.path)
-  text.add(section("Overwritten, but staying; yours is in the backup", staying, is_cut: false))
+fn unrestored_section(plan: Plan) -> Text {
+  lines = plan.findings.filter(each => stays_overwritten(each)).map(each => each.entry.path)
+  section("Overwritten, but staying; yours is in the backup", lines, is_cut: false)
+}
 
+fn guesses_section(survey: Survey) -> Text {
   guesses = if survey.backup is none {
     replacements.find(survey.plan)
   } else {
     replacements.find_beyond_backup(survey.plan)
   }
 
-  replaced = guesses.map(each => "{each.path} ({explain(each.clue)})")
-  text.add(
-    section(
-      "Possibly overwritten: if you had these, restore them from a backup",
-      replaced,
-      is_cut: false,
-    )
-  )
+  lines = guesses.map(each => "{each.path} ({explain(each.clue)})")
+  title = "Possibly overwritten: if you had these, restore them from a backup"
+  section(title, lines, is_cut: false)
+}
 
-  links = survey.detours.map(each => "{each.link} -> {each.target}")
-  text.add(section("Links that the spill may have gone through; check there", links, is_cut: false))
+fn detours_section(survey: Survey) -> Text {
+  lines = survey.detours.map(each => "{each.link} -> {each.target}")
+  section("Links that the spill may have gone through; check there", lines, is_cut: false)
+}
 
-  unexplored = survey.tree.unexplored.map((path, why) => "{path}/ ({why})")
-  text.add(section("Not looked into", unexplored, not lists_all))
+fn unexplored_section(survey: Survey, lists_all: Bool) -> Text {
+  lines = survey.tree.unexplored.map((path, why) => "{path}/ ({why})")
+  section("Not looked into", lines, is_cut: not lists_all)
+}
 
-  if survey.plan.spill.nearest_pause(survey.tree.entries) is some(pause)
-      and pause.length <= suspicious_pause {
-    wider = "--gap {pause.length.seconds() + 1}s"
-    text.add("\n{shown(pause.path)} arrived close in time. If it's the bundle's, try {wider}.\n")
-  }
+fn gap_hint(survey: Survey) -> Text {
+  pause = survey.plan.spill.nearest_pause(survey.tree.entries) else return ""
+  if pause.length > suspicious_pause { return "" }
 
-  if survey.plan.last_later_match() is some(later) {
-    text.add(
-      "\nMore of the bundle came later. If that was the spill, the earlier files are yours:\n"
-    )
-    text.add("{suggest_stray("{survey.root}/{later}")}\n")
-  }
+  option = "--gap {pause.length.seconds() + 1}s"
+  "\n{shown(pause.path)} arrived close in time. If it's the bundle's, try {option}.\n"
+}
 
-  if survey.wider is some(folder) {
-    option = "--in {pasteable(folder)}"
-    text.add("\nFiles arrived nearby at the same time. If they're part of it, try {option}\n")
-  }
+fn later_match_hint(survey: Survey) -> Text {
+  later = survey.plan.last_later_match() else return ""
+  "\nMore of the bundle came later. If that was the spill, the earlier files are yours:\n"
+    + "{suggest_stray("{survey.root}/{later}")}\n"
+}
 
-  text
+fn wider_folder_hint(survey: Survey) -> Text {
+  folder = survey.wider else return ""
+  option = "--in {pasteable(folder)}"
+  "\nFiles arrived nearby at the same time. If they're part of it, try {option}\n"
 }
 
 pub fn suggest_stray(better: Text?) -> Text {
