@@ -1,14 +1,16 @@
 // Lines an earlier copy of the project up with the spill, and compares the two.
 import io
-import ./bundles { has_same_contents, look_up }
+import ./comparing { has_same_contents, look_up }
 import ./entries { Entry }
 import ./paths
 import ./scanning
 import ./verdicts { Original }
 
-// `path` is the backup that the owner named, and `folder` has its files. They differ for an
-// archive.
+// `path` is the backup that the owner named, and `folder` has its files.
 pub data Source { path: Text, folder: Text }
+
+// An archive's files are in a temporary folder.
+pub fn Source.is_archive(self) -> Bool { @folder != @path }
 
 // `top` is the folder of the backup's that's a copy of the project's folder `base`. Both are
 // absolute.

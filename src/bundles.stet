@@ -1,7 +1,6 @@
 // Compares what's in the project with a clean copy of the bundle.
-import file_details
 import io
-import unix { Metadata }
+import ./comparing { has_same_contents, have_same_bytes, look_up }
 import ./entries { Entry }
 import ./paths
 import ./scanning
@@ -10,8 +9,6 @@ import ./verdicts { Likeness }
 // `path` is where the clean copy is, and `base` is the folder where its top landed in the spill.
 // Both are absolute.
 pub type Bundle { folder: io.Folder, pub readonly path: Text, pub readonly base: Text }
-
-const chunk_bytes = 256 << 10
 
 // Lines the clean copy up with the stray, or returns none if it has no such file.
 pub fn line_up(path: Str, stray: Str) -> Bundle? {
@@ -45,11 +42,6 @@ fn is_copy_of(file: Str, folder: io.Folder, original: Str) -> Bool {
   }
 }
 
-// Nothing is found through a link.
-pub fn look_up(folder: io.Folder, path: Str) -> Metadata? {
-  file_details.metadata_in(folder, path) catch io.Error { reason: :link, .. } { none }
-}
-
 pub fn Bundle.count_files(self) -> Int {
   // What can't be read is never compared either.
   @folder.walk(enter: _ => true, on_failure: (_, _) => {}).count(each => each.stat.kind is :file)
@@ -58,7 +50,7 @@ pub fn Bundle.count_files(self) -> Int {
 // Compares an entry of the folder `root`, whose absolute path is `root_path`.
 pub fn Bundle.compare(self, root: io.Folder, root_path: Str, entry: Entry) -> Likeness {
   absolute = "{root_path}/{entry.path}"
-  if absolute == @base or paths.below(@base, absolute) is not none { return :same }
+  if paths.is_within(@base, absolute) { return :same }
 
   inside = paths.below(absolute, @base) else return :absent
   {
@@ -67,34 +59,4 @@ pub fn Bundle.compare(self, root: io.Folder, root_path: Str, entry: Entry) -> Li
   } catch io.Error { reason: :denied | :missing, .. } {
     :unknown  // What can't be read can't be confirmed, which leaves only its times.
   }
-}
-
-// Compares an entry of `root` with what's at `path` in `other`, which `facts` describes.
-pub fn has_same_contents(
-  root: io.Folder,
-  entry: Entry,
-  other: io.Folder,
-  path: Str,
-  facts: Metadata,
-) -> Bool {
-  facts.kind == entry.kind and match entry.kind {
-    :file =>
-      facts.size == entry.stamp.size and have_same_bytes(root.open(entry.path), other.open(path))
-    :link =>
-      file_details.link_target_in(root, entry.path) == file_details.link_target_in(other, path)
-    else => true
-  }
-}
-
-fn have_same_bytes(first: io.File, second: io.File) -> Bool {
-  size = first.size()
-  if second.size() != size { return false }
-
-  for at in 0..size by chunk_bytes {
-    length = min(chunk_bytes, size - at)
-    chunk = first.read_exact(at, length) else return false
-    if second.read_exact(at, length) != chunk { return false }
-  }
-
-  true
 }

@@ -19,8 +19,7 @@ pub fn find(root: Str, plan: Plan) -> List<Detour> {
     (target, metadata) = follow("{root}/{found.entry.path}") else continue
 
     // With only the times to go by, the plan already says all that's known of what's in the root.
-    is_scanned = target == root or paths.below(target, root) is not none
-    if found.likeness is :unknown and is_scanned { continue }
+    if found.likeness is :unknown and paths.is_within(target, root) { continue }
 
     if was_reached(metadata, plan.spill, found.likeness) {
       detours.push(Detour { link: found.entry.path, target })

@@ -202,7 +202,8 @@ fn investigate(stray: cli.File, search: Search, backup: Source?) -> Survey {
 
 // Ctrl-C at the question mustn't leave a whole unpacked backup in the temporary folder.
 fn read_answer(backup: Source?) -> List<u8>? {
-  if backup?.folder == backup?.path { return io.read_stdin_line(system.no_limit) }
+  is_unpacked = backup is some(source) and source.is_archive()
+  if not is_unpacked { return io.read_stdin_line(system.no_limit) }
 
   (answer, signal) =
     sockets.until_signal([:int, :term, :hup], 5s, () => io.read_stdin_line(system.no_limit))

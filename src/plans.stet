@@ -285,7 +285,7 @@ pub fn Plan.keep(edit self, path: Str) {
 
   @kept.push(path)
   for edit found in @findings {
-    is_named = found.entry.path == path or paths.below(found.entry.path, path) is not none
+    is_named = paths.is_within(found.entry.path, path)
     if is_named and (may_move(found.verdict, true) or found.verdict is :unchanged) {
       found.verdict = :kept
     }
