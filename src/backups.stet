@@ -30,22 +30,44 @@ pub fn Backup.path_of(self, absolute: Str) -> Text {
   paths.below(absolute, @base) else panic("the backup is of the root, or of a folder above it")
 }
 
+// How well one reading of the backup fits. Of the project's files whose paths it has, `older` says
+// when those arrived that are older than the spill.
+data Fit { backup: Backup, shares_a_path: Bool, older: List<Moment> }
+
+fn Backup.fit(self, began: Moment) -> Fit {
+  arrivals = @arrivals()
+  older = arrivals.filter(time => time < began)
+  Fit { backup: self, shares_a_path: not arrivals.is_empty(), older }
+}
+
 // `began` is when the spill into `root` did.
 pub fn line_up(source: Source, root: Str, stray: Str, began: Moment) -> Backup {
-  shared = readings(source.folder, root).map(backup => (backup, backup.arrivals()))
-  fits = shared.map(((backup, found)) => (backup, found.filter(time => time < began)))
-  (best, arrivals) = fits.max_by(((_, found)) => found.size) else panic("the root is a reading")
-  oldest = arrivals.min() else fail Refusal.unrelated
-  if fits.count(((_, found)) => found.size == arrivals.size) > 1 { fail Refusal.ambiguous }
+  fits = readings(source.folder, root).map(backup => backup.fit(began))
+  best = fits.max_by(fit => fit.older.size) else panic("the root is a reading")
+  oldest = best.older.min() else fail Refusal.unrelated
+  if fits.count(fit => fit.older.size == best.older.size) > 1 { fail Refusal.ambiguous }
+  if best.backup.may_be_of_nearer_folder(fits) { fail Refusal.unclear }
+  if best.backup.fits_by_chance(root, oldest) { fail Refusal.unrelated }
+  if best.backup.has(stray) { fail Refusal.has_stray }
+  best.backup
+}
 
-  // The spill may have overwritten the very files that would have shown a nearer folder to fit.
-  if shared.any(((other, found)) => not found.is_empty() and best.lacks_folder(other.base)) {
-    fail Refusal.unclear
-  }
+// This rule and the next both doubt a backup that's taken for a folder above the root, and lacks
+// some of the way down. This one goes by names: a folder that it lacks, of any age, also has one of
+// its paths. The spill may have overwritten the very files that would have shown that one to fit.
+fn Backup.may_be_of_nearer_folder(self, fits: [Fit]) -> Bool {
+  fits.any(other => other.shares_a_path and @lacks_folder(other.backup.base))
+}
 
-  if leaves_out(best, root, oldest) { fail Refusal.unrelated }
-  if best.has(stray) { fail Refusal.has_stray }
-  best
+// This one goes by age: it lacks the next folder down, though that's as old as the `oldest` file
+// whose path it has. A real backup would have that folder, so it only has a chance name in common.
+fn Backup.fits_by_chance(self, root: Str, oldest: Moment) -> Bool {
+  next = (paths.below(root, @base) else return false).cut('/').0
+  if @has("{@base}/{next}") { return false }
+
+  base = io.Folder.open_to_read(scanning.to_path(@base))
+  (folder, _) = scanning.describe(base, next, next) else fail base.error(next, :missing)
+  folder.arrived() <= oldest
 }
 
 fn Backup.has(self, absolute: Str) -> Bool { look_up(@open(), @path_of(absolute)) is not none }
@@ -97,17 +119,6 @@ fn shared_arrivals(saved: io.Folder, present: io.Folder) -> List<Moment> {
   }
 
   arrivals
-}
-
-// Whether the backup lacks the way down to the root, though that's been there since `oldest`. Then
-// it has only a chance name in common with a folder above the project.
-fn leaves_out(backup: Backup, root: Str, oldest: Moment) -> Bool {
-  next = (paths.below(root, backup.base) else return false).cut('/').0
-  if backup.has("{backup.base}/{next}") { return false }
-
-  base = io.Folder.open_to_read(scanning.to_path(backup.base))
-  (folder, _) = scanning.describe(base, next, next) else fail base.error(next, :missing)
-  folder.arrived() <= oldest
 }
 
 // Compares an entry of `root` with what's at `path` in the backup's open folder.
