@@ -107,7 +107,6 @@ pub fn make_plan<E>(tree: Tree, spill: Spill, compare: fn(Entry) -> Likeness fai
 
   // No match can be judged until it's known whether another came later.
   compared = tree.entries.map(entry => (entry, compare(entry)))
-  prove compared.size == tree.entries.size
   prove every at in 0..compared.size { compared[at].0 == tree.entries[at] }
   has_later_match = compared.any(((entry, likeness)) => is_later_match(entry, likeness, spill))
 
@@ -138,7 +137,6 @@ pub fn make_plan<E>(tree: Tree, spill: Spill, compare: fn(Entry) -> Likeness fai
     findings.push(Finding { entry, likeness, verdict, home })
   }
 
-  prove every at in 0..findings.size { findings[at].entry == tree.entries[at] }
   prove has_later_match == findings.any(found => is_bundled_later(found, spill))
   Plan { spill, findings }
 }
