@@ -93,8 +93,7 @@ fn Case.is_overwritten(self, slot: Slot) -> Bool {
   slot.mine is not none and slot.bundled is not none and @tool.writes_in_place
 }
 
-// Whether a file of mine has just the times that a slow copy would leave. README.md gives the
-// limit.
+// Whether a file of mine has just the times that a slow copy would leave. NOTES.md gives the limit.
 fn Case.mimics_slow_copy(self, slot: Slot) -> Bool {
   if @lead is :hour { return false }
   if @is_overwritten(slot) { return slot.bundled != :small }

@@ -126,7 +126,7 @@ fn Story.is_touched(self, name: Name) -> Bool {
   })
 }
 
-// Whether a file that the spill added is left to tell by. README.md gives the limit.
+// Whether a file that the spill added is left to tell by. NOTES.md gives the limit.
 fn Story.has_witness(self) -> Bool {
   // Only an old date on each of them hides that cp -r wrote into several of his files.
   backdated = Name.all.count(name => @is_his(name) and @steps.has(:backdate(name)))
